@@ -1,0 +1,28 @@
+// Steps that the scenes share. A scene runs the real server on a simulated network, disk and clock.
+import json
+import server/scenarios { TestClient, anonymous, as_user }
+import ./main
+
+pub fn with_server(scene: fn()) {
+  scenarios.run(main.main, settings: ["VET_NAME=vet", "VET_PASSWORD=vet password"], scene)
+}
+
+fn login(name: Str) -> Text {
+  json.object().put("name", name).put("password", "{name} password").finish()
+}
+
+pub fn sign_up(name: Str) -> TestClient {
+  as_user(name).with_login(anonymous().post("/join", login(name)))
+}
+
+pub fn log_in(name: Str) -> TestClient {
+  as_user(name).with_login(anonymous().post("/login", login(name)))
+}
+
+pub fn settings_body(dilution_limit: Int, rate: F64 = 0.01, individual_ul: Int = 50) -> Text {
+  assay = json.object()
+    .put("dilution_limit", dilution_limit)
+    .put("pooled_draw_ul", 10)
+    .put("individual_draw_ul", individual_ul)
+  json.object().put("expected_rate", rate).object("assay", assay).finish()
+}
