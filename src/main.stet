@@ -11,11 +11,13 @@ import server/members
 import server/saved_state
 import ./access { Role }
 import ./accounts
+import ./people
 import ./setup
 import ./state { database }
 
 fn add_routes(edit router: http.Router<Text>) {
   accounts.add_routes(edit router)
+  people.add_routes(edit router)
   setup.add_routes(edit router)
   router.health("/healthz", () => true)
 }
@@ -32,6 +34,7 @@ fn main() {
 
   http_config = http.Config {
     max_body: 65_536,
+    staff_role: Role.veterinarian.rank,
     logged_params: ["id"],  // The log shows each write's :id, so it mustn't be a secret.
   }
 

@@ -2,12 +2,14 @@
 import server/access_test { Customer }
 import server/request_search
 import server/scenarios
-import ./scenes { log_in, settings_body, sign_up, with_server }
+import ./scenes { admit, log_in, settings_body, with_server }
 
 fn set_up_customer(name: Str) -> Customer {
-  (owner, vet) = (sign_up(name), log_in("vet"))
+  (joined, vet) = (admit(name, "rancher"), log_in("vet"))
+  passwords = "password={name}+password&new_password={name}+new+password"
+  owner = joined.with_login(joined.put("/me/password", passwords, :form))
   expect vet.put("/settings", settings_body(2)).status() == 200
-  Customer { people: [owner], staff: [vet], staff_only: ["/settings"] }
+  Customer { people: [owner], staff: [vet], staff_only: ["/people/*", "/settings"] }
 }
 
 // This fails if one customer can see or change another's data.

@@ -1,6 +1,6 @@
 // Steps that the scenes share. A scene runs the real server on a simulated network, disk and clock.
 import json
-import server/scenarios { TestClient, anonymous, as_user }
+import server/scenarios { Reply, TestClient, anonymous, as_user }
 import ./main
 
 pub fn with_server(scene: fn()) {
@@ -17,6 +17,19 @@ pub fn sign_up(name: Str) -> TestClient {
 
 pub fn log_in(name: Str) -> TestClient {
   as_user(name).with_login(anonymous().post("/login", login(name)))
+}
+
+pub fn id_of(person: TestClient) -> Text { person.get("/me").text_at("id") }
+
+pub fn give_role(giver: TestClient, person: TestClient, role: Str) -> Reply {
+  giver.put("/people/{id_of(person)}/role", json.object().put("role", role).finish())
+}
+
+// Returns someone new who has this role.
+pub fn admit(name: Str, role: Str) -> TestClient {
+  person = sign_up(name)
+  expect give_role(log_in("vet"), person, role).status() == 200
+  person
 }
 
 pub fn settings_body(dilution_limit: Int, rate: F64 = 0.01, individual_ul: Int = 50) -> Text {
