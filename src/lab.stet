@@ -17,3 +17,29 @@ pub data Assay is Json {
 }
 
 pub data Settings is Json { expected_rate: Rate, assay: Assay }
+
+// The pool size within the dilution limit that's expected to take the fewest tests for each animal.
+// It's 1 if the trait is too common for pooling to pay.
+pub fn Settings.pool_size(self) -> PoolSize {
+  claim result <= @assay.dilution_limit
+
+  rate = F64(@expected_rate.units) / 1_000_000.0
+  var best: PoolSize = 1, fewest = 1.0
+  for size in 2..=@assay.dilution_limit {
+    per_animal = (1.0 + expected_follow_ups(size, rate)) / F64(size)
+    if per_animal < fewest {
+      best = size
+      fewest = per_animal
+    }
+  }
+
+  best
+}
+
+// How many tests follow that of a pool, on average, when every positive pool is halved.
+fn expected_follow_ups(size: Int, rate: F64) -> F64 {
+  if size == 1 { return 0.0 }
+  chance_positive = 1.0 - (1.0 - rate).powi(size)
+  half = size / 2
+  2.0 * chance_positive + expected_follow_ups(half, rate) + expected_follow_ups(size - half, rate)
+}
