@@ -37,7 +37,9 @@ pub fn Settings.pool_size(self) -> PoolSize {
 }
 
 // How many tests follow that of a pool, on average, when every positive pool is halved.
-fn expected_follow_ups(size: Int, rate: F64) -> F64 {
+fn expected_follow_ups(size: PoolSize, rate: F64) -> F64 {
+  claim terminates
+
   if size == 1 { return 0.0 }
   chance_positive = 1.0 - (1.0 - rate).powi(size)
   half = size / 2

@@ -1,0 +1,135 @@
+// A batch is some samples that were pooled together, and every test that has followed from that.
+// Only this module can add a job to one or change a job, so its rules hold for every route.
+import ./lab { Assay, Microliters }
+
+// A sample as the lab knows it, with nothing to say whose it is.
+pub data Tube { label: Text, volume_ul: Microliters }
+
+// A run of a batch's tubes, by position. It includes `from` and stops short of `to`.
+pub data Span { from: Size, to: Size } where from < to
+
+pub fn Span.size(self) -> Int { @to - @from }
+pub fn Span.is_pool(self) -> Bool { @size() > 1 }
+pub fn Span.has(self, position: Int) -> Bool { @from <= position < @to }
+
+pub fn alone(position: Size) -> Span { Span { from: position, to: position + 1 } }
+
+pub type Outcome = positive | negative | unclear
+
+// Who did something, and when.
+pub data Stamp { by: Text, at: Moment }
+
+pub type Stage = open | claimed(Stamp) | reported(Outcome, Stamp)
+
+// One test, of a pool or of a single sample.
+pub data Job { span: Span, is_repeat: Bool = false, stage: Stage = :open }
+
+pub fn Job.outcome(self) -> Outcome? {
+  if @stage is :reported(outcome, _) { outcome } else { none }
+}
+
+pub fn Job.holder(self) -> Text? {
+  if @stage is :claimed(stamp) { stamp.by } else { none }
+}
+
+// How much a test of `span` takes from each of its tubes.
+pub fn draw_ul(assay: Assay, span: Span) -> Microliters {
+  if span.is_pool() { assay.pooled_draw_ul } else { assay.individual_draw_ul }
+}
+
+pub fn can_be_pooled(assay: Assay, left_ul: Int) -> Bool {
+  left_ul >= assay.pooled_draw_ul + assay.individual_draw_ul
+}
+
+// A job's number is its position in `jobs`.
+pub type Batch {
+  pub readonly assay: Assay,
+  pub readonly tubes: List<Tube>,
+  pub readonly jobs: List<Job>,
+}
+
+// Starts with one job, for all of the tubes.
+pub fn Batch.new(assay: Assay, take tubes: List<Tube>) -> Batch {
+  require 1 <= tubes.size <= assay.dilution_limit
+  require tubes.all(tube => tube.volume_ul >= assay.individual_draw_ul)
+  require tubes.size == 1 or tubes.all(tube => can_be_pooled(assay, tube.volume_ul))
+
+  // With the emptiest tubes last, those that run too low to pool are always at the end of a span.
+  tubes.sort_by(tube => -tube.volume_ul)
+  span = Span { from: 0, to: tubes.size }
+  Batch { assay, tubes, jobs: [Job { span }] }
+}
+
+// A job's share is set aside as soon as the job exists.
+fn Batch.left_ul(self, position: Size) -> Int {
+  @tubes[position].volume_ul
+    - @jobs.sum(job => if job.span.has(position) { draw_ul(@assay, job.span) } else { 0 })
+}
+
+pub type Refusal = already_claimed | not_claimed | not_yours | already_reported
+
+pub fn Batch.hand_out(edit self, number: Size, stamp: Stamp) {
+  match @jobs[number].stage {
+    :open => @jobs[number].stage = :claimed(stamp)
+    :claimed(_) => fail Refusal.already_claimed
+    :reported(_, _) => fail Refusal.already_reported
+  }
+}
+
+fn Job.check_held_by(self, technician: Str) {
+  match @stage {
+    :open => fail Refusal.not_claimed
+    :claimed(stamp) => if stamp.by != technician { fail Refusal.not_yours }
+    :reported(_, _) => fail Refusal.already_reported
+  }
+}
+
+pub fn Batch.report(edit self, number: Size, outcome: Outcome, stamp: Stamp) {
+  @jobs[number].check_held_by(stamp.by)
+  @finish(number, outcome, stamp)
+}
+
+fn Batch.finish(edit self, number: Size, outcome: Outcome, stamp: Stamp) {
+  next = @follow_ups(@jobs[number], outcome)
+  @jobs[number].stage = :reported(outcome, stamp)
+  @jobs.append(next)
+}
+
+fn Batch.follow_ups(self, job: Job, outcome: Outcome) -> List<Job> {
+  if outcome == :negative { return [] }
+  if outcome == :unclear and not job.is_repeat and @has_enough_for(job.span) {
+    return [Job { span: job.span, is_repeat: true }]
+  }
+
+  if job.span.is_pool() { @split(job.span) } else { [] }
+}
+
+fn Batch.has_enough_for(self, span: Span) -> Bool {
+  if span.is_pool() {
+    @end_of_poolable(span) == span.to
+  } else {
+    @left_ul(span.from) >= @assay.individual_draw_ul
+  }
+}
+
+// Halves the tubes that can spare another draw for a pool, and tests each of the others alone.
+fn Batch.split(self, span: Span) -> List<Job> {
+  end = @end_of_poolable(span)
+  middle = span.from + (end - span.from) / 2
+  var parts = List<Job>()
+  if span.from < middle {
+    parts.push(Job { span: Span { from: span.from, to: middle } })
+  }
+
+  if middle < end { parts.push(Job { span: Span { from: middle, to: end } }) }
+  for position in end..span.to { parts.push(Job { span: alone(position) }) }
+  parts
+}
+
+fn Batch.end_of_poolable(self, span: Span) -> Size {
+  for position in span.from..span.to {
+    if not can_be_pooled(@assay, @left_ul(position)) { return position }
+  }
+
+  span.to
+}

@@ -1,0 +1,44 @@
+import ./bench { after, batch_of, stamp }
+
+// Lists the jobs that are left, each as its tubes' labels.
+fn jobs_after(volumes: [Microliters], outcomes: Str) -> Text {
+  batch = after(volumes, outcomes)
+  batch.jobs
+    .filter(job => job.outcome() is none)
+    .map(job => batch.tubes[job.span.from..job.span.to].map(tube => tube.label).join(""))
+    .join(" ")
+}
+
+test jobs_after {
+  [500, 500, 500, 500], ""    => "0123"
+  [500, 500, 500, 500], "-"   => ""
+  [500, 500, 500, 500], "+"   => "01 23"
+  [500, 500, 500, 500], "+-+" => "2 3"
+  [500, 500, 500], "+"        => "0 12"
+  [500], "+"                  => ""
+
+  // An unclear test is repeated once, and then a pool is split.
+  [500, 500, 500, 500], "?"   => "0123"
+  [500, 500, 500, 500], "??"  => "01 23"
+  [100], "?"                  => "0"
+  [500], "??"                 => ""
+
+  // A pool takes 10 µL from each tube, and 50 have to stay.
+  [70, 70, 70, 70], "+"       => "01 23"
+  [69, 69, 69, 69], "+"       => "0 1 2 3"
+  [69, 70, 70, 70, 70], "+"   => "12 34 0"
+  [70, 69], "?"               => "0 1"
+  [70, 70, 70, 70], "?+"      => "0 1 2 3"
+  [99], "?"                   => ""
+}
+
+test "a job is claimed once, and reported once, by whoever claimed it" {
+  var batch = batch_of([500, 500])
+  expect batch.report(0, :negative, stamp("tess")) fails :not_claimed
+  batch.hand_out(0, stamp("tess"))
+  expect batch.hand_out(0, stamp("tom")) fails :already_claimed
+  expect batch.report(0, :negative, stamp("tom")) fails :not_yours
+  batch.report(0, :positive, stamp("tess"))
+  expect batch.report(0, :negative, stamp("tess")) fails :already_reported
+  expect batch.hand_out(0, stamp("tom")) fails :already_reported
+}
