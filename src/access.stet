@@ -1,7 +1,11 @@
-// Who may do what. Handlers don't test the caller themselves.
+// Who may do what. The veterinarian's routes take an `http.Staff`, and the others ask here.
 import error
 import json
+import unicode
+import server/http { SignedIn }
+import server/private_rows { Private, Reader }
 import server/saved_state { Tx }
+import ./state { Animal, State }
 
 // A role's rank is the number that the accounts library keeps for it. Here a higher rank doesn't
 // include the lower ones.
@@ -18,13 +22,40 @@ pub fn role_at(rank: Int) -> Role {
   Role.all.first_where(role => role.rank == rank) else panic("only a Role's rank is ever saved")
 }
 
-pub type Action = manage
+fn check_role(rank: Int, needed: Role) {
+  claim succeeds == (rank == needed.rank)
 
-table may(role: Role, action: Action) -> Bool {
-  :veterinarian | :manage => true
-  _             | _       => false
+  if rank != needed.rank { fail error.forbidden(code: "not_allowed") }
 }
 
-pub fn permit_change(tx: Tx, action: Action) {
-  if not may(role_at(tx.role), action) { fail error.forbidden(code: "not_allowed") }
+// A rancher who is signed in. Only they can look inside their animals' rows.
+pub check Rancher { reader: Reader }
+
+pub fn rancher_for(caller: SignedIn<Text>) -> Rancher {
+  claim if succeeds { result.reader.owner == caller.id }
+
+  check_role(caller.role, :rancher)
+  Rancher { reader: private_rows.read_as(caller.id) }
+}
+
+pub fn rancher_of_change(tx: Tx) -> Rancher {
+  claim if succeeds { result.reader.owner == tx.user_id }
+
+  check_role(tx.role, :rancher)
+  Rancher { reader: private_rows.read_as(tx.user_id) }
+}
+
+pub fn Rancher.id(self) -> Str { @reader.owner }
+
+// Tags that differ only in case, or in spaces at their ends, name the same animal.
+pub fn Rancher.key(self, tag: Str) -> (Text, Text) { (@id(), unicode.name_key(tag)) }
+
+pub fn Rancher.read(self, stored: Private<Animal>) -> Animal? {
+  claim if result is not none { stored.owner == @reader.owner }
+
+  stored.read(@reader)
+}
+
+pub fn Rancher.animal(self, state: State, tag: Str) -> Animal? {
+  @read(try state.animals.get(@key(tag)))
 }

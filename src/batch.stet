@@ -1,5 +1,6 @@
 // A batch is some samples that were pooled together, and every test that has followed from that.
 // Only this module can add a job to one or change a job, so its rules hold for every route.
+import server/store
 import ./lab { Assay, Microliters }
 
 // A sample as the lab knows it, with nothing to say whose it is.
@@ -48,6 +49,9 @@ pub type Batch {
   pub readonly jobs: List<Job>,
 }
 
+pub Batch is store.Row
+pub Batch is Equal
+
 // Starts with one job, for all of the tubes.
 pub fn Batch.new(assay: Assay, take tubes: List<Tube>) -> Batch {
   require 1 <= tubes.size <= assay.dilution_limit
@@ -59,6 +63,8 @@ pub fn Batch.new(assay: Assay, take tubes: List<Tube>) -> Batch {
   span = Span { from: 0, to: tubes.size }
   Batch { assay, tubes, jobs: [Job { span }] }
 }
+
+pub fn Batch.is_finished(self) -> Bool { @jobs.all(job => job.outcome() is not none) }
 
 // A job's share is set aside as soon as the job exists.
 fn Batch.left_ul(self, position: Size) -> Int {

@@ -8,15 +8,21 @@ import server/auth
 import server/config
 import server/http
 import server/members
+import server/private_rows
 import server/saved_state
 import ./access { Role }
 import ./accounts
+import ./herd
 import ./people
 import ./setup
 import ./state { database }
 
+// An animal's row can only be read through these, whose claims say for whom.
+claim never uses private_rows.read_as except [access.rancher_for, access.rancher_of_change]
+
 fn add_routes(edit router: http.Router<Text>) {
   accounts.add_routes(edit router)
+  herd.add_routes(edit router)
   people.add_routes(edit router)
   setup.add_routes(edit router)
   router.health("/healthz", () => true)

@@ -1,15 +1,23 @@
 // Tests of the whole service. These find each route by themselves.
 import server/access_test { Customer }
 import server/request_search
-import server/scenarios
-import ./scenes { admit, log_in, settings_body, with_server }
+import server/scenarios { anonymous, as_user }
+import ./scenes { admit, log_in, register, settings_body, with_server }
 
 fn set_up_customer(name: Str) -> Customer {
   (joined, vet) = (admit(name, "rancher"), log_in("vet"))
   passwords = "password={name}+password&new_password={name}+new+password"
   owner = joined.with_login(joined.put("/me/password", passwords, :form))
   expect vet.put("/settings", settings_body(2)).status() == 200
-  Customer { people: [owner], staff: [vet], staff_only: ["/people/*", "/settings"] }
+  spare = as_user(name)
+    .with_login(anonymous().post("/login", "name={name}&password={name}+new+password", :form))
+  expect register(owner, "{name}-1 {name}-2 {name}-3").status() == 201
+  Customer {
+    people: [owner],
+    staff: [vet],
+    staff_only: ["/people/*", "/settings"],
+    leavers: [(spare, spare.new_request("POST", "/logout", ""))],
+  }
 }
 
 // This fails if one customer can see or change another's data.

@@ -39,3 +39,27 @@ pub fn settings_body(dilution_limit: Int, rate: F64 = 0.01, individual_ul: Int =
     .put("individual_draw_ul", individual_ul)
   json.object().put("expected_rate", rate).object("assay", assay).finish()
 }
+
+// Sets up a lab whose pools are as large as its dilution limit, and returns the veterinarian.
+pub fn open_lab(dilution_limit: Int) -> TestClient {
+  vet = log_in("vet")
+  expect vet.put("/settings", settings_body(dilution_limit)).status() == 200
+  vet
+}
+
+data NewSample is json.Json { tag: Text, volume_ul: Int }
+
+// The tags are separated by spaces.
+pub fn register(rancher: TestClient, tags: Str, volume_ul: Int = 500) -> Reply {
+  samples = tags.split(' ').map(tag => NewSample { tag, volume_ul })
+  rancher.post("/samples", json.object().put("samples", samples).finish())
+}
+
+pub fn statuses(rancher: TestClient) -> Text {
+  listed = rancher.get("/animals")
+  List
+    .filled_by(Size(listed.int_at("animals.size")), i => {
+      "{listed.text_at("animals.{i}.tag")}:{listed.text_at("animals.{i}.status")}"
+    })
+    .join(" ")
+}

@@ -1,19 +1,33 @@
 // The routes for the lab's settings.
-import server/http { Request, Response, SignedIn }
+import error
+import server/http { Request, Response, Staff }
 import server/verbs { Verbs }
-import ./access
-import ./lab { Settings }
-import ./state { database }
+import ./batch
+import ./lab { Assay, Settings }
+import ./pooling
+import ./state { State, database }
 
 pub fn add_routes(edit router: http.Router<Text>) {
   // allow(mass-assignment): The veterinarian is meant to set every field.
   router.write("PUT /settings", change)
 }
 
-fn change(caller: SignedIn<Text>, request: Request, settings: Settings) -> Response {
-  database.write(request, caller, (state, tx) => {
-    access.permit_change(tx, :manage)
+fn change(vet: Staff<Text>, request: Request, settings: Settings) -> Response {
+  database.write(request, vet, (state, tx) => {
+    if state.settings?.assay != settings.assay { check_assay_can_change(state, settings.assay) }
     state.settings = settings
+    pooling.fill_pools(edit state, edit tx)
     http.json_of(200, settings)
   })
+}
+
+// The samples that are under way were measured against the assay as it is.
+fn check_assay_can_change(state: State, assay: Assay) {
+  if state.batches.count_by(it => it.is_finished, false) > 0 {
+    fail error.conflict("the assay can't change until every job is reported", code: "lab_busy")
+  }
+
+  if not state.waiting.all().values().all(tube => batch.can_be_pooled(assay, tube.volume_ul)) {
+    fail error.conflict("a sample that's waiting is too small for that assay", code: "lab_busy")
+  }
 }

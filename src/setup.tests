@@ -1,5 +1,5 @@
 import server/scenarios { anonymous }
-import ./scenes { log_in, settings_body, sign_up, with_server }
+import ./scenes { admit, log_in, open_lab, register, settings_body, sign_up, statuses, with_server }
 
 with scenarios
 
@@ -23,5 +23,26 @@ test "settings that make no sense are refused" {
     ] {
       expect vet.put("/settings", body).status() == 400
     }
+  })
+}
+
+test "a new rate pools the samples that are waiting, and can be set while jobs are out" {
+  with_server(() => {
+    (vet, ann) = (open_lab(dilution_limit: 8), admit("ann", "rancher"))
+    _ = register(ann, "a b c")
+    expect vet.put("/settings", settings_body(8, rate: 0.2)).status() == 200
+    expect statuses(ann) == "a:testing b:testing c:waiting"
+    expect vet.put("/settings", settings_body(8, rate: 0.5)).status() == 200
+    expect statuses(ann) == "a:testing b:testing c:testing"
+  })
+}
+
+test "the assay can't change under samples that depend on it" {
+  with_server(() => {
+    (vet, ann) = (open_lab(dilution_limit: 8), admit("ann", "rancher"))
+    _ = register(ann, "a b c", volume_ul: 100)
+    expect vet.put("/settings", settings_body(8, individual_ul: 91)).status() == 409
+    expect vet.put("/settings", settings_body(3, individual_ul: 90)).status() == 200
+    expect vet.put("/settings", settings_body(2, individual_ul: 90)).status() == 409
   })
 }

@@ -1,10 +1,51 @@
 // The stored data, and the rules that every change to it has to follow.
+import unicode
+import server/private_rows { Private }
 import server/saved_state { Tx }
 import server/store
 import ./access
+import ./batch { Batch, Tube }
 import ./lab { Settings }
 
-pub type State { pub settings: Settings? = none }
+// What a rancher calls an animal, such as the number on its ear tag.
+pub type Tag = Text
+  where not unicode.trim(it).is_empty() and it.char_count() <= 64, "must have 1 to 64 characters"
+
+pub data Animal { tag: Tag, sample: Tube, earlier_samples: List<Tube> = [] }
+
+pub data AnimalIndexes { label: store.Index<Text> }
+
+pub AnimalIndexes is store.Indexes<(Text, Text), Private<Animal>> {
+  fn add_keys(edit self, _key: (Text, Text), stored: Private<Animal>) {
+    animal = stored.read_for_index(@label)
+    @label.add_unique(animal.sample.label)
+    for tube in animal.earlier_samples { @label.add_unique(tube.label) }
+  }
+}
+
+pub data BatchIndexes { label: store.Index<Text>, is_finished: store.Index<Bool> }
+
+pub BatchIndexes is store.Indexes<Text, Batch> {
+  fn add_keys(edit self, _id: Text, batch: Batch) {
+    // No tube is ever in two batches, which would each count on all of its volume.
+    for tube in batch.tubes { @label.add_unique(tube.label) }
+    @is_finished.add(batch.is_finished())
+  }
+}
+
+// A sample's tube is either waiting or in a batch. Only `animals` says whose it is.
+pub type State {
+  pub settings: Settings? = none,
+
+  // These are keyed by rancher and tag.
+  pub animals: store.Table<(Text, Text), Private<Animal>, store.InMemory, AnimalIndexes> =
+    store.Table(),
+
+  // The ids of these two put them in order, oldest first.
+  pub waiting: store.Table<Text, Tube> = store.Table(),
+  pub batches: store.Table<Text, Batch, store.InMemory, BatchIndexes> = store.Table(),
+}
+
 pub State is store.Tables
 
 pub const database = saved_state.Database<State>.new()
@@ -14,12 +55,33 @@ pub State is saved_state.Stored {
 
   // This runs after every change, whichever route made it. If a rule is broken, nothing is saved.
   fn rules(before: State, after: State, edit tx: Tx) {
-    State { settings } = after  // A new table won't compile until it's listed here.
+    // A new table won't compile until it's listed here.
+    State { settings, animals, waiting: _, batches } = after
     role = access.role_at(tx.role)
 
     tx.guard_rule(
       "only the veterinarian changes the settings",
       settings == before.settings or role == :veterinarian,
+    )
+
+    only_own_animals = animals.all_changes(before.animals, ((rancher, _), _, animal) => {
+      role == :rancher and rancher == tx.user_id and animal?.owner == rancher
+    })
+
+    tx.guard_rule("only its rancher saves an animal, and nobody removes one", only_own_animals)
+
+    labs_assay = batches.all_new_values(
+      before.batches,
+      batch => batch.assay,
+      assay => settings?.assay == assay,
+    )
+    tx.guard_rule("a new batch follows the lab's assay", labs_assay)
+
+    herd_size = animals.count_under(tx.user_id)
+    tx.guard_rule(
+      "a rancher has at most 100,000 animals",
+      herd_size <= 100_000,
+      message: "You have too many animals.",
     )
   }
 }

@@ -1,9 +1,9 @@
 // These tests break each rule in `State.rules` on purpose. The routes never do, so nothing else
 // would notice if a rule were weakened or removed.
 import ./access { Role }
-import ./lab { Assay }
+import ./lab
+import ./bench { assay, batch_of }
 
-const assay = Assay { dilution_limit: 2, pooled_draw_ul: 10, individual_draw_ul: 50 }
 const settings = Settings { expected_rate: 0.01, assay }
 
 // Returns whether the rules let this person make this edit.
@@ -18,4 +18,35 @@ test "only the veterinarian changes the settings" {
   role = each(Role.all)
   allowed = is_allowed(State {}, "ann", role, state => state.settings = settings)
   expect allowed == (role == :veterinarian)
+}
+
+fn add_animal(edit state: State, key_owner: Str, owner: Str, tag: Tag) {
+  animal = Animal { tag, sample: Tube { label: tag, volume_ul: 500 } }
+  state.animals.put((key_owner, tag), Private(owner, animal))
+}
+
+test "only its rancher saves an animal, and nobody removes one" {
+  var before = State {}
+  add_animal(edit before, "ann", "ann", "a")
+  expect is_allowed(before, "ann", :rancher, state => add_animal(edit state, "ann", "ann", "b"))
+  expect not is_allowed(before, "ann", :visitor, state => add_animal(edit state, "ann", "ann", "b"))
+  expect not is_allowed(before, "bo", :rancher, state => add_animal(edit state, "ann", "ann", "b"))
+  expect not is_allowed(before, "bo", :rancher, state => add_animal(edit state, "bo", "ann", "b"))
+  expect not is_allowed(before, "ann", :rancher, state => state.animals.remove(("ann", "a")))
+}
+
+test "a new batch follows the lab's assay" {
+  dilution_limit = each(2, 128)
+  before = State { settings: Settings { ..settings, assay: lab.Assay { ..assay, dilution_limit } } }
+  allowed = is_allowed(before, "ann", :rancher, state => state.batches.put("1", batch_of([500])))
+  expect allowed == (dilution_limit == 128)
+}
+
+test "a rancher has at most 100,000 animals" {
+  set_time_limit(120s)
+  var before = State {}
+  for i in 1..100_000 { add_animal(edit before, "ann", "ann", "{i}") }
+  expect is_allowed(before, "ann", :rancher, state => add_animal(edit state, "ann", "ann", "a"))
+  add_animal(edit before, "ann", "ann", "a")
+  expect not is_allowed(before, "ann", :rancher, state => add_animal(edit state, "ann", "ann", "b"))
 }

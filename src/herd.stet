@@ -1,0 +1,133 @@
+// The routes by which ranchers register samples and see their results.
+import error
+import json { Json }
+import server/http { Created, Reply, Request, Response, SignedIn }
+import server/private_rows { Private }
+import server/saved_state { Tx }
+import server/verbs { Verbs }
+import ./access { Rancher }
+import ./batch { Tube }
+import ./lab { Microliters }
+import ./pooling
+import ./state { Animal, State, Tag, database }
+import ./verdicts
+
+pub fn add_routes(edit router: http.Router<Text>) {
+  router.with(
+    http.Options { max_body: 512_000 },
+    group => group.write("POST /samples", add_samples),
+  )
+  router.read("GET /animals", list)
+  router.read("GET /animals/:tag*", show)
+}
+
+pub table Status | needs_new_sample: Bool {
+  waiting        | false
+  testing        | false
+  cleared        | false
+  carrier        | false
+  flagged        | true
+  inconclusive   | true
+}
+
+pub Status is Json
+
+fn status_of(state: State, sample: Tube) -> Status {
+  (_, batch) = state.batches.find(it => it.label, sample.label) else return :waiting
+  position = batch.tubes.find_where(tube => tube.label == sample.label)
+    else panic("the index found the batch by this label")
+
+  match verdicts.verdict(batch, position) {
+    :testing => :testing
+    :cleared => :cleared
+    :carrier => :carrier
+    :flagged => :flagged
+    :inconclusive => :inconclusive
+  }
+}
+
+data SampleView is Json { label: Text, volume_ul: Int, status: Status }
+
+// An animal's status is that of its latest sample.
+data AnimalView is Json {
+  tag: Text,
+  label: Text,
+  volume_ul: Int,
+  status: Status,
+  needs_new_sample: Bool,
+  earlier_samples: List<SampleView>,
+}
+
+fn view(state: State, animal: Animal) -> AnimalView {
+  status = status_of(state, animal.sample)
+  AnimalView {
+    tag: animal.tag,
+    label: animal.sample.label,
+    volume_ul: animal.sample.volume_ul,
+    status,
+    needs_new_sample: status.needs_new_sample,
+    earlier_samples: animal.earlier_samples.map(tube => {
+      SampleView { label: tube.label, volume_ul: tube.volume_ul, status: status_of(state, tube) }
+    }),
+  }
+}
+
+data Animals is Json { animals: List<AnimalView>, next: Text? = none }
+
+data NewSample is Json { tag: Tag, volume_ul: Microliters }
+type NewSampleList = List<NewSample> where 1 <= it.size <= 1_000
+data NewSamples is Json { samples: NewSampleList }
+
+// If one sample is refused, none is registered.
+fn add_samples(caller: SignedIn<Text>, request: Request, new: NewSamples) -> Response {
+  database.write(request, caller, (state, tx) => {
+    rancher = access.rancher_of_change(tx)
+    var animals = List<Animal>()
+    for index, sample in new.samples {
+      animals.push(add_sample(edit state, edit tx, rancher, sample) catch e {
+        fail error.with_field(e, "samples[{index}]")
+      })
+    }
+
+    pooling.fill_pools(edit state, edit tx)
+    Created(Animals { animals: animals.map(animal => view(state, animal)) }).respond()
+  })
+}
+
+fn add_sample(edit state: State, edit tx: Tx, rancher: Rancher, new: NewSample) -> Animal {
+  sample = Tube { label: pooling.new_label(state), volume_ul: new.volume_ul }
+  var animal = Animal { tag: new.tag, sample }
+  if rancher.animal(state, new.tag) is some(known) {
+    if not status_of(state, known.sample).needs_new_sample {
+      fail error.conflict("this animal doesn't need another sample", code: "already_sampled")
+    }
+
+    animal.earlier_samples = known.earlier_samples + [known.sample]
+  }
+
+  // A pool may have missed this animal's trait once, so it doesn't go into another.
+  pooling.receive(edit state, edit tx, sample, must_be_alone: not animal.earlier_samples.is_empty())
+  state.animals.put(rancher.key(new.tag), Private(tx.user_id, animal))
+  animal
+}
+
+data Wanted is http.Query { from: Text = "", status: Status? }
+
+fn list(caller: SignedIn<Text>, request: Request, wanted: Wanted) -> Animals {
+  database.read(request, state => {
+    rancher = access.rancher_for(caller)
+    page = state.animals.all()
+      .under(rancher.id()).page<AnimalView>(wanted.from, 200, (_, stored) => {
+        animal = view(state, try rancher.read(stored))
+        if wanted.status is none or wanted.status == animal.status { animal } else { none }
+      })
+
+    Animals { animals: page.items, next: page.next }
+  })
+}
+
+fn show(caller: SignedIn<Text>, request: Request, tag: http.WithSlashes) -> AnimalView {
+  database.read(request, state => {
+    view(state, error.found(access.rancher_for(caller).animal(state, tag.text)))
+  })
+}

@@ -1,0 +1,58 @@
+import server/scenarios
+import ./scenes { admit, open_lab, register, statuses, with_server }
+
+with scenarios
+
+test "samples wait until there are enough for a pool, whoever they come from" {
+  with_server(() => {
+    _ = open_lab(dilution_limit: 3)
+    (ann, bo) = (admit("ann", "rancher"), admit("bo", "rancher"))
+    expect register(ann, "a b").text_at("animals.1.status") == "waiting"
+    expect register(bo, "a c").status() == 201
+    expect statuses(ann) == "a:testing b:testing"
+    expect statuses(bo) == "a:testing c:waiting"
+    expect bo.get("/animals?status=waiting").text_at("animals.0.tag") == "c"
+    expect bo.get("/animals/b").status() == 404
+  })
+}
+
+test "a sample too small to pool is tested alone, and one too small to test is refused" {
+  with_server(() => {
+    _ = open_lab(dilution_limit: 8)
+    ann = admit("ann", "rancher")
+    expect register(ann, "a", volume_ul: 49).text_at("error") == "too_little"
+    for volume_ul in [50, 59, 60] { _ = register(ann, "{volume_ul}", volume_ul) }
+    expect statuses(ann) == "50:testing 59:testing 60:waiting"
+  })
+}
+
+test "an animal can't be registered twice, however its tag is typed" {
+  with_server(() => {
+    _ = open_lab(dilution_limit: 8)
+    ann = admit("ann", "rancher")
+    expect register(ann, "Ñu/7").status() == 201
+    expect ann.get("/animals/%C3%B1U%2F7").text_at("tag") == "Ñu/7"
+
+    refused = register(ann, each("new ñU/7", "new NEW"))
+    expect refused.status() == 409 and refused.text_at("field") == "samples[1]"
+    expect statuses(ann) == "Ñu/7:waiting"
+  })
+}
+
+test "registering takes a rancher, a lab that's set up, and a tag" {
+  with_server(() => {
+    ann = admit("ann", "rancher")
+    expect register(ann, "a").text_at("error") == "not_set_up"
+
+    for other in [
+      open_lab(dilution_limit: 8),
+      admit("tess", "technician"),
+      admit("vi", "visitor"),
+    ] {
+      expect register(other, "a").status() == 403
+      expect other.get("/animals").status() == 403
+    }
+
+    for tag in ["", "\u{a0}", "a".repeat(65)] { expect register(ann, tag).status() == 400 }
+  })
+}

@@ -1,0 +1,52 @@
+// How a sample gets from its rancher into a batch.
+import error
+import server/saved_state { Tx }
+import ./batch { Batch, Tube }
+import ./lab { Settings }
+import ./state { State }
+
+pub fn settings_of(state: State) -> Settings {
+  state.settings
+    else fail error.conflict("the veterinarian hasn't set up the lab yet", code: "not_set_up")
+}
+
+// Labels are written by hand, so they have no I, L, O or U.
+const label_characters = "0123456789ABCDEFGHJKMNPQRSTVWXYZ"
+
+// It's random so that no label is given out again after a restore from a backup.
+pub fn new_label(state: State) -> Text {
+  loop {
+    var label = ""
+    for _ in 0..10 { label.push(label_characters[Random.below(32)]) }
+    if state.animals.count_by(it => it.label, label) == 0 { return label }
+  }
+}
+
+// A tube waits for a pool, unless it has to be tested alone.
+pub fn receive(edit state: State, edit tx: Tx, take tube: Tube, must_be_alone: Bool) {
+  assay = settings_of(state).assay
+  if tube.volume_ul < assay.individual_draw_ul {
+    fail error.new(422, "a sample needs at least {assay.individual_draw_ul} µL", code: "too_little")
+  }
+
+  if must_be_alone or not batch.can_be_pooled(assay, tube.volume_ul) {
+    state.batches.insert(tx.new_id(), Batch(assay, [tube]))
+  } else {
+    state.waiting.insert(tx.new_id(), tube)
+  }
+}
+
+// Makes as many full pools as it can, oldest samples first.
+pub fn fill_pools(edit state: State, edit tx: Tx) {
+  size = settings_of(state).pool_size()
+  while state.waiting.size() >= size { pool_oldest(edit state, edit tx, size) }
+}
+
+fn pool_oldest(edit state: State, edit tx: Tx, count: Size) {
+  oldest = state.waiting.all().limit(count).to_list()
+  for (id, _) in oldest { state.waiting.remove(id) }
+  state.batches.insert(
+    tx.new_id(),
+    Batch(settings_of(state).assay, oldest.map(((_, tube)) => tube)),
+  )
+}
