@@ -22,10 +22,14 @@ pub fn role_at(rank: Int) -> Role {
   Role.all.first_where(role => role.rank == rank) else panic("only a Role's rank is ever saved")
 }
 
-fn check_role(rank: Int, needed: Role) {
+pub fn check_role(rank: Int, needed: Role) {
   claim succeeds == (rank == needed.rank)
 
   if rank != needed.rank { fail error.forbidden(code: "not_allowed") }
+}
+
+pub fn check_lab_staff(rank: Int) {
+  if rank != Role.veterinarian.rank { check_role(rank, :technician) }
 }
 
 // A rancher who is signed in. Only they can look inside their animals' rows.

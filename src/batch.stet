@@ -1,5 +1,6 @@
 // A batch is some samples that were pooled together, and every test that has followed from that.
 // Only this module can add a job to one or change a job, so its rules hold for every route.
+import json
 import server/store
 import ./lab { Assay, Microliters }
 
@@ -16,6 +17,7 @@ pub fn Span.has(self, position: Int) -> Bool { @from <= position < @to }
 pub fn alone(position: Size) -> Span { Span { from: position, to: position + 1 } }
 
 pub type Outcome = positive | negative | unclear
+pub Outcome is json.Json
 
 // Who did something, and when.
 pub data Stamp { by: Text, at: Moment }
@@ -33,9 +35,9 @@ pub fn Job.holder(self) -> Text? {
   if @stage is :claimed(stamp) { stamp.by } else { none }
 }
 
-// How much a test of `span` takes from each of its tubes.
-pub fn draw_ul(assay: Assay, span: Span) -> Microliters {
-  if span.is_pool() { assay.pooled_draw_ul } else { assay.individual_draw_ul }
+// How much a test of this span takes from each of its tubes.
+pub fn Span.draw_ul(self, assay: Assay) -> Microliters {
+  if @is_pool() { assay.pooled_draw_ul } else { assay.individual_draw_ul }
 }
 
 pub fn can_be_pooled(assay: Assay, left_ul: Int) -> Bool {
@@ -69,7 +71,7 @@ pub fn Batch.is_finished(self) -> Bool { @jobs.all(job => job.outcome() is not n
 // A job's share is set aside as soon as the job exists.
 fn Batch.left_ul(self, position: Size) -> Int {
   @tubes[position].volume_ul
-    - @jobs.sum(job => if job.span.has(position) { draw_ul(@assay, job.span) } else { 0 })
+    - @jobs.sum(job => if job.span.has(position) { job.span.draw_ul(@assay) } else { 0 })
 }
 
 pub type Refusal = already_claimed | not_claimed | not_yours | already_reported

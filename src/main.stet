@@ -13,6 +13,7 @@ import server/saved_state
 import ./access { Role }
 import ./accounts
 import ./herd
+import ./jobs
 import ./people
 import ./setup
 import ./state { database }
@@ -23,6 +24,7 @@ claim never uses private_rows.read_as except [access.rancher_for, access.rancher
 fn add_routes(edit router: http.Router<Text>) {
   accounts.add_routes(edit router)
   herd.add_routes(edit router)
+  jobs.add_routes(edit router)
   people.add_routes(edit router)
   setup.add_routes(edit router)
   router.health("/healthz", () => true)

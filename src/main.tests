@@ -2,7 +2,7 @@
 import server/access_test { Customer }
 import server/request_search
 import server/scenarios { anonymous, as_user }
-import ./scenes { admit, log_in, register, settings_body, with_server }
+import ./scenes { admit, log_in, register, run_jobs, settings_body, with_server }
 
 fn set_up_customer(name: Str) -> Customer {
   (joined, vet) = (admit(name, "rancher"), log_in("vet"))
@@ -12,10 +12,12 @@ fn set_up_customer(name: Str) -> Customer {
   spare = as_user(name)
     .with_login(anonymous().post("/login", "name={name}&password={name}+new+password", :form))
   expect register(owner, "{name}-1 {name}-2 {name}-3").status() == 201
+  technician = admit("lab-{name}", "technician")
+  run_jobs(technician, "positive")
   Customer {
     people: [owner],
-    staff: [vet],
-    staff_only: ["/people/*", "/settings"],
+    staff: [vet, technician],
+    staff_only: ["/jobs/*", "/people/*", "/settings"],
     leavers: [(spare, spare.new_request("POST", "/logout", ""))],
   }
 }

@@ -63,3 +63,22 @@ pub fn statuses(rancher: TestClient) -> Text {
     })
     .join(" ")
 }
+
+pub fn first_job(technician: TestClient) -> Text { technician.get("/jobs").text_at("jobs.0.id") }
+
+pub fn take_job(technician: TestClient, id: Str) -> Reply {
+  technician.post("/jobs/{id}/claim", "")
+}
+
+pub fn send_result(technician: TestClient, id: Str, outcome: Str) -> Reply {
+  technician.post("/jobs/{id}/result", json.object().put("outcome", outcome).finish())
+}
+
+// Gives each of these outcomes to the first job that's open by then.
+pub fn run_jobs(technician: TestClient, outcomes: Str) {
+  for outcome in outcomes.words() {
+    id = first_job(technician)
+    expect take_job(technician, id).status() == 200
+    expect send_result(technician, id, outcome).status() == 200
+  }
+}

@@ -3,8 +3,8 @@ import unicode
 import server/private_rows { Private }
 import server/saved_state { Tx }
 import server/store
-import ./access
-import ./batch { Batch, Tube }
+import ./access { Role }
+import ./batch { Batch, Stage, Tube }
 import ./lab { Settings }
 
 // What a rancher calls an animal, such as the number on its ear tag.
@@ -77,11 +77,40 @@ pub State is saved_state.Stored {
     )
     tx.guard_rule("a new batch follows the lab's assay", labs_assay)
 
+    only_in_order = batches.all_changes(before.batches, (_, old_batch, new_batch) => {
+      match (old_batch, new_batch) {
+        (some(earlier), some(later)) => is_next_state(earlier, later, tx.user_id, role)
+        (none, some(added)) => added.jobs.all(job => job.stage is :open)
+        (_, none) => false
+      }
+    })
+
+    tx.guard_rule("a job is claimed, then reported by its holder, and then kept", only_in_order)
+
     herd_size = animals.count_under(tx.user_id)
     tx.guard_rule(
       "a rancher has at most 100,000 animals",
       herd_size <= 100_000,
       message: "You have too many animals.",
     )
+  }
+}
+
+fn is_next_state(earlier: Batch, later: Batch, user_id: Str, role: Role) -> Bool {
+  if later.tubes != earlier.tubes or later.jobs.size < earlier.jobs.size { return false }
+  for number, job in earlier.jobs {
+    now = later.jobs[number]
+    if now.span != job.span { return false }
+    if now.stage != job.stage and not may_move(job.stage, now.stage, user_id, role) { return false }
+  }
+
+  later.jobs[earlier.jobs.size..].all(job => job.stage is :open)
+}
+
+fn may_move(from: Stage, to: Stage, user_id: Str, role: Role) -> Bool {
+  match (role, from, to) {
+    (:technician, :open, :claimed(held)) => held.by == user_id
+    (:technician, :claimed(held), :reported(_, _)) => held.by == user_id
+    else => false
   }
 }

@@ -1,0 +1,136 @@
+// The routes by which technicians take jobs and report their results.
+import error
+import json { Json }
+import server/http { Request, Response, SignedIn }
+import server/saved_state { Tx }
+import server/verbs { Verbs }
+import ./access
+import ./batch { Batch, Outcome, Refusal, Stamp }
+import ./state { State, database }
+
+pub fn add_routes(edit router: http.Router<Text>) {
+  router.read("GET /jobs", list)
+  router.read("GET /jobs/:id", show)
+  router.write("POST /jobs/:id/claim", claim_job)
+  router.write("POST /jobs/:id/result", report)
+}
+
+// Clients see this as one text.
+pub data JobId { batch: Text, number: Size }
+
+pub fn JobId.text(self) -> Text { "{@batch}-{@number}" }
+
+fn find(state: State, id: Str) -> (JobId, Batch)? {
+  (batch_id, digits) = id.cut_last('-')
+  number = try Size.of(try (try digits).to_int())
+  batch = try state.batches.get(batch_id)
+  if number < batch.jobs.size { (JobId { batch: batch_id, number }, batch) } else { none }
+}
+
+pub type Progress = open | claimed | reported
+
+// It has the tubes' labels, and nothing about their animals or ranchers.
+pub data JobView is Json {
+  id: Text,
+  samples: List<Text>,
+  draw_ul: Int,  // from each sample
+  is_repeat: Bool,
+  status: Progress,
+  outcome: Outcome?,
+  by: Text?,
+  at: Moment?,
+}
+
+pub fn view(id: JobId, batch: Batch) -> JobView {
+  job = batch.jobs[id.number]
+  (status, stamp): (Progress, Stamp?) = match job.stage {
+    :open => (:open, none)
+    :claimed(claimed) => (:claimed, claimed)
+    :reported(_, reported) => (:reported, reported)
+  }
+
+  JobView {
+    id: id.text(),
+    samples: batch.tubes[job.span.from..job.span.to].map(tube => tube.label),
+    draw_ul: job.span.draw_ul(batch.assay),
+    is_repeat: job.is_repeat,
+    status,
+    outcome: job.outcome(),
+    by: stamp?.by,
+    at: stamp?.at,
+  }
+}
+
+type Filter = open | claimed | mine
+data Wanted is http.Query { from: Text = "", status: Filter = :open }
+data Jobs is Json { jobs: List<JobView>, waiting_samples: Int, next: Text? }
+
+// A page has the jobs of up to 50 batches, oldest batch first.
+fn list(caller: SignedIn<Text>, request: Request, wanted: Wanted) -> Jobs {
+  access.check_lab_staff(caller.role)
+  database.read(request, state => {
+    unfinished = state.batches.all_with_key(it => it.is_finished, false)
+    page = unfinished.page<List<JobView>>(wanted.from, 50, (id, batch) => {
+      var jobs = List<JobView>()
+      for number, job in batch.jobs {
+        is_wanted = match wanted.status {
+          :open => job.stage is :open
+          :claimed => job.stage is :claimed(_)
+          :mine => job.holder() == caller.id
+        }
+
+        if is_wanted { jobs.push(view(JobId { batch: id, number }, batch)) }
+      }
+
+      if jobs.is_empty() { none } else { jobs }
+    })
+
+    Jobs {
+      jobs: page.items.flat_map(jobs => jobs),
+      waiting_samples: state.waiting.size(),
+      next: page.next,
+    }
+  })
+}
+
+fn show(caller: SignedIn<Text>, id: Str) -> JobView {
+  access.check_lab_staff(caller.role)
+  (job, batch) = error.found(find(database.state(), id))
+  view(job, batch)
+}
+
+fn claim_job(caller: SignedIn<Text>, request: Request, id: Str) -> Response {
+  database.write(request, caller, (state, tx) => {
+    access.check_role(tx.role, :technician)
+    change_job(edit state, id, (batch, number) => batch.hand_out(number, stamp_of(tx)))
+  })
+}
+
+data NewResult is Json { outcome: Outcome }
+
+fn report(caller: SignedIn<Text>, request: Request, id: Str, new: NewResult) -> Response {
+  database.write(request, caller, (state, tx) => {
+    access.check_role(tx.role, :technician)
+    change_job(edit state, id, (batch, number) => batch.report(number, new.outcome, stamp_of(tx)))
+  })
+}
+
+fn stamp_of(tx: Tx) -> Stamp { Stamp { by: tx.user_id, at: tx.now } }
+
+// Responds with the job as `change` leaves it.
+fn change_job(edit state: State, id: Str, change: fn(edit Batch, Size) fails Refusal) -> Response {
+  (job, found) = error.found(find(state, id))
+  var batch = found
+  change(edit batch, job.number) catch refusal { fail explain(refusal) }
+  state.batches.put(job.batch, batch)
+  http.json_of(200, view(job, batch))
+}
+
+fn explain(refusal: Refusal) -> error.Error {
+  match refusal {
+    :already_claimed => error.conflict("the job is already claimed", code: "already_claimed")
+    :not_claimed => error.conflict("nobody has claimed the job", code: "not_claimed")
+    :not_yours => error.forbidden("another technician has the job", code: "not_yours")
+    :already_reported => error.conflict("the job has a result", code: "already_reported")
+  }
+}
