@@ -92,6 +92,22 @@ fn Job.check_held_by(self, technician: Str) {
   }
 }
 
+// For a technician who hasn't drawn from the tubes, so the next one can use the same share.
+pub fn Batch.release(edit self, number: Size, technician: Str) {
+  @jobs[number].check_held_by(technician)
+  @jobs[number].stage = :open
+}
+
+// For a claim whose result will never come. Its share may have been drawn, so the job can't just be
+// opened again, and it counts as an unclear test.
+pub fn Batch.write_off(edit self, number: Size, stamp: Stamp) {
+  match @jobs[number].stage {
+    :open => fail Refusal.not_claimed
+    :claimed(_) => @finish(number, :unclear, stamp)
+    :reported(_, _) => fail Refusal.already_reported
+  }
+}
+
 pub fn Batch.report(edit self, number: Size, outcome: Outcome, stamp: Stamp) {
   @jobs[number].check_held_by(stamp.by)
   @finish(number, outcome, stamp)

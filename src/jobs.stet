@@ -1,11 +1,12 @@
 // The routes by which technicians take jobs and report their results.
 import error
 import json { Json }
-import server/http { Request, Response, SignedIn }
+import server/http { Request, Response, SignedIn, Staff }
 import server/saved_state { Tx }
 import server/verbs { Verbs }
 import ./access
 import ./batch { Batch, Outcome, Refusal, Stamp }
+import ./pooling
 import ./state { State, database }
 
 pub fn add_routes(edit router: http.Router<Text>) {
@@ -13,6 +14,9 @@ pub fn add_routes(edit router: http.Router<Text>) {
   router.read("GET /jobs/:id", show)
   router.write("POST /jobs/:id/claim", claim_job)
   router.write("POST /jobs/:id/result", report)
+  router.write("POST /jobs/:id/release", release)
+  router.write("POST /jobs/:id/write-off", write_off)
+  router.write("POST /pools", pool_waiting)
 }
 
 // Clients see this as one text.
@@ -112,6 +116,31 @@ fn report(caller: SignedIn<Text>, request: Request, id: Str, new: NewResult) -> 
   database.write(request, caller, (state, tx) => {
     access.check_role(tx.role, :technician)
     change_job(edit state, id, (batch, number) => batch.report(number, new.outcome, stamp_of(tx)))
+  })
+}
+
+fn release(caller: SignedIn<Text>, request: Request, id: Str) -> Response {
+  database.write(request, caller, (state, tx) => {
+    access.check_role(tx.role, :technician)
+    change_job(edit state, id, (batch, number) => batch.release(number, tx.user_id))
+  })
+}
+
+fn write_off(vet: Staff<Text>, request: Request, id: Str) -> Response {
+  database.write(request, vet, (state, tx) => {
+    change_job(edit state, id, (batch, number) => batch.write_off(number, stamp_of(tx)))
+  })
+}
+
+data Pooled is Json { samples: Int }
+
+// The lab decides when to stop waiting for a pool to fill.
+fn pool_waiting(caller: SignedIn<Text>, request: Request) -> Response {
+  database.write(request, caller, (state, tx) => {
+    access.check_lab_staff(tx.role)
+    samples = state.waiting.size()
+    if samples > 0 { pooling.pool_oldest(edit state, edit tx, samples) }
+    http.json_of(200, Pooled { samples })
   })
 }
 

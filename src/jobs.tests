@@ -79,3 +79,60 @@ test "when three technicians claim a job at once, one gets it" {
     expect replies.sorted() == [200, 409, 409]
   })
 }
+
+test "the lab can pool the samples that don't fill a pool" {
+  with_server(() => {
+    (vet, ann, tess) =
+      (open_lab(dilution_limit: 8), admit("ann", "rancher"), admit("tess", "technician"))
+    _ = register(ann, "a b c")
+    expect tess.get("/jobs").int_at("waiting_samples") == 3
+    expect ann.post("/pools", "").status() == 403
+    expect tess.post("/pools", "").int_at("samples") == 3
+    expect vet.post("/pools", "").int_at("samples") == 0
+    run_jobs(tess, "negative")
+    expect statuses(ann) == "a:cleared b:cleared c:cleared"
+    expect vet.put("/settings", scenes.settings_body(2)).status() == 200
+  })
+}
+
+test "a released job uses none of its samples, and one that's written off does" {
+  with_server(() => {
+    (vet, ann) = (open_lab(dilution_limit: 2), admit("ann", "rancher"))
+    (tess, tom) = (admit("tess", "technician"), admit("tom", "technician"))
+    _ = register(ann, "a b", volume_ul: 60)
+    id = first_job(tess)
+    expect vet.post("/jobs/{id}/write-off", "").text_at("error") == "not_claimed"
+
+    _ = take_job(tess, id)
+    expect tom.post("/jobs/{id}/release", "").status() == 403
+    expect tess.post("/jobs/{id}/release", "").text_at("status") == "open"
+
+    expect take_job(tom, id).status() == 200
+    expect tess.post("/jobs/{id}/write-off", "").status() == 403
+    expect vet.post("/jobs/{id}/write-off", "").text_at("outcome") == "unclear"
+    expect send_result(tom, id, "negative").status() == 409
+
+    // Just enough is left to test each alone.
+    left = tess.get("/jobs")
+    expect left.int_at("jobs.size") == 2 and left.int_at("jobs.0.samples.size") == 1
+  })
+}
+
+test "when a result and a write-off cross, just one of them counts" {
+  with_server(() => {
+    (vet, ann, tess) =
+      (open_lab(dilution_limit: 1), admit("ann", "rancher"), admit("tess", "technician"))
+    _ = register(ann, "a", volume_ul: 50)
+    id = first_job(tess)
+    _ = take_job(tess, id)
+    (reported, written_off) = simulate(only: [], () => {
+      tasks.all(
+        () => send_result(tess, id, "positive").status(),
+        () => vet.post("/jobs/{id}/write-off", "").status(),
+      )
+    })
+
+    expect (reported, written_off) is (200, 409) | (409, 200)
+    expect statuses(ann) == if reported == 200 { "a:carrier" } else { "a:inconclusive" }
+  })
+}

@@ -17,7 +17,7 @@ fn set_up_customer(name: Str) -> Customer {
   Customer {
     people: [owner],
     staff: [vet, technician],
-    staff_only: ["/jobs/*", "/people/*", "/settings"],
+    staff_only: ["/jobs/*", "/people/*", "/pools", "/settings"],
     leavers: [(spare, spare.new_request("POST", "/logout", ""))],
   }
 }

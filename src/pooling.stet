@@ -42,7 +42,7 @@ pub fn fill_pools(edit state: State, edit tx: Tx) {
   while state.waiting.size() >= size { pool_oldest(edit state, edit tx, size) }
 }
 
-fn pool_oldest(edit state: State, edit tx: Tx, count: Size) {
+pub fn pool_oldest(edit state: State, edit tx: Tx, count: Size) {
   oldest = state.waiting.all().limit(count).to_list()
   for (id, _) in oldest { state.waiting.remove(id) }
   state.batches.insert(

@@ -110,7 +110,8 @@ fn is_next_state(earlier: Batch, later: Batch, user_id: Str, role: Role) -> Bool
 fn may_move(from: Stage, to: Stage, user_id: Str, role: Role) -> Bool {
   match (role, from, to) {
     (:technician, :open, :claimed(held)) => held.by == user_id
-    (:technician, :claimed(held), :reported(_, _)) => held.by == user_id
+    (:technician, :claimed(held), :open | :reported(_, _)) => held.by == user_id
+    (:veterinarian, :claimed(_), :reported(:unclear, _)) => true
     else => false
   }
 }

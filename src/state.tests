@@ -55,6 +55,9 @@ test "a job is claimed, then reported by its holder, and then kept" {
   expect may_replace(open, claimed, "tess") and may_replace(claimed, reported, "tess")
   expect not may_replace(open, claimed, "tom") and not may_replace(open, claimed, "tess", :rancher)
   expect not may_replace(claimed, reported, "tom") and not may_replace(open, reported, "tess")
+  expect may_replace(claimed, open, "tess") and not may_replace(claimed, open, "tom")
+  expect may_replace(claimed, after([500, 500], "?"), "vet", :veterinarian)
+  expect not may_replace(claimed, reported, "vet", :veterinarian)
   expect not may_replace(reported, open, "tess")
   expect not may_replace(after([500], "+"), after([500], "-"), "tess")
   expect not may_replace(open, batch_of([600, 500]), "tess")
