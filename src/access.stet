@@ -2,7 +2,7 @@
 import error
 import json
 import unicode
-import server/http { SignedIn }
+import server/http { SignedIn, Staff }
 import server/private_rows { Private, Reader }
 import server/saved_state { Tx }
 import ./state { Animal, State }
@@ -28,11 +28,15 @@ pub fn check_role(rank: Int, needed: Role) {
   if rank != needed.rank { fail error.forbidden(code: "not_allowed") }
 }
 
+pub fn check_admitted(rank: Int) {
+  if rank != Role.rancher.rank { check_lab_staff(rank) }
+}
+
 pub fn check_lab_staff(rank: Int) {
   if rank != Role.veterinarian.rank { check_role(rank, :technician) }
 }
 
-// A rancher who is signed in. Only they can look inside their animals' rows.
+// A rancher who is signed in. They can look inside their own animals' rows, and no others.
 pub check Rancher { reader: Reader }
 
 pub fn rancher_for(caller: SignedIn<Text>) -> Rancher {
@@ -62,4 +66,11 @@ pub fn Rancher.read(self, stored: Private<Animal>) -> Animal? {
 
 pub fn Rancher.animal(self, state: State, tag: Str) -> Animal? {
   @read(try state.animals.get(@key(tag)))
+}
+
+pub fn read_as_vet(vet: Staff<Text>, stored: Private<Animal>) -> Animal {
+  claim if succeeds { vet.role == Role.veterinarian.rank }
+
+  check_role(vet.role, :veterinarian)
+  stored.read(private_rows.read_as(stored.owner)) else panic("that's the row's own owner")
 }

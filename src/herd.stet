@@ -32,7 +32,7 @@ pub table Status | needs_new_sample: Bool {
 
 pub Status is Json
 
-fn status_of(state: State, sample: Tube) -> Status {
+pub fn status_of(state: State, sample: Tube) -> Status {
   (_, batch) = state.batches.find(it => it.label, sample.label) else return :waiting
   position = batch.tubes.find_where(tube => tube.label == sample.label)
     else panic("the index found the batch by this label")

@@ -14,17 +14,23 @@ import ./access { Role }
 import ./accounts
 import ./herd
 import ./jobs
+import ./oversight
 import ./people
 import ./setup
 import ./state { database }
 
 // An animal's row can only be read through these, whose claims say for whom.
-claim never uses private_rows.read_as except [access.rancher_for, access.rancher_of_change]
+claim never uses private_rows.read_as except [
+  access.rancher_for,
+  access.rancher_of_change,
+  access.read_as_vet,
+]
 
 fn add_routes(edit router: http.Router<Text>) {
   accounts.add_routes(edit router)
   herd.add_routes(edit router)
   jobs.add_routes(edit router)
+  oversight.add_routes(edit router)
   people.add_routes(edit router)
   setup.add_routes(edit router)
   router.health("/healthz", () => true)

@@ -11,13 +11,13 @@ fn set_up_customer(name: Str) -> Customer {
   expect vet.put("/settings", settings_body(2)).status() == 200
   spare = as_user(name)
     .with_login(anonymous().post("/login", "name={name}&password={name}+new+password", :form))
-  expect register(owner, "{name}-1 {name}-2 {name}-3").status() == 201
+  expect register(owner, "{name}-1 {name}-2 {name}-3 {name}-4 {name}-5").status() == 201
   technician = admit("lab-{name}", "technician")
-  run_jobs(technician, "positive")
+  run_jobs(technician, "positive negative negative")
   Customer {
     people: [owner],
     staff: [vet, technician],
-    staff_only: ["/jobs/*", "/people/*", "/pools", "/settings"],
+    staff_only: ["/inconsistencies", "/jobs/*", "/people/*", "/pools", "PUT /settings", "/summary"],
     leavers: [(spare, spare.new_request("POST", "/logout", ""))],
   }
 }

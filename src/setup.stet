@@ -1,15 +1,34 @@
 // The routes for the lab's settings.
 import error
-import server/http { Request, Response, Staff }
+import json { Json }
+import server/http { Request, Response, SignedIn, Staff }
 import server/verbs { Verbs }
+import ./access
 import ./batch
-import ./lab { Assay, Settings }
+import ./lab { Assay, Rate, Settings }
 import ./pooling
 import ./state { State, database }
 
 pub fn add_routes(edit router: http.Router<Text>) {
+  router.read("GET /settings", show)
+
   // allow(mass-assignment): The veterinarian is meant to set every field.
   router.write("PUT /settings", change)
+}
+
+data SettingsView is Json { expected_rate: Rate, assay: Assay, pool_size: Int }
+
+fn view(settings: Settings) -> SettingsView {
+  SettingsView {
+    expected_rate: settings.expected_rate,
+    assay: settings.assay,
+    pool_size: settings.pool_size(),
+  }
+}
+
+fn show(caller: SignedIn<Text>) -> SettingsView {
+  access.check_admitted(caller.role)
+  view(pooling.settings_of(database.state()))
 }
 
 fn change(vet: Staff<Text>, request: Request, settings: Settings) -> Response {
@@ -17,7 +36,7 @@ fn change(vet: Staff<Text>, request: Request, settings: Settings) -> Response {
     if state.settings?.assay != settings.assay { check_assay_can_change(state, settings.assay) }
     state.settings = settings
     pooling.fill_pools(edit state, edit tx)
-    http.json_of(200, settings)
+    http.json_of(200, view(settings))
   })
 }
 

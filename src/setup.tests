@@ -46,3 +46,11 @@ test "the assay can't change under samples that depend on it" {
     expect vet.put("/settings", settings_body(2, individual_ul: 90)).status() == 409
   })
 }
+
+test "everyone who has been admitted can see the settings, and the pool size that they give" {
+  with_server(() => {
+    expect log_in("vet").put("/settings", settings_body(20, rate: 0.05)).int_at("pool_size") == 8
+    expect admit("ann", each("rancher", "technician")).get("/settings").int_at("pool_size") == 8
+    expect sign_up("vi").get("/settings").status() == 403
+  })
+}

@@ -6,6 +6,7 @@ import server/store
 import ./access { Role }
 import ./batch { Batch, Stage, Tube }
 import ./lab { Settings }
+import ./verdicts
 
 // What a rancher calls an animal, such as the number on its ear tag.
 pub type Tag = Text
@@ -23,13 +24,18 @@ pub AnimalIndexes is store.Indexes<(Text, Text), Private<Animal>> {
   }
 }
 
-pub data BatchIndexes { label: store.Index<Text>, is_finished: store.Index<Bool> }
+pub data BatchIndexes {
+  label: store.Index<Text>,
+  is_finished: store.Index<Bool>,
+  has_flag: store.Index<Bool>,
+}
 
 pub BatchIndexes is store.Indexes<Text, Batch> {
   fn add_keys(edit self, _id: Text, batch: Batch) {
     // No tube is ever in two batches, which would each count on all of its volume.
     for tube in batch.tubes { @label.add_unique(tube.label) }
     @is_finished.add(batch.is_finished())
+    @has_flag.add(batch.jobs.any(job => verdicts.is_flagged(batch, job)))
   }
 }
 

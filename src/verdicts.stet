@@ -6,7 +6,7 @@ import ./batch { Batch, Job, Span }
 pub type Verdict = testing | cleared | carrier | flagged | inconclusive
 pub Verdict is json.Json
 
-fn is_part(part: Span, whole: Span) -> Bool {
+pub fn is_part(part: Span, whole: Span) -> Bool {
   whole.from <= part.from and part.to <= whole.to and part != whole
 }
 

@@ -1,0 +1,66 @@
+import server/scenarios { TestClient }
+import ./scenes { admit, open_lab, register, run_jobs, with_server }
+
+with scenarios
+
+test "the veterinarian sees a flagged pool, its parts, and whose animals are in it" {
+  with_server(() => {
+    (vet, tess) = (open_lab(dilution_limit: 4), admit("tess", "technician"))
+    (ann, bo) = (admit("ann", "rancher"), admit("bo", "rancher"))
+    _ = register(ann, "a b c")
+    _ = register(bo, "d")
+    run_jobs(tess, "positive negative positive negative")
+    expect vet.get("/inconsistencies").int_at("inconsistencies.size") == 0
+
+    (last, kind) =
+      each(("negative", "all_parts_negative"), ("unclear unclear", "some_parts_unclear"))
+    run_jobs(tess, last)
+    _ = register(bo, "d")
+    listed = vet.get("/inconsistencies")
+    expect listed.int_at("inconsistencies.size") == 1
+    expect listed.text_at("inconsistencies.0.kind") == kind
+    expect listed.int_at("inconsistencies.0.pool.samples.size") == 2
+    expect listed.int_at("inconsistencies.0.parts.size") == 1 + last.words().count()
+
+    animals = [0, 1].map(i => {
+      ["rancher", "tag", "status"]
+        .map(field => listed.text_at("inconsistencies.0.animals.{i}.{field}"))
+        .join(" ")
+    })
+
+    expect animals == ["ann c flagged", "bo d testing"]
+
+    for other in [ann, tess] {
+      expect other.get("/inconsistencies").status() == 403 and other.get("/summary").status() == 403
+    }
+  })
+}
+
+fn run_and_saved(vet: TestClient) -> (Int, Int) {
+  summary = vet.get("/summary")
+  (summary.int_at("tests_run"), summary.int_at("tests_saved"))
+}
+
+test "tests saved are the answers of finished batches, less their tests" {
+  with_server(() => {
+    (vet, tess) = (open_lab(dilution_limit: 8), admit("tess", "technician"))
+    ann = admit("ann", "rancher")
+    _ = register(ann, "a b c d e f g h")
+    run_jobs(tess, "negative")
+    expect run_and_saved(vet) == (1, 7)
+
+    _ = register(ann, "i j k l m n o p")
+    run_jobs(tess, "positive negative positive negative positive negative")
+    expect run_and_saved(vet) == (7, 7)
+    run_jobs(tess, "positive")
+    expect run_and_saved(vet) == (8, 8)
+
+    // A flagged pool gives no answers, so its tests are a loss.
+    _ = register(ann, "q r s t u v w x y")
+    run_jobs(tess, "positive negative negative")
+    expect run_and_saved(vet) == (11, 5)
+    expect vet.get("/summary").int_at("flagged_pools") == 1
+    expect vet.get("/summary").json_at("samples")
+      == json.encode(Counts { waiting: 1, cleared: 15, carrier: 1, flagged: 8 })
+  })
+}
