@@ -50,6 +50,46 @@ pub type Batch {
   pub readonly tubes: List<Tube>,
   pub readonly jobs: List<Job>,
 }
+  claim every job in @jobs { job.span.to <= @tubes.size }
+
+  // No pool is larger than the dilution limit.
+  claim every job in @jobs { job.span.to - job.span.from <= @assay.dilution_limit }
+
+  // Pooling always leaves enough of each sample for one individual test.
+  // allow(slow-guard): A batch has at most 128 tubes, and four jobs for each.
+  claim every position, tube in @tubes {
+    @assay.individual_draw_ul + @assay.pooled_draw_ul * pool_count(@jobs, position)
+      <= tube.volume_ul
+  }
+
+  // No job asks for more than is left in a tube.
+  // allow(slow-guard): A batch has at most 128 tubes, and four jobs for each.
+  claim every position, tube in @tubes {
+    @assay.individual_draw_ul * individual_count(@jobs, position)
+        + @assay.pooled_draw_ul * pool_count(@jobs, position)
+      <= tube.volume_ul
+  }
+
+  // A sample is in one unfinished job at a time, and each of its jobs is part of the one before.
+  // allow(slow-guard): A batch has at most 128 tubes, and four jobs for each.
+  claim every later in 0..@jobs.size {
+    every earlier in 0..later { may_follow(@jobs[earlier], @jobs[later].span) }
+  }
+
+// Only claims call these three, so that a slip in the code can't change them too.
+fn pool_count(jobs: [Job], position: Int) -> Int {
+  jobs.count(job => job.span.from <= position < job.span.to and job.span.to - job.span.from > 1)
+}
+
+fn individual_count(jobs: [Job], position: Int) -> Int {
+  jobs.count(job => job.span.from == position and job.span.to - 1 == position)
+}
+
+fn may_follow(earlier: Job, span: Span) -> Bool {
+  is_apart = span.to <= earlier.span.from or earlier.span.to <= span.from
+  is_within = earlier.span.from <= span.from and span.to <= earlier.span.to
+  is_apart or (is_within and earlier.stage is :reported(:positive | :unclear, _))
+}
 
 pub Batch is store.Row
 pub Batch is Equal
@@ -68,10 +108,22 @@ pub fn Batch.new(assay: Assay, take tubes: List<Tube>) -> Batch {
 
 pub fn Batch.is_finished(self) -> Bool { @jobs.all(job => job.outcome() is not none) }
 
+spec fn Batch.unspent_ul(self, position: Int) -> Int {
+  @tubes[position].volume_ul
+    - @assay.pooled_draw_ul * pool_count(@jobs, position)
+    - @assay.individual_draw_ul * individual_count(@jobs, position)
+}
+
 // A job's share is set aside as soon as the job exists.
 fn Batch.left_ul(self, position: Size) -> Int {
-  @tubes[position].volume_ul
-    - @jobs.sum(job => if job.span.has(position) { job.span.draw_ul(@assay) } else { 0 })
+  claim result == @unspent_ul(position)
+
+  var left: Int = @tubes[position].volume_ul
+  for job in @jobs {
+    if job.span.has(position) { left -= job.span.draw_ul(@assay) }
+  }
+
+  left
 }
 
 pub type Refusal = already_claimed | not_claimed | not_yours | already_reported
@@ -114,21 +166,21 @@ pub fn Batch.report(edit self, number: Size, outcome: Outcome, stamp: Stamp) {
 }
 
 fn Batch.finish(edit self, number: Size, outcome: Outcome, stamp: Stamp) {
-  next = @follow_ups(@jobs[number], outcome)
+  proved require number < @jobs.size and @jobs[number].outcome() is none
+
+  Job { span, is_repeat, .. } = @jobs[number]
   @jobs[number].stage = :reported(outcome, stamp)
-  @jobs.append(next)
-}
-
-fn Batch.follow_ups(self, job: Job, outcome: Outcome) -> List<Job> {
-  if outcome == :negative { return [] }
-  if outcome == :unclear and not job.is_repeat and @has_enough_for(job.span) {
-    return [Job { span: job.span, is_repeat: true }]
+  if outcome == :negative { return }
+  if outcome == :unclear and not is_repeat and @has_enough_for(span) {
+    @add(span, is_repeat: true)
+  } else if span.is_pool() {
+    @split(span)
   }
-
-  if job.span.is_pool() { @split(job.span) } else { [] }
 }
 
 fn Batch.has_enough_for(self, span: Span) -> Bool {
+  proved require span.to <= @tubes.size
+
   if span.is_pool() {
     @end_of_poolable(span) == span.to
   } else {
@@ -137,20 +189,41 @@ fn Batch.has_enough_for(self, span: Span) -> Bool {
 }
 
 // Halves the tubes that can spare another draw for a pool, and tests each of the others alone.
-fn Batch.split(self, span: Span) -> List<Job> {
+fn Batch.split(edit self, span: Span) {
+  proved require span.to <= @tubes.size and span.size() <= @assay.dilution_limit
+  proved require every job in @jobs { may_follow(job, span) }
+  proved require span.is_pool()
+
   end = @end_of_poolable(span)
   middle = span.from + (end - span.from) / 2
-  var parts = List<Job>()
-  if span.from < middle {
-    parts.push(Job { span: Span { from: span.from, to: middle } })
+  if span.from < middle { @add(Span { from: span.from, to: middle }) }
+  if middle < end { @add(Span { from: middle, to: end }) }
+  for position in end..span.to {
+    invariant @tubes == old @tubes and @assay == old @assay
+    invariant every job in @jobs { job.span.to <= position or (may_follow(job, span)) }
+
+    @add(alone(position))
+  }
+}
+
+fn Batch.add(edit self, span: Span, is_repeat: Bool = false) {
+  proved require span.to <= @tubes.size and span.size() <= @assay.dilution_limit
+  proved require every job in @jobs { may_follow(job, span) }
+  proved require every position in span.from..span.to {
+    @unspent_ul(position)
+      >= @assay.individual_draw_ul + if span.is_pool() { @assay.pooled_draw_ul } else { 0 }
   }
 
-  if middle < end { parts.push(Job { span: Span { from: middle, to: end } }) }
-  for position in end..span.to { parts.push(Job { span: alone(position) }) }
-  parts
+  @jobs.push(Job { span, is_repeat })
 }
 
 fn Batch.end_of_poolable(self, span: Span) -> Size {
+  proved require span.to <= @tubes.size
+  claim span.from <= result <= span.to
+  claim every position in span.from..result {
+    @unspent_ul(position) >= @assay.pooled_draw_ul + @assay.individual_draw_ul
+  }
+
   for position in span.from..span.to {
     if not can_be_pooled(@assay, @left_ul(position)) { return position }
   }

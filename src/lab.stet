@@ -37,6 +37,7 @@ pub fn Settings.pool_size(self) -> PoolSize {
 }
 
 // How many tests follow that of a pool, on average, when every positive pool is halved.
+// allow(deep-input): It halves a size of at most 128.
 fn expected_follow_ups(size: PoolSize, rate: F64) -> F64 {
   claim terminates
 
