@@ -19,11 +19,30 @@ fn is_unexplained(batch: Batch, pool: Job) -> Bool {
 
 // It's flagged once there's no test left that could explain it.
 pub fn is_flagged(batch: Batch, pool: Job) -> Bool {
+  claim result == is_contradicted(batch, pool)
+
   is_unexplained(batch, pool)
     and not batch.jobs.any(job => is_part(job.span, pool.span) and job.outcome() is none)
 }
 
 pub fn verdict(batch: Batch, position: Size) -> Verdict {
+  // An animal is named a carrier when its own sample has tested positive, and only then.
+  claim (result == :carrier) == any job in batch.jobs {
+    job.span.from == position and job.span.to == position + 1 and is_positive(job)
+  }
+
+  // A positive pool whose parts all test negative is flagged.
+  claim (result == :flagged)
+    == any pool in batch.jobs { includes(pool, position) and is_contradicted(batch, pool) }
+
+  // An animal is cleared by a negative test, once each positive test of it is put down to others.
+  claim (result == :cleared) == is_ruled_out(batch, position)
+
+  // A sample is only said to be in testing while the lab has a job to do.
+  claim if result == :testing {
+    any job in batch.jobs { job.stage is not :reported(_, _) }
+  }
+
   tests = batch.jobs.filter(job => job.span.has(position))
   if tests.any(job => not job.span.is_pool() and job.outcome() == :positive) { return :carrier }
   if tests.any(job => is_flagged(batch, job)) { return :flagged }
@@ -31,4 +50,32 @@ pub fn verdict(batch: Batch, position: Size) -> Verdict {
   // A negative part has to wait for the other parts, since their pool may yet be flagged.
   if tests.any(job => job.outcome() is none or is_unexplained(batch, job)) { return :testing }
   if tests.any(job => job.outcome() == :negative) { :cleared } else { :inconclusive }
+}
+
+// ## Terms for the claims, which share no code with what they check
+
+spec fn includes(job: Job, position: Int) -> Bool { job.span.from <= position < job.span.to }
+spec fn is_positive(job: Job) -> Bool { job.stage is :reported(:positive, _) }
+
+spec fn is_inside(part: Job, pool: Job) -> Bool {
+  pool.span.from <= part.span.from
+    and part.span.to <= pool.span.to
+    and part.span.to - part.span.from < pool.span.to - pool.span.from
+}
+
+spec fn is_contradicted(batch: Batch, pool: Job) -> Bool {
+  is_positive(pool) and pool.span.to - pool.span.from > 1 and every part in batch.jobs {
+    if is_inside(part, pool) { part.stage is :reported(:negative | :unclear, _) }
+  }
+}
+
+spec fn is_ruled_out(batch: Batch, position: Int) -> Bool {
+  (any job in batch.jobs {
+    includes(job, position) and job.stage is :reported(:negative, _)
+  })
+    and every pool in batch.jobs {
+      if includes(pool, position) and is_positive(pool) {
+        any part in batch.jobs { is_inside(part, pool) and is_positive(part) }
+      }
+    }
 }
