@@ -76,6 +76,24 @@ pub type Batch {
     every earlier in 0..later { may_follow(@jobs[earlier], @jobs[later].span) }
   }
 
+// No result has changed since `earlier`, and new jobs have only come from unfinished ones. Each
+// public method that edits a batch claims this, which is what makes a verdict final.
+pub spec fn Batch.continues(self, earlier: Batch) -> Bool {
+  @jobs.size >= earlier.jobs.size and every number, job in @jobs {
+    if number < earlier.jobs.size {
+      job.span == earlier.jobs[number].span
+        and (earlier.jobs[number].stage is not :reported(_, _)
+          or job.stage == earlier.jobs[number].stage)
+    } else {
+      any source in earlier.jobs {
+        source.stage is not :reported(_, _)
+          and source.span.from <= job.span.from
+          and job.span.to <= source.span.to
+      }
+    }
+  }
+}
+
 // Only claims call these three, so that a slip in the code can't change them too.
 fn pool_count(jobs: [Job], position: Int) -> Int {
   jobs.count(job => job.span.from <= position < job.span.to and job.span.to - job.span.from > 1)
@@ -88,7 +106,11 @@ fn individual_count(jobs: [Job], position: Int) -> Int {
 fn may_follow(earlier: Job, span: Span) -> Bool {
   is_apart = span.to <= earlier.span.from or earlier.span.to <= span.from
   is_within = earlier.span.from <= span.from and span.to <= earlier.span.to
-  is_apart or (is_within and earlier.stage is :reported(:positive | :unclear, _))
+  match earlier.stage {
+    :reported(:positive, _) => is_apart or (is_within and span != earlier.span)
+    :reported(:unclear, _) => is_apart or is_within
+    else => is_apart
+  }
 }
 
 pub Batch is store.Row
@@ -129,6 +151,8 @@ fn Batch.left_ul(self, position: Size) -> Int {
 pub type Refusal = already_claimed | not_claimed | not_yours | already_reported
 
 pub fn Batch.hand_out(edit self, number: Size, stamp: Stamp) {
+  claim @continues(old self)
+
   match @jobs[number].stage {
     :open => @jobs[number].stage = :claimed(stamp)
     :claimed(_) => fail Refusal.already_claimed
@@ -146,6 +170,8 @@ fn Job.check_held_by(self, technician: Str) {
 
 // For a technician who hasn't drawn from the tubes, so the next one can use the same share.
 pub fn Batch.release(edit self, number: Size, technician: Str) {
+  claim @continues(old self)
+
   @jobs[number].check_held_by(technician)
   @jobs[number].stage = :open
 }
@@ -153,6 +179,8 @@ pub fn Batch.release(edit self, number: Size, technician: Str) {
 // For a claim whose result will never come. Its share may have been drawn, so the job can't just be
 // opened again, and it counts as an unclear test.
 pub fn Batch.write_off(edit self, number: Size, stamp: Stamp) {
+  claim @continues(old self)
+
   match @jobs[number].stage {
     :open => fail Refusal.not_claimed
     :claimed(_) => @finish(number, :unclear, stamp)
@@ -161,12 +189,15 @@ pub fn Batch.write_off(edit self, number: Size, stamp: Stamp) {
 }
 
 pub fn Batch.report(edit self, number: Size, outcome: Outcome, stamp: Stamp) {
+  claim @continues(old self)
+
   @jobs[number].check_held_by(stamp.by)
   @finish(number, outcome, stamp)
 }
 
 fn Batch.finish(edit self, number: Size, outcome: Outcome, stamp: Stamp) {
   proved require number < @jobs.size and @jobs[number].outcome() is none
+  claim @continues(old self)
 
   Job { span, is_repeat, .. } = @jobs[number]
   @jobs[number].stage = :reported(outcome, stamp)
@@ -191,8 +222,8 @@ fn Batch.has_enough_for(self, span: Span) -> Bool {
 // Halves the tubes that can spare another draw for a pool, and tests each of the others alone.
 fn Batch.split(edit self, span: Span) {
   proved require span.to <= @tubes.size and span.size() <= @assay.dilution_limit
-  proved require every job in @jobs { may_follow(job, span) }
-  proved require span.is_pool()
+  proved require span.is_pool() and every job in @jobs { may_split(job, span) }
+  claim @has_only_added_within(old self, span)
 
   end = @end_of_poolable(span)
   middle = span.from + (end - span.from) / 2
@@ -200,9 +231,24 @@ fn Batch.split(edit self, span: Span) {
   if middle < end { @add(Span { from: middle, to: end }) }
   for position in end..span.to {
     invariant @tubes == old @tubes and @assay == old @assay
-    invariant every job in @jobs { job.span.to <= position or (may_follow(job, span)) }
+    invariant every job in @jobs { job.span.to <= position or may_split(job, span) }
+    invariant @has_only_added_within(old self, span)
 
     @add(alone(position))
+  }
+}
+
+spec fn may_split(job: Job, span: Span) -> Bool {
+  may_follow(job, span) or (job.span == span and job.stage is :reported(:positive, _))
+}
+
+spec fn Batch.has_only_added_within(self, earlier: Batch, span: Span) -> Bool {
+  @jobs.size >= earlier.jobs.size and every number, job in @jobs {
+    if number < earlier.jobs.size {
+      job == earlier.jobs[number]
+    } else {
+      span.from <= job.span.from and job.span.to <= span.to
+    }
   }
 }
 

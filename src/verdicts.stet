@@ -38,6 +38,9 @@ pub fn verdict(batch: Batch, position: Size) -> Verdict {
   // An animal is cleared by a negative test, once each positive test of it is put down to others.
   claim (result == :cleared) == is_ruled_out(batch, position)
 
+  // No verdict is given while a test that could change it is still out.
+  claim (result != :testing) == is_settled(batch, position)
+
   // A sample is only said to be in testing while the lab has a job to do.
   claim if result == :testing {
     any job in batch.jobs { job.stage is not :reported(_, _) }
@@ -50,6 +53,52 @@ pub fn verdict(batch: Batch, position: Size) -> Verdict {
   // A negative part has to wait for the other parts, since their pool may yet be flagged.
   if tests.any(job => job.outcome() is none or is_unexplained(batch, job)) { return :testing }
   if tests.any(job => job.outcome() == :negative) { :cleared } else { :inconclusive }
+}
+
+pub proof fn a_verdict_is_final(earlier: Batch, later: Batch, position: Size) {
+  require later.continues(earlier) and verdict(earlier, position) != :testing
+  claim verdict(later, position) == verdict(earlier, position)
+
+  prove is_settled(earlier, position)
+  prove every number, job in later.jobs {
+    if includes(job, position) {
+      number < earlier.jobs.size and job.stage == earlier.jobs[number].stage
+    }
+  }
+
+  prove every number, pool in earlier.jobs {
+    if is_contradicted(earlier, pool) { is_contradicted(later, later.jobs[number]) }
+  } by {
+    a_flag_stays(earlier, later, number)
+  }
+
+  prove every number, pool in earlier.jobs {
+    if has_positive_part(earlier, pool) { has_positive_part(later, later.jobs[number]) }
+  }
+
+  prove is_ruled_out(later, position) == is_ruled_out(earlier, position)
+  prove every number, job in earlier.jobs {
+    if includes(job, position) {
+      includes(later.jobs[number], position) and later.jobs[number].stage == job.stage
+    }
+  }
+
+  prove (verdict(later, position) == :carrier) == (verdict(earlier, position) == :carrier)
+  prove every number, pool in later.jobs {
+    if includes(pool, position) and is_contradicted(later, pool) {
+      is_contradicted(earlier, earlier.jobs[number])
+    }
+  }
+
+  prove (verdict(later, position) == :flagged) == (verdict(earlier, position) == :flagged)
+  prove is_settled(later, position)
+}
+
+proof fn a_flag_stays(earlier: Batch, later: Batch, number: Size) {
+  require later.continues(earlier) and number < earlier.jobs.size
+  claim if is_contradicted(earlier, earlier.jobs[number]) {
+    is_contradicted(later, later.jobs[number])
+  }
 }
 
 // ## Terms for the claims, which share no code with what they check
@@ -74,8 +123,22 @@ spec fn is_ruled_out(batch: Batch, position: Int) -> Bool {
     includes(job, position) and job.stage is :reported(:negative, _)
   })
     and every pool in batch.jobs {
-      if includes(pool, position) and is_positive(pool) {
-        any part in batch.jobs { is_inside(part, pool) and is_positive(part) }
-      }
+      if includes(pool, position) and is_positive(pool) { has_positive_part(batch, pool) }
     }
+}
+
+spec fn has_positive_part(batch: Batch, pool: Job) -> Bool {
+  any part in batch.jobs { is_inside(part, pool) and is_positive(part) }
+}
+
+spec fn is_settled(batch: Batch, position: Int) -> Bool {
+  every job in batch.jobs {
+    if includes(job, position) {
+      job.stage is :reported(_, _)
+        and (not is_positive(job)
+          or job.span.to - job.span.from == 1
+          or is_contradicted(batch, job)
+          or has_positive_part(batch, job))
+    }
+  }
 }
