@@ -151,6 +151,8 @@ fn Batch.left_ul(self, position: Size) -> Int {
 pub type Refusal = already_claimed | not_claimed | not_yours | already_reported
 
 pub fn Batch.hand_out(edit self, number: Size, stamp: Stamp) {
+  claim succeeds == ((old @jobs)[number].stage is :open)
+  claim if succeeds { @jobs[number].stage == :claimed(stamp) }
   claim @continues(old self)
 
   match @jobs[number].stage {
@@ -189,6 +191,8 @@ pub fn Batch.write_off(edit self, number: Size, stamp: Stamp) {
 }
 
 pub fn Batch.report(edit self, number: Size, outcome: Outcome, stamp: Stamp) {
+  claim succeeds == ((old @jobs)[number].stage is :claimed(held) and held.by == stamp.by)
+  claim if succeeds { @jobs[number].stage == :reported(outcome, stamp) }
   claim @continues(old self)
 
   @jobs[number].check_held_by(stamp.by)
@@ -197,6 +201,7 @@ pub fn Batch.report(edit self, number: Size, outcome: Outcome, stamp: Stamp) {
 
 fn Batch.finish(edit self, number: Size, outcome: Outcome, stamp: Stamp) {
   proved require number < @jobs.size and @jobs[number].outcome() is none
+  claim @jobs[number].stage == :reported(outcome, stamp)
   claim @continues(old self)
 
   Job { span, is_repeat, .. } = @jobs[number]

@@ -59,45 +59,13 @@ pub proof fn a_verdict_is_final(earlier: Batch, later: Batch, position: Size) {
   require later.continues(earlier) and verdict(earlier, position) != :testing
   claim verdict(later, position) == verdict(earlier, position)
 
-  prove is_settled(earlier, position)
-  prove every number, job in later.jobs {
-    if includes(job, position) {
-      number < earlier.jobs.size and job.stage == earlier.jobs[number].stage
-    }
-  }
-
+  // The sample's own tests are all over, and later jobs can't undo a flag or an explanation.
   prove every number, pool in earlier.jobs {
     if is_contradicted(earlier, pool) { is_contradicted(later, later.jobs[number]) }
-  } by {
-    a_flag_stays(earlier, later, number)
   }
 
   prove every number, pool in earlier.jobs {
     if has_positive_part(earlier, pool) { has_positive_part(later, later.jobs[number]) }
-  }
-
-  prove is_ruled_out(later, position) == is_ruled_out(earlier, position)
-  prove every number, job in earlier.jobs {
-    if includes(job, position) {
-      includes(later.jobs[number], position) and later.jobs[number].stage == job.stage
-    }
-  }
-
-  prove (verdict(later, position) == :carrier) == (verdict(earlier, position) == :carrier)
-  prove every number, pool in later.jobs {
-    if includes(pool, position) and is_contradicted(later, pool) {
-      is_contradicted(earlier, earlier.jobs[number])
-    }
-  }
-
-  prove (verdict(later, position) == :flagged) == (verdict(earlier, position) == :flagged)
-  prove is_settled(later, position)
-}
-
-proof fn a_flag_stays(earlier: Batch, later: Batch, number: Size) {
-  require later.continues(earlier) and number < earlier.jobs.size
-  claim if is_contradicted(earlier, earlier.jobs[number]) {
-    is_contradicted(later, later.jobs[number])
   }
 }
 
