@@ -1,8 +1,12 @@
-// Tests of the whole service. These find each route by themselves.
+// Tests of the whole service. The first two find each route by themselves.
+import tasks
 import server/access_test { Customer }
 import server/request_search
 import server/scenarios { anonymous, as_user }
-import ./scenes { admit, log_in, register, run_jobs, settings_body, with_server }
+import ./scenes {
+  admit, first_job, log_in, open_lab, register, run_jobs, send_result, settings_body, statuses,
+  take_job, with_server,
+}
 
 fn set_up_customer(name: Str) -> Customer {
   (joined, vet) = (admit(name, "rancher"), log_in("vet"))
@@ -32,4 +36,43 @@ test "each route keeps customers apart" with scenarios {
 // a panic or gets a 500.
 test "no sequence of requests breaks a rule" (seed: request_search.Seed) with scenarios {
   request_search.run(with_server, seed, set_up_customer)
+}
+
+// This runs many times, each with a different crash, power loss, full disk or failed sync.
+test "whatever fails, acknowledged work is kept and a retry doesn't do it twice" with scenarios {
+  set_time_limit(5m)
+  with_server(() => {
+    _ = open_lab(dilution_limit: 2)
+    (ann, bo, tess) = (admit("ann", "rancher"), admit("bo", "rancher"), admit("tess", "technician"))
+    _ = register(ann, "a b")
+    id = first_job(tess)
+    _ = take_job(tess, id)
+
+    (keyed_bo, keyed_tess) =
+      (bo.with_header("idempotency-key", "k"), tess.with_header("idempotency-key", "k"))
+    (registered, reported) = simulate(() => {
+      tasks.all(() => register(keyed_bo, "c d"), () => send_result(keyed_tess, id, "positive"))
+    })
+
+    if registered.end is :status(201) { expect statuses(bo) == "c:testing d:testing" }
+    if reported.end is :status(200) {
+      expect tess.get("/jobs/{id}").text_at("outcome") == "positive"
+    }
+
+    expect register(keyed_bo, "c d").status() == 201
+    expect send_result(keyed_tess, id, "positive").status() == 200
+    expect tess.get("/jobs").int_at("jobs.size") == 3  // the halves of Ann's pool, and Bo's pool
+  })
+}
+
+test "ranchers who register at once fill each pool exactly" with scenarios {
+  with_server(() => {
+    _ = open_lab(dilution_limit: 4)
+    tess = admit("tess", "technician")
+    ranchers = ["ann", "bo", "cy"].map(name => admit(name, "rancher"))
+    _ = simulate(only: [], () => tasks.map_index(3, i => register(ranchers[i], "a b c")))
+    jobs = tess.get("/jobs")
+    expect jobs.int_at("jobs.size") == 2 and jobs.int_at("waiting_samples") == 1
+    expect jobs.int_at("jobs.0.samples.size") == 4 and jobs.int_at("jobs.1.samples.size") == 4
+  })
 }
