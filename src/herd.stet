@@ -14,7 +14,7 @@ import ./verdicts
 
 pub fn add_routes(edit router: http.Router<Text>) {
   router.with(
-    http.Options { max_body: 512_000 },
+    http.Options { max_body: 1 << 20 },
     group => group.write("POST /samples", add_samples),
   )
   router.read("GET /animals", list)
