@@ -23,3 +23,28 @@
 5. No other rancher sees my animals or their results.
 6. A job is with one technician at a time, and only that technician can report its result.
 7. Every sample reaches a result, and a result that I've been given doesn't change or get lost.
+
+## Other rules
+
+- The service screens for one trait. Pools mix ranchers' samples, oldest first.
+- The pool size is the one within the dilution limit, which is at most 128, that's expected to take
+  the fewest tests per animal. From a rate of about 30%, that's 1.
+- A sample too small for an individual test is refused. One too small to be pooled as well is tested
+  alone, and so is one that runs that low as its pool is split.
+- An unclear test is repeated once, if the samples allow. After that a pool is split, and a single
+  sample is inconclusive.
+- A negative part of a positive pool stays `testing` until another part is positive, or the pool is
+  flagged.
+- A claim doesn't expire, even if its technician loses their role. The veterinarian writes it off.
+- A tag has 1 to 64 characters, and belongs to its rancher. Case and spaces at its ends don't count.
+- An animal gets another sample only if its last was flagged or inconclusive, and that's tested alone.
+- If one sample in a registration is refused, none is registered. A rancher has at most 100,000
+  animals.
+- The expected rate can change at any time, and affects the samples that aren't pooled yet. The assay
+  can't change while a job is unfinished, or so that a waiting sample would be too small to pool.
+- Tests saved counts finished batches, where a batch is a first pool and all that came from it. It's
+  their cleared and carrier samples less their tests, so it can be negative. A write-off is a test.
+- Technicians see labels, and never tags or ranchers. The veterinarian sees those only for animals
+  that were flagged.
+- Nothing is deleted, and a forgotten password can't be reset, since the service sends no mail.
+  Starting the server with a new `VET_NAME` adds another veterinarian.
