@@ -76,25 +76,34 @@ pub type Batch {
     every earlier in 0..later { may_follow(@jobs[earlier], @jobs[later].span) }
   }
 
+  // No sample is dropped. Each has a job still to come, a negative test, or a test of its own.
+  // allow(slow-guard): A batch has at most 128 tubes, and four jobs for each.
+  claim every position in 0..@tubes.size {
+    any job in @jobs { accounts_for(job, position) }
+  }
+
 // No result has changed since `earlier`, and new jobs have only come from unfinished ones. Each
 // public method that edits a batch claims this, which is what makes a verdict final.
 pub spec fn Batch.continues(self, earlier: Batch) -> Bool {
-  @jobs.size >= earlier.jobs.size and every number, job in @jobs {
-    if number < earlier.jobs.size {
-      job.span == earlier.jobs[number].span
-        and (earlier.jobs[number].stage is not :reported(_, _)
-          or job.stage == earlier.jobs[number].stage)
-    } else {
-      any source in earlier.jobs {
-        source.stage is not :reported(_, _)
-          and source.span.from <= job.span.from
-          and job.span.to <= source.span.to
+  @assay == earlier.assay
+    and @tubes == earlier.tubes
+    and @jobs.size >= earlier.jobs.size
+    and every number, job in @jobs {
+      if number < earlier.jobs.size {
+        job.span == earlier.jobs[number].span
+          and (earlier.jobs[number].stage is not :reported(_, _)
+            or job.stage == earlier.jobs[number].stage)
+      } else {
+        any source in earlier.jobs {
+          source.stage is not :reported(_, _)
+            and source.span.from <= job.span.from
+            and job.span.to <= source.span.to
+        }
       }
     }
-  }
 }
 
-// Only claims call these three, so that a slip in the code can't change them too.
+// Only claims call these four, so that a slip in the code can't change them too.
 fn pool_count(jobs: [Job], position: Int) -> Int {
   jobs.count(job => job.span.from <= position < job.span.to and job.span.to - job.span.from > 1)
 }
@@ -111,6 +120,11 @@ fn may_follow(earlier: Job, span: Span) -> Bool {
     :reported(:unclear, _) => is_apart or is_within
     else => is_apart
   }
+}
+
+fn accounts_for(job: Job, position: Int) -> Bool {
+  job.span.from <= position < job.span.to
+    and (job.span.to - job.span.from == 1 or job.stage is not :reported(:positive | :unclear, _))
 }
 
 pub Batch is store.Row
@@ -204,14 +218,20 @@ fn Batch.finish(edit self, number: Size, outcome: Outcome, stamp: Stamp) {
   claim @jobs[number].stage == :reported(outcome, stamp)
   claim @continues(old self)
 
-  Job { span, is_repeat, .. } = @jobs[number]
+  follow_ups = @follow_ups(@jobs[number], outcome)
   @jobs[number].stage = :reported(outcome, stamp)
-  if outcome == :negative { return }
-  if outcome == :unclear and not is_repeat and @has_enough_for(span) {
-    @add(span, is_repeat: true)
-  } else if span.is_pool() {
-    @split(span)
+  @jobs.append(follow_ups)
+}
+
+fn Batch.follow_ups(self, job: Job, outcome: Outcome) -> List<Job> {
+  proved require job.span.to <= @tubes.size
+
+  if outcome == :negative { return [] }
+  if outcome == :unclear and not job.is_repeat and @has_enough_for(job.span) {
+    return [Job { span: job.span, is_repeat: true }]
   }
+
+  if job.span.is_pool() { @split(job.span) } else { [] }
 }
 
 fn Batch.has_enough_for(self, span: Span) -> Bool {
@@ -225,47 +245,49 @@ fn Batch.has_enough_for(self, span: Span) -> Bool {
 }
 
 // Halves the tubes that can spare another draw for a pool, and tests each of the others alone.
-fn Batch.split(edit self, span: Span) {
-  proved require span.to <= @tubes.size and span.size() <= @assay.dilution_limit
-  proved require span.is_pool() and every job in @jobs { may_split(job, span) }
-  claim @has_only_added_within(old self, span)
+fn Batch.split(self, span: Span) -> List<Job> {
+  proved require span.to <= @tubes.size and span.is_pool()
+  claim divides(result, span, span.to)
+  claim every position in span.from..span.to {
+    if pool_count(result, position) > 0 {
+      @unspent_ul(position) >= @assay.pooled_draw_ul + @assay.individual_draw_ul
+    }
+  }
 
   end = @end_of_poolable(span)
   middle = span.from + (end - span.from) / 2
-  if span.from < middle { @add(Span { from: span.from, to: middle }) }
-  if middle < end { @add(Span { from: middle, to: end }) }
+  var parts = List<Job>()
+  if span.from < middle {
+    parts.push(Job { span: Span { from: span.from, to: middle } })
+  }
+
+  if middle < end { parts.push(Job { span: Span { from: middle, to: end } }) }
   for position in end..span.to {
-    invariant @tubes == old @tubes and @assay == old @assay
-    invariant every job in @jobs { job.span.to <= position or may_split(job, span) }
-    invariant @has_only_added_within(old self, span)
+    invariant divides(parts, span, position)
+    invariant every later in end..span.to { pool_count(parts, later) == 0 }
 
-    @add(alone(position))
+    parts.push(Job { span: alone(position) })
   }
+
+  parts
 }
 
-spec fn may_split(job: Job, span: Span) -> Bool {
-  may_follow(job, span) or (job.span == span and job.stage is :reported(:positive, _))
-}
-
-spec fn Batch.has_only_added_within(self, earlier: Batch, span: Span) -> Bool {
-  @jobs.size >= earlier.jobs.size and every number, job in @jobs {
-    if number < earlier.jobs.size {
-      job == earlier.jobs[number]
-    } else {
-      span.from <= job.span.from and job.span.to <= span.to
+// These are new jobs, each smaller than the pool, and each of its tubes before `end` is in just
+// one.
+spec fn divides(parts: [Job], pool: Span, end: Int) -> Bool {
+  (every part in parts {
+    part.stage is :open
+      and not part.is_repeat
+      and pool.from <= part.span.from
+      and part.span.to <= end
+      and part.span != pool
+  })
+    and (every later in 0..parts.size {
+      every earlier in 0..later { parts[earlier].span.to <= parts[later].span.from }
+    })
+    and every position in pool.from..end {
+      pool_count(parts, position) + individual_count(parts, position) == 1
     }
-  }
-}
-
-fn Batch.add(edit self, span: Span, is_repeat: Bool = false) {
-  proved require span.to <= @tubes.size and span.size() <= @assay.dilution_limit
-  proved require every job in @jobs { may_follow(job, span) }
-  proved require every position in span.from..span.to {
-    @unspent_ul(position)
-      >= @assay.individual_draw_ul + if span.is_pool() { @assay.pooled_draw_ul } else { 0 }
-  }
-
-  @jobs.push(Job { span, is_repeat })
 }
 
 fn Batch.end_of_poolable(self, span: Span) -> Size {

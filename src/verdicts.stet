@@ -26,6 +26,8 @@ pub fn is_flagged(batch: Batch, pool: Job) -> Bool {
 }
 
 pub fn verdict(batch: Batch, position: Size) -> Verdict {
+  require position < batch.tubes.size
+
   // An animal is named a carrier when its own sample has tested positive, and only then.
   claim (result == :carrier) == any job in batch.jobs {
     job.span.from == position and job.span.to == position + 1 and is_positive(job)
@@ -37,6 +39,15 @@ pub fn verdict(batch: Batch, position: Size) -> Verdict {
 
   // An animal is cleared by a negative test, once each positive test of it is put down to others.
   claim (result == :cleared) == is_ruled_out(batch, position)
+
+  // Nobody is given up on before their own sample has been tested.
+  claim if result == :inconclusive {
+    any job in batch.jobs {
+      job.span.from == position
+        and job.span.to == position + 1
+        and job.stage is :reported(:unclear, _)
+    }
+  }
 
   // No verdict is given while a test that could change it is still out.
   claim (result != :testing) == is_settled(batch, position)
@@ -55,7 +66,17 @@ pub fn verdict(batch: Batch, position: Size) -> Verdict {
   if tests.any(job => job.outcome() == :negative) { :cleared } else { :inconclusive }
 }
 
+// So a pool is never flagged for want of parts, or while one of its samples has been left out.
+pub proof fn a_positive_pool_is_split(batch: Batch, number: Size, position: Size) {
+  require number < batch.jobs.size and includes(batch.jobs[number], position)
+  require is_positive(batch.jobs[number]) and batch.jobs[number].span.size() > 1
+  claim any part in batch.jobs {
+    is_inside(part, batch.jobs[number]) and includes(part, position)
+  }
+}
+
 pub proof fn a_verdict_is_final(earlier: Batch, later: Batch, position: Size) {
+  require position < earlier.tubes.size
   require later.continues(earlier) and verdict(earlier, position) != :testing
   claim verdict(later, position) == verdict(earlier, position)
 
