@@ -82,8 +82,13 @@ pub type Batch {
     any job in @jobs { accounts_for(job, position) }
   }
 
-// No result has changed since `earlier`, and new jobs have only come from unfinished ones. Each
-// public method that edits a batch claims this, which is what makes a verdict final.
+  // This is what makes a verdict final.
+  claim every method { @continues(old self) }
+
+  // The tests can't go on for ever, since each result uses up one of those that were allowed for.
+  claim every method { @most_tests() <= (old self).most_tests() }
+
+// No result has changed since `earlier`, and new jobs have only come from unfinished ones.
 pub spec fn Batch.continues(self, earlier: Batch) -> Bool {
   @assay == earlier.assay
     and @tubes == earlier.tubes
@@ -101,6 +106,19 @@ pub spec fn Batch.continues(self, earlier: Batch) -> Bool {
         }
       }
     }
+}
+
+// The most results that a batch can ever have, counting those that it has already.
+spec fn Batch.most_tests(self) -> Int {
+  claim result >= @jobs.size
+
+  @jobs.sum(job => most_tests_from(job))
+}
+
+// At worst, a job is repeated and then split, and so is each of its parts.
+spec fn most_tests_from(job: Job) -> Int {
+  if job.stage is :reported(_, _) { return 1 }
+  4 * (job.span.to - job.span.from) - if job.is_repeat { 3 } else { 2 }
 }
 
 // Only claims call these four, so that a slip in the code can't change them too.
@@ -135,6 +153,7 @@ pub fn Batch.new(assay: Assay, take tubes: List<Tube>) -> Batch {
   require 1 <= tubes.size <= assay.dilution_limit
   require tubes.all(tube => tube.volume_ul >= assay.individual_draw_ul)
   require tubes.size == 1 or tubes.all(tube => can_be_pooled(assay, tube.volume_ul))
+  claim result.most_tests() < 4 * tubes.size
 
   // With the emptiest tubes last, those that run too low to pool are always at the end of a span.
   tubes.sort_by(tube => -tube.volume_ul)
@@ -167,7 +186,6 @@ pub type Refusal = already_claimed | not_claimed | not_yours | already_reported
 pub fn Batch.hand_out(edit self, number: Size, stamp: Stamp) {
   claim succeeds == ((old @jobs)[number].stage is :open)
   claim if succeeds { @jobs[number].stage == :claimed(stamp) }
-  claim @continues(old self)
 
   match @jobs[number].stage {
     :open => @jobs[number].stage = :claimed(stamp)
@@ -186,7 +204,8 @@ fn Job.check_held_by(self, technician: Str) {
 
 // For a technician who hasn't drawn from the tubes, so the next one can use the same share.
 pub fn Batch.release(edit self, number: Size, technician: Str) {
-  claim @continues(old self)
+  claim succeeds == ((old @jobs)[number].stage is :claimed(held) and held.by == technician)
+  claim if succeeds { @jobs[number].stage is :open }
 
   @jobs[number].check_held_by(technician)
   @jobs[number].stage = :open
@@ -195,7 +214,8 @@ pub fn Batch.release(edit self, number: Size, technician: Str) {
 // For a claim whose result will never come. Its share may have been drawn, so the job can't just be
 // opened again, and it counts as an unclear test.
 pub fn Batch.write_off(edit self, number: Size, stamp: Stamp) {
-  claim @continues(old self)
+  claim succeeds == ((old @jobs)[number].stage is :claimed(_))
+  claim if succeeds { @jobs[number].stage == :reported(:unclear, stamp) }
 
   match @jobs[number].stage {
     :open => fail Refusal.not_claimed
@@ -207,7 +227,6 @@ pub fn Batch.write_off(edit self, number: Size, stamp: Stamp) {
 pub fn Batch.report(edit self, number: Size, outcome: Outcome, stamp: Stamp) {
   claim succeeds == ((old @jobs)[number].stage is :claimed(held) and held.by == stamp.by)
   claim if succeeds { @jobs[number].stage == :reported(outcome, stamp) }
-  claim @continues(old self)
 
   @jobs[number].check_held_by(stamp.by)
   @finish(number, outcome, stamp)
@@ -216,15 +235,27 @@ pub fn Batch.report(edit self, number: Size, outcome: Outcome, stamp: Stamp) {
 fn Batch.finish(edit self, number: Size, outcome: Outcome, stamp: Stamp) {
   proved require number < @jobs.size and @jobs[number].outcome() is none
   claim @jobs[number].stage == :reported(outcome, stamp)
-  claim @continues(old self)
 
   follow_ups = @follow_ups(@jobs[number], outcome)
   @jobs[number].stage = :reported(outcome, stamp)
-  @jobs.append(follow_ups)
+  @jobs.extend(follow_ups)
+
+  // Just the follow-ups draw anything more from the tubes.
+  prove every position in 0..@tubes.size {
+    pool_count(@jobs, position)
+        == pool_count(old @jobs, position) + pool_count(follow_ups, position)
+      and individual_count(@jobs, position)
+        == individual_count(old @jobs, position) + individual_count(follow_ups, position)
+  }
 }
 
 fn Batch.follow_ups(self, job: Job, outcome: Outcome) -> List<Job> {
-  proved require job.span.to <= @tubes.size
+  proved require @jobs.has(job) and job.outcome() is none
+  claim every position in 0..@tubes.size {
+    @assay.individual_draw_ul * individual_count(result, position)
+        + @assay.pooled_draw_ul * pool_count(result, position)
+      <= @unspent_ul(position)
+  }
 
   if outcome == :negative { return [] }
   if outcome == :unclear and not job.is_repeat and @has_enough_for(job.span) {
@@ -248,6 +279,7 @@ fn Batch.has_enough_for(self, span: Span) -> Bool {
 fn Batch.split(self, span: Span) -> List<Job> {
   proved require span.to <= @tubes.size and span.is_pool()
   claim divides(result, span, span.to)
+  claim result.sum(part => most_tests_from(part)) <= 4 * span.size() - 4
   claim every position in span.from..span.to {
     if pool_count(result, position) > 0 {
       @unspent_ul(position) >= @assay.pooled_draw_ul + @assay.individual_draw_ul
@@ -264,6 +296,9 @@ fn Batch.split(self, span: Span) -> List<Job> {
   if middle < end { parts.push(Job { span: Span { from: middle, to: end } }) }
   for position in end..span.to {
     invariant divides(parts, span, position)
+    invariant parts.sum(part => most_tests_from(part))
+      == 4 * (position - span.from) - 2 * parts.size
+    invariant parts.size >= min(position - span.from, 2)
     invariant every later in end..span.to { pool_count(parts, later) == 0 }
 
     parts.push(Job { span: alone(position) })
