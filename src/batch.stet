@@ -52,6 +52,12 @@ pub type Batch {
 }
   claim every job in @jobs { job.span.to <= @tubes.size }
 
+  // A label names one tube.
+  // allow(slow-guard): A batch has at most 128 tubes.
+  claim every later in 0..@tubes.size {
+    every earlier in 0..later { @tubes[earlier].label != @tubes[later].label }
+  }
+
   // No pool is larger than the dilution limit.
   claim every job in @jobs { job.span.to - job.span.from <= @assay.dilution_limit }
 
@@ -153,6 +159,11 @@ pub fn Batch.new(assay: Assay, take tubes: List<Tube>) -> Batch {
   require 1 <= tubes.size <= assay.dilution_limit
   require tubes.all(tube => tube.volume_ul >= assay.individual_draw_ul)
   require tubes.size == 1 or tubes.all(tube => can_be_pooled(assay, tube.volume_ul))
+  require every later in 0..tubes.size {
+    every earlier in 0..later { tubes[earlier].label != tubes[later].label }
+  }
+
+  claim result.assay == assay and is_permutation(result.tubes, tubes)
   claim result.most_tests() < 4 * tubes.size
 
   // With the emptiest tubes last, those that run too low to pool are always at the end of a span.

@@ -9,8 +9,8 @@ import ./access { Rancher }
 import ./batch { Tube }
 import ./lab { Microliters }
 import ./pooling
+import ./results { Status, status_of }
 import ./state { Animal, State, Tag, database }
-import ./verdicts
 
 pub fn add_routes(edit router: http.Router<Text>) {
   router.with(
@@ -19,31 +19,6 @@ pub fn add_routes(edit router: http.Router<Text>) {
   )
   router.read("GET /animals", list)
   router.read("GET /animals/:tag*", show)
-}
-
-pub table Status | needs_new_sample: Bool {
-  waiting        | false
-  testing        | false
-  cleared        | false
-  carrier        | false
-  flagged        | true
-  inconclusive   | true
-}
-
-pub Status is Json
-
-pub fn status_of(state: State, sample: Tube) -> Status {
-  (_, batch) = state.batches.find(it => it.label, sample.label) else return :waiting
-  position = batch.tubes.find_where(tube => tube.label == sample.label)
-    else panic("the index found the batch by this label")
-
-  match verdicts.verdict(batch, position) {
-    :testing => :testing
-    :cleared => :cleared
-    :carrier => :carrier
-    :flagged => :flagged
-    :inconclusive => :inconclusive
-  }
 }
 
 data SampleView is Json { label: Text, volume_ul: Int, status: Status }
@@ -59,6 +34,8 @@ data AnimalView is Json {
 }
 
 fn view(state: State, animal: Animal) -> AnimalView {
+  claim shows(result, state, animal)
+
   status = status_of(state, animal.sample)
   AnimalView {
     tag: animal.tag,
@@ -70,6 +47,20 @@ fn view(state: State, animal: Animal) -> AnimalView {
       SampleView { label: tube.label, volume_ul: tube.volume_ul, status: status_of(state, tube) }
     }),
   }
+}
+
+// Each label is shown with its own sample's status.
+spec fn shows(shown: AnimalView, state: State, animal: Animal) -> Bool {
+  shown.tag == animal.tag
+    and shown.label == animal.sample.label
+    and shown.volume_ul == animal.sample.volume_ul
+    and results.is_status_of(shown.status, state, shown.label)
+    and shown.needs_new_sample == (shown.status is :flagged | :inconclusive)
+    and shown.earlier_samples.size == animal.earlier_samples.size
+    and every i, earlier in shown.earlier_samples {
+      earlier.label == animal.earlier_samples[i].label
+        and results.is_status_of(earlier.status, state, earlier.label)
+    }
 }
 
 data Animals is Json { animals: List<AnimalView>, next: Text? = none }

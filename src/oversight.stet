@@ -5,8 +5,8 @@ import server/members { Members }
 import server/verbs { Verbs }
 import ./access
 import ./batch { Batch, Span }
-import ./herd { Status }
 import ./jobs { JobId, JobView }
+import ./results { Status }
 import ./state { State, database }
 import ./verdicts
 
@@ -85,7 +85,7 @@ fn identify(state: State, people: Members, vet: Staff<Text>, label: Str) -> Flag
     label,
     rancher: rancher.name,
     tag: animal.tag,
-    status: herd.status_of(state, animal.sample),
+    status: results.status_of(state, animal.sample),
   }
 }
 

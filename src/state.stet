@@ -32,6 +32,11 @@ pub data BatchIndexes {
 
 pub BatchIndexes is store.Indexes<Text, Batch> {
   fn add_keys(edit self, _id: Text, batch: Batch) {
+    claim every label: Text {
+      @label.has(label)
+        == ((old self).label.has(label) or any tube in batch.tubes { tube.label == label })
+    }
+
     // No tube is ever in two batches, which would each count on all of its volume.
     for tube in batch.tubes { @label.add_unique(tube.label) }
     @is_finished.add(batch.is_finished())

@@ -92,8 +92,8 @@ pub proof fn a_verdict_is_final(earlier: Batch, later: Batch, position: Size) {
 
 // ## Terms for the claims, which share no code with what they check
 
-spec fn includes(job: Job, position: Int) -> Bool { job.span.from <= position < job.span.to }
-spec fn is_positive(job: Job) -> Bool { job.stage is :reported(:positive, _) }
+pub spec fn includes(job: Job, position: Int) -> Bool { job.span.from <= position < job.span.to }
+pub spec fn is_positive(job: Job) -> Bool { job.stage is :reported(:positive, _) }
 
 spec fn is_inside(part: Job, pool: Job) -> Bool {
   pool.span.from <= part.span.from
@@ -101,7 +101,7 @@ spec fn is_inside(part: Job, pool: Job) -> Bool {
     and part.span.to - part.span.from < pool.span.to - pool.span.from
 }
 
-spec fn is_contradicted(batch: Batch, pool: Job) -> Bool {
+pub spec fn is_contradicted(batch: Batch, pool: Job) -> Bool {
   is_positive(pool) and pool.span.to - pool.span.from > 1 and every part in batch.jobs {
     if is_inside(part, pool) { part.stage is :reported(:negative | :unclear, _) }
   }

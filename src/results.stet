@@ -1,0 +1,90 @@
+// What a rancher is told about a sample, which is found by the label on its tube.
+import json { Json }
+import ./batch { Batch, Job, Tube }
+import ./state { State }
+import ./verdicts { Verdict }
+
+pub table Status | needs_new_sample: Bool {
+  waiting        | false
+  testing        | false
+  cleared        | false
+  carrier        | false
+  flagged        | true
+  inconclusive   | true
+}
+
+pub Status is Json
+
+pub fn status_of(state: State, sample: Tube) -> Status {
+  claim is_status_of(result, state, sample.label)
+
+  (_, batch) = state.batches.find(it => it.label, sample.label) else return :waiting
+  position = batch.tubes.find_where(tube => tube.label == sample.label)
+    else panic("the index found the batch by this label")
+
+  match verdicts.verdict(batch, position) {
+    :testing => :testing
+    :cleared => :cleared
+    :carrier => :carrier
+    :flagged => :flagged
+    :inconclusive => :inconclusive
+  }
+}
+
+// A sample's status is the verdict on the tube that has its label, or `waiting` if no batch has it.
+pub spec fn is_status_of(status: Status, state: State, label: Text) -> Bool {
+  (status == :waiting) == not is_in_a_batch(state, label) and every id: Text {
+    if state.batches.row(id) is some(batch) {
+      every position, tube in batch.tubes {
+        if tube.label == label { reports(status, verdicts.verdict(batch, position)) }
+      }
+    }
+  }
+}
+
+spec fn is_in_a_batch(state: State, label: Text) -> Bool {
+  any id: Text {
+    state.batches.row(id) is some(batch) and any tube in batch.tubes { tube.label == label }
+  }
+}
+
+spec fn reports(status: Status, verdict: Verdict) -> Bool {
+  (status, verdict) is (:testing, :testing)
+    | (:cleared, :cleared)
+    | (:carrier, :carrier)
+    | (:flagged, :flagged)
+    | (:inconclusive, :inconclusive)
+}
+
+// ## The spec's rules, for a label
+
+pub proof fn a_carrier_has_tested_positive_alone(status: Status, state: State, label: Text) {
+  require is_status_of(status, state, label)
+  claim (status == :carrier) == any id: Text {
+    state.batches.row(id) is some(batch) and any job in batch.jobs {
+      job.span.size() == 1 and is_in(batch, job, label) and job.stage is :reported(:positive, _)
+    }
+  }
+}
+
+pub proof fn a_flagged_pool_clears_nobody(status: Status, state: State, label: Text) {
+  require is_status_of(status, state, label)
+  claim (status == :flagged) == any id: Text {
+    state.batches.row(id) is some(batch) and any pool in batch.jobs {
+      is_in(batch, pool, label) and verdicts.is_contradicted(batch, pool)
+    }
+  }
+}
+
+pub proof fn a_cleared_sample_has_tested_negative(status: Status, state: State, label: Text) {
+  require is_status_of(status, state, label) and status == :cleared
+  claim any id: Text {
+    state.batches.row(id) is some(batch) and any job in batch.jobs {
+      is_in(batch, job, label) and job.stage is :reported(:negative, _)
+    }
+  }
+}
+
+spec fn is_in(batch: Batch, job: Job, label: Text) -> Bool {
+  any position, tube in batch.tubes { tube.label == label and verdicts.includes(job, position) }
+}
