@@ -128,11 +128,11 @@ spec fn most_tests_from(job: Job) -> Int {
 }
 
 // Only claims call these four, so that a slip in the code can't change them too.
-fn pool_count(jobs: [Job], position: Int) -> Int {
+pub fn pool_count(jobs: [Job], position: Int) -> Int {
   jobs.count(job => job.span.from <= position < job.span.to and job.span.to - job.span.from > 1)
 }
 
-fn individual_count(jobs: [Job], position: Int) -> Int {
+pub fn individual_count(jobs: [Job], position: Int) -> Int {
   jobs.count(job => job.span.from == position and job.span.to - 1 == position)
 }
 

@@ -1,11 +1,13 @@
 // The routes by which technicians take jobs and report their results.
+part draws
+
 import error
 import json { Json }
 import server/http { Request, Response, SignedIn, Staff }
 import server/saved_state { Tx }
 import server/verbs { Verbs }
 import ./access
-import ./batch { Batch, Outcome, Refusal, Stamp }
+import ./batch { Batch, Job, Outcome, Refusal, Stamp, individual_count, pool_count }
 import ./pooling
 import ./state { State, database }
 
@@ -25,6 +27,19 @@ pub data JobId { batch: Text, number: Size }
 pub fn JobId.text(self) -> Text { "{@batch}-{@number}" }
 
 fn find(state: State, id: Str) -> (JobId, Batch)? {
+  claim if result is some((found, batch)) {
+    state.batches.row(found.batch) == batch and found.number < batch.jobs.size
+  }
+
+  // An id that was shown leads back to its own job.
+  claim every shown: JobId {
+    if id == shown.text()
+        and state.batches.row(shown.batch) is some(batch)
+        and shown.number < batch.jobs.size {
+      result is some((found, _)) and found == shown
+    }
+  }
+
   (batch_id, digits) = id.cut_last('-')
   number = try Size.of(try (try digits).to_int())
   batch = try state.batches.get(batch_id)
@@ -46,6 +61,8 @@ pub data JobView is Json {
 }
 
 pub fn view(id: JobId, batch: Batch) -> JobView {
+  claim result.id == id.text() and describes(result, batch, batch.jobs[id.number])
+
   job = batch.jobs[id.number]
   (status, stamp): (Progress, Stamp?) = match job.stage {
     :open => (:open, none)
@@ -63,6 +80,23 @@ pub fn view(id: JobId, batch: Batch) -> JobView {
     by: stamp?.by,
     at: stamp?.at,
   }
+}
+
+// It lists just the job's own tubes, with the amount for that kind of test, and the job's result.
+spec fn describes(shown: JobView, batch: Batch, job: Job) -> Bool {
+  shown.samples.size == job.span.to - job.span.from
+    and (every i, label in shown.samples { batch.tubes.get(job.span.from + i)?.label == label })
+    and shown.draw_ul
+      == (if shown.samples.size == 1 {
+        batch.assay.individual_draw_ul
+      } else {
+        batch.assay.pooled_draw_ul
+      })
+    and match job.stage {
+      :open => shown.status == :open and shown.outcome is none
+      :claimed(_) => shown.status == :claimed and shown.outcome is none
+      :reported(outcome, _) => shown.status == :reported and shown.outcome == outcome
+    }
 }
 
 type Filter = open | claimed | mine
