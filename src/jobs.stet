@@ -162,6 +162,7 @@ fn release(caller: SignedIn<Text>, request: Request, id: Str) -> Response {
 
 fn write_off(vet: Staff<Text>, request: Request, id: Str) -> Response {
   database.write(request, vet, (state, tx) => {
+    access.check_role(tx.role, :veterinarian)
     change_job(edit state, id, (batch, number) => batch.write_off(number, stamp_of(tx)))
   })
 }

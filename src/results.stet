@@ -85,6 +85,43 @@ pub proof fn a_cleared_sample_has_tested_negative(status: Status, state: State, 
   }
 }
 
+// `State.rules` requires this of every change.
+pub spec fn keeps_results(before: State, after: State) -> Bool {
+  every id: Text {
+    if before.batches.row(id) is some(earlier) {
+      after.batches.row(id) is some(later) and later.continues(earlier)
+    }
+  }
+}
+
+pub proof fn a_result_is_final(
+  given: Status,
+  before: State,
+  now: Status,
+  after: State,
+  label: Text,
+) {
+  require is_status_of(given, before, label) and is_status_of(now, after, label)
+  require keeps_results(before, after) and given is not :waiting | :testing
+  claim now == given
+
+  prove every id: Text {
+    if before.batches.row(id) is some(earlier) {
+      every tube in earlier.tubes {
+        if tube.label == label { now == given }
+      }
+    }
+  } by {
+    if before.batches.row(id) is some(earlier) and after.batches.row(id) is some(later) {
+      prove every position, tube in earlier.tubes {
+        if tube.label == label { now == given }
+      } by {
+        verdicts.a_verdict_is_final(earlier, later, position)
+      }
+    }
+  }
+}
+
 spec fn is_in(batch: Batch, job: Job, label: Text) -> Bool {
   any position, tube in batch.tubes { tube.label == label and verdicts.includes(job, position) }
 }

@@ -33,6 +33,7 @@ fn show(caller: SignedIn<Text>) -> SettingsView {
 
 fn change(vet: Staff<Text>, request: Request, settings: Settings) -> Response {
   database.write(request, vet, (state, tx) => {
+    access.check_role(tx.role, :veterinarian)
     if state.settings?.assay != settings.assay { check_assay_can_change(state, settings.assay) }
     state.settings = settings
     pooling.fill_pools(edit state, edit tx)

@@ -6,6 +6,7 @@ import server/store
 import ./access { Role }
 import ./batch { Batch, Stage, Tube }
 import ./lab { Settings }
+import ./results
 import ./verdicts
 
 // What a rancher calls an animal, such as the number on its ear tag.
@@ -65,28 +66,31 @@ pub State is saved_state.Stored {
   keeps_members = true
 
   // This runs after every change, whichever route made it. If a rule is broken, nothing is saved.
+  // Each `proved require` also shows that no route can break that rule.
   fn rules(before: State, after: State, edit tx: Tx) {
     // A new table won't compile until it's listed here.
     State { settings, animals, waiting: _, batches } = after
     role = access.role_at(tx.role)
 
-    tx.guard_rule(
-      "only the veterinarian changes the settings",
-      settings == before.settings or role == :veterinarian,
-    )
+    set_by_vet = settings == before.settings or role == :veterinarian
+    kept_set_by_vet = tx.keeps_rule("only the veterinarian changes the settings", set_by_vet)
+    proved require kept_set_by_vet
 
     only_own_animals = animals.all_changes(before.animals, ((rancher, _), _, animal) => {
       role == :rancher and rancher == tx.user_id and animal?.owner == rancher
     })
 
-    tx.guard_rule("only its rancher saves an animal, and nobody removes one", only_own_animals)
+    kept_only_own_animals =
+      tx.keeps_rule("only its rancher saves an animal, and nobody removes one", only_own_animals)
+    proved require kept_only_own_animals
 
     labs_assay = batches.all_new_values(
       before.batches,
       batch => batch.assay,
       assay => settings?.assay == assay,
     )
-    tx.guard_rule("a new batch follows the lab's assay", labs_assay)
+    kept_labs_assay = tx.keeps_rule("a new batch follows the lab's assay", labs_assay)
+    proved require kept_labs_assay
 
     only_in_order = batches.all_changes(before.batches, (_, old_batch, new_batch) => {
       match (old_batch, new_batch) {
@@ -96,7 +100,14 @@ pub State is saved_state.Stored {
       }
     })
 
-    tx.guard_rule("a job is claimed, then reported by its holder, and then kept", only_in_order)
+    kept_only_in_order =
+      tx.keeps_rule("a job is claimed, then reported by its holder, and then kept", only_in_order)
+    proved require kept_only_in_order
+
+    // Tests that break a rule on purpose skip this, and package.stet doesn't let a route.
+    if not tx.skips_proof {
+      proved require results.keeps_results(before, after)
+    }
 
     herd_size = animals.count_under(tx.user_id)
     tx.guard_rule(
@@ -108,7 +119,8 @@ pub State is saved_state.Stored {
 }
 
 fn is_next_state(earlier: Batch, later: Batch, user_id: Str, role: Role) -> Bool {
-  if later.tubes != earlier.tubes or later.jobs.size < earlier.jobs.size { return false }
+  if later.assay != earlier.assay or later.tubes != earlier.tubes { return false }
+  if later.jobs.size < earlier.jobs.size { return false }
   for number, job in earlier.jobs {
     now = later.jobs[number]
     if now.span != job.span { return false }

@@ -41,6 +41,11 @@ test "a new batch follows the lab's assay" {
   expect allowed == (dilution_limit == 128)
 }
 
+test "a batch keeps the assay that its tubes were drawn by" {
+  earlier = Batch(lab.Assay { ..assay, individual_draw_ul: 400 }, batch_of([500]).tubes)
+  expect not may_replace(earlier, batch_of([500]), "tess")
+}
+
 fn may_replace(earlier: Batch, later: Batch, user_id: Str, role: Role = :technician) -> Bool {
   var before = State { settings }
   before.batches.put("1", earlier)
