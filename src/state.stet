@@ -5,6 +5,7 @@ import server/saved_state { Tx }
 import server/store
 import ./access { Role }
 import ./batch { Batch, Stage, Tube }
+import ./custody
 import ./lab { Settings }
 import ./results
 import ./verdicts
@@ -23,6 +24,12 @@ pub AnimalIndexes is store.Indexes<(Text, Text), Private<Animal>> {
     @label.add_unique(animal.sample.label)
     for tube in animal.earlier_samples { @label.add_unique(tube.label) }
   }
+}
+
+pub data WaitingIndexes { label: store.Index<Text> }
+
+pub WaitingIndexes is store.Indexes<Text, Tube> {
+  fn add_keys(edit self, _id: Text, tube: Tube) { @label.add_unique(tube.label) }
 }
 
 pub data BatchIndexes {
@@ -54,7 +61,7 @@ pub type State {
     store.Table(),
 
   // The ids of these two put them in order, oldest first.
-  pub waiting: store.Table<Text, Tube> = store.Table(),
+  pub waiting: store.Table<Text, Tube, store.InMemory, WaitingIndexes> = store.Table(),
   pub batches: store.Table<Text, Batch, store.InMemory, BatchIndexes> = store.Table(),
 }
 
@@ -69,7 +76,7 @@ pub State is saved_state.Stored {
   // Each `proved require` also shows that no route can break that rule.
   fn rules(before: State, after: State, edit tx: Tx) {
     // A new table won't compile until it's listed here.
-    State { settings, animals, waiting: _, batches } = after
+    State { settings, animals, waiting, batches } = after
     role = access.role_at(tx.role)
 
     set_by_vet = settings == before.settings or role == :veterinarian
@@ -83,6 +90,57 @@ pub State is saved_state.Stored {
     kept_only_own_animals =
       tx.keeps_rule("only its rancher saves an animal, and nobody removes one", only_own_animals)
     proved require kept_only_own_animals
+
+    samples_kept = animals.all_changes(before.animals, ((_, tag_key), old_row, new_row) => {
+      custody.own_animal(tx, new_row) is some(animal)
+        and tag_key == unicode.name_key(animal.tag)
+        and custody.keeps_samples(before, custody.own_animal(tx, old_row), animal)
+    })
+
+    tx.guard_rule(
+      "an animal keeps its tag and samples, and only gets one that it needs",
+      samples_kept,
+    )
+
+    reaches_lab = animals.all_changes(before.animals, (_, _, new_row) => {
+      custody.own_animal(tx, new_row) is some(animal)
+        and (custody.is_waiting(after, animal.sample) or custody.is_batched(after, animal.sample))
+    })
+
+    tx.guard_rule("a new sample waits for a pool, or is in a batch", reaches_lab)
+
+    none_lost = waiting.all_old_rows(before.waiting, tube => custody.is_batched(after, tube))
+    tx.guard_rule("a tube only stops waiting when it's in a batch", none_lost)
+
+    as_registered = waiting.all_changes(before.waiting, (_, _, new_row) => {
+      new_row is not some(tube) or custody.is_own_sample(after, tx, tube)
+    })
+      and batches.all_new_values(
+        before.batches,
+        batch => batch.tubes,
+        tubes => {
+          tubes.all(
+            tube => custody.is_waiting(before, tube) or custody.is_own_sample(after, tx, tube)
+          )
+        },
+      )
+
+    tx.guard_rule("a tube has the label and the volume that were registered", as_registered)
+
+    in_one_place = waiting.all_new_values(
+      before.waiting,
+      tube => tube.label,
+      label => batches.count_by(it => it.label, label) == 0,
+    )
+      and batches.all_new_values(
+        before.batches,
+        batch => batch.tubes,
+        tubes => {
+          tubes.all(tube => waiting.count_by(it => it.label, tube.label) == 0)
+        },
+      )
+
+    tx.guard_rule("a tube in a batch isn't waiting too", in_one_place)
 
     labs_assay = batches.all_new_values(
       before.batches,

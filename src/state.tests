@@ -5,12 +5,20 @@ import ./bench { after, assay, batch_of, stamp }
 
 const settings = Settings { expected_rate: 0.01, assay }
 
-// Returns whether the rules let this person make this edit.
-fn is_allowed(before: State, user_id: Str, role: Role, make_edit: fn(edit State)) -> Bool {
+// Returns the first rule that this person would break by this edit.
+fn rule_broken(before: State, user_id: Str, role: Role, make_edit: fn(edit State)) -> Text? {
   var edited = copy before, tx = saved_state.fake_tx(user_id, Moment.epoch(), role.rank)
   make_edit(edit edited)
   saved_state.run_rules(before, edited, edit tx)
-  tx.broken_rule is none
+  "{try tx.broken_rule}"
+}
+
+fn is_allowed(before: State, user_id: Str, role: Role, make_edit: fn(edit State)) -> Bool {
+  rule_broken(before, user_id, role, make_edit) is none
+}
+
+fn broken_by_ann(before: State, make_edit: fn(edit State)) -> Text? {
+  rule_broken(before, "ann", :rancher, make_edit)
 }
 
 test "only the veterinarian changes the settings" {
@@ -19,26 +27,140 @@ test "only the veterinarian changes the settings" {
   expect allowed == (role == :veterinarian)
 }
 
+fn tube(label: Str, volume_ul: lab.Microliters = 500) -> Tube { Tube { label, volume_ul } }
+
+fn put_animal(edit state: State, tag: Tag, sample: Tube, earlier_samples: List<Tube> = []) {
+  state.animals.put(("ann", tag), Private("ann", Animal { tag, sample, earlier_samples }))
+}
+
+// Its sample is labeled with its tag, and is waiting.
 fn add_animal(edit state: State, key_owner: Str, owner: Str, tag: Tag) {
-  animal = Animal { tag, sample: Tube { label: tag, volume_ul: 500 } }
-  state.animals.put((key_owner, tag), Private(owner, animal))
+  state.animals.put((key_owner, tag), Private(owner, Animal { tag, sample: tube(tag) }))
+  state.waiting.put(tag, tube(tag))
+}
+
+// Ann's animals "0" and "1" are waiting.
+fn two_waiting() -> State {
+  var state = State { settings }
+  for tag in ["0", "1"] { add_animal(edit state, "ann", "ann", tag) }
+  state
+}
+
+fn pool_both(edit state: State, batch: Batch) {
+  for id in ["0", "1"] { state.waiting.remove(id) }
+  state.batches.put("1", batch)
 }
 
 test "only its rancher saves an animal, and nobody removes one" {
-  var before = State {}
-  add_animal(edit before, "ann", "ann", "a")
+  (before, rule) = (two_waiting(), "only its rancher saves an animal, and nobody removes one")
   expect is_allowed(before, "ann", :rancher, state => add_animal(edit state, "ann", "ann", "b"))
-  expect not is_allowed(before, "ann", :visitor, state => add_animal(edit state, "ann", "ann", "b"))
-  expect not is_allowed(before, "bo", :rancher, state => add_animal(edit state, "ann", "ann", "b"))
-  expect not is_allowed(before, "bo", :rancher, state => add_animal(edit state, "bo", "ann", "b"))
-  expect not is_allowed(before, "ann", :rancher, state => state.animals.remove(("ann", "a")))
+  expect rule_broken(before, "ann", :visitor, state => add_animal(edit state, "ann", "ann", "b"))
+    == rule
+  expect rule_broken(before, "bo", :rancher, state => add_animal(edit state, "ann", "ann", "b"))
+    == rule
+  expect rule_broken(before, "bo", :rancher, state => add_animal(edit state, "bo", "ann", "b"))
+    == rule
+  expect broken_by_ann(before, state => state.animals.remove(("ann", "0"))) == rule
+}
+
+const samples_rule = "an animal keeps its tag and samples, and only gets one that it needs"
+
+fn send_again(edit state: State, earlier_samples: List<Tube>) {
+  put_animal(edit state, "0", tube("new"), earlier_samples)
+  state.batches.put("2", Batch(assay, [tube("new")]))
+}
+
+test "only a flagged or an inconclusive animal gets another sample" {
+  (outcomes, needs_one) =
+    each(("", false), ("-", false), ("++-", false), ("+--", true), ("+?+?", true))
+  var before = two_waiting()
+  expect broken_by_ann(before, state => send_again(edit state, [tube("0")])) == samples_rule
+
+  pool_both(edit before, after([500, 500], outcomes))
+  broken = broken_by_ann(before, state => send_again(edit state, [tube("0")]))
+  expect if needs_one { broken is none } else { broken == samples_rule }
+}
+
+test "an animal keeps its tag and its samples" {
+  var before = two_waiting()
+  pool_both(edit before, after([500, 500], "+--"))
+  for earlier in [List<Tube>(), [tube("1")], [tube("0", 900)]] {
+    expect broken_by_ann(before, state => send_again(edit state, earlier)) == samples_rule
+  }
+
+  send_again(edit before, [tube("0")])
+  expect broken_by_ann(before, state => put_animal(edit state, "0", tube("new"))) == samples_rule
+  expect broken_by_ann(before, state => put_animal(edit state, "1", tube("1", 900))) == samples_rule
+  expect broken_by_ann(before, state => put_animal(edit state, "b", tube("b"), [tube("c")]))
+    == samples_rule
+  expect broken_by_ann(before, state => {
+    state.animals.put(("ann", "1"), Private("ann", Animal { tag: "0", sample: tube("1") }))
+  }) == samples_rule
+}
+
+test "a new sample waits for a pool, or is in a batch" {
+  (before, rule) = (two_waiting(), "a new sample waits for a pool, or is in a batch")
+  expect broken_by_ann(before, state => put_animal(edit state, "b", tube("b"))) == rule
+
+  (volume_ul, is_alone) = (each<lab.Microliters>(500, 900), each(false, true))
+  broken = broken_by_ann(before, state => {
+    put_animal(edit state, "b", tube("b"))
+    if is_alone {
+      state.batches.put("1", Batch(assay, [tube("b", volume_ul)]))
+    } else {
+      state.waiting.put("b", tube("b", volume_ul))
+    }
+  })
+
+  expect if volume_ul == 500 { broken is none } else { broken == rule }
+}
+
+test "a tube only stops waiting when it's in a batch" {
+  (before, rule) = (two_waiting(), "a tube only stops waiting when it's in a batch")
+  expect is_allowed(before, "tess", :technician, state => pool_both(edit state, batch_of([
+    500, 500,
+  ])))
+  expect broken_by_ann(before, state => state.waiting.remove("0")) == rule
+  expect broken_by_ann(before, state => state.waiting.put("0", tube("0", 900))) == rule
+  expect broken_by_ann(before, state => pool_both(edit state, batch_of([500]))) == rule
+  expect broken_by_ann(before, state => pool_both(edit state, batch_of([500, 900]))) == rule
+}
+
+test "a tube has the label and the volume that were registered" {
+  (before, rule) = (two_waiting(), "a tube has the label and the volume that were registered")
+  expect broken_by_ann(before, state => state.waiting.put("b", tube("b"))) == rule
+  expect broken_by_ann(before, state => pool_both(edit state, batch_of([500, 500, 500]))) == rule
+  expect broken_by_ann(before, state => state.batches.put("1", batch_of([900]))) == rule
+}
+
+test "a tube in a batch isn't waiting too" {
+  rule = "a tube in a batch isn't waiting too"
+  var before = two_waiting()
+  expect broken_by_ann(before, state => state.batches.put("1", batch_of([500]))) == rule
+  pool_both(edit before, batch_of([500, 500]))
+  expect broken_by_ann(before, state => state.waiting.put("0", tube("0"))) == rule
+}
+
+test "no label is given to two animals, waits twice, or is in two batches" {
+  var state = two_waiting()
+  expect state.waiting.has_conflict("b", tube("0"))
+  pool_both(edit state, after([500, 500], "+--"))
+  expect state.batches.has_conflict("2", batch_of([500]))
+  send_again(edit state, [tube("0")])
+  twin = Animal { tag: "b", sample: tube(each("0", "new")) }
+  expect state.animals.has_conflict(("bo", "b"), Private("bo", twin))
 }
 
 test "a new batch follows the lab's assay" {
   dilution_limit = each(2, 128)
-  before = State { settings: Settings { ..settings, assay: lab.Assay { ..assay, dilution_limit } } }
-  allowed = is_allowed(before, "ann", :rancher, state => state.batches.put("1", batch_of([500])))
-  expect allowed == (dilution_limit == 128)
+  var before = two_waiting()
+  before.settings = Settings { ..settings, assay: lab.Assay { ..assay, dilution_limit } }
+  broken = broken_by_ann(before, state => pool_both(edit state, batch_of([500, 500])))
+  expect if dilution_limit == 128 {
+    broken is none
+  } else {
+    broken == "a new batch follows the lab's assay"
+  }
 }
 
 test "a batch keeps the assay that its tubes were drawn by" {
@@ -67,16 +189,16 @@ test "a job is claimed, then reported by its holder, and then kept" {
   expect not may_replace(after([500], "+"), after([500], "-"), "tess")
   expect not may_replace(open, batch_of([600, 500]), "tess")
 
-  var state = State { settings }
-  expect not is_allowed(state, "tess", :technician, edited => edited.batches.put("1", reported))
-  state.batches.put("1", reported)
+  var state = two_waiting()
+  expect not is_allowed(state, "tess", :technician, edited => pool_both(edit edited, reported))
+  pool_both(edit state, reported)
   expect not is_allowed(state, "vet", :veterinarian, edited => edited.batches.remove("1"))
 }
 
 test "a rancher has at most 100,000 animals" {
   set_time_limit(120s)
-  var before = State {}
-  for i in 1..100_000 { add_animal(edit before, "ann", "ann", "{i}") }
+  var before = State { settings }
+  for i in 1..100_000 { put_animal(edit before, "{i}", tube("{i}")) }
   expect is_allowed(before, "ann", :rancher, state => add_animal(edit state, "ann", "ann", "a"))
   add_animal(edit before, "ann", "ann", "a")
   expect not is_allowed(before, "ann", :rancher, state => add_animal(edit state, "ann", "ann", "b"))
