@@ -1,4 +1,5 @@
-// The tests by which `State.rules` follows a tube from its animal to a batch.
+// How `State.rules` follows a tube from its animal to a batch, both as the server runs and in
+// proofs.
 import server/private_rows { Private }
 import server/saved_state { Tx }
 import ./access
@@ -33,4 +34,34 @@ pub fn is_waiting(state: State, tube: Tube) -> Bool {
 
 pub fn is_batched(state: State, tube: Tube) -> Bool {
   state.batches.find(it => it.label, tube.label) is some((_, batch)) and batch.tubes.has(tube)
+}
+
+// ## What's proved of every change
+
+// The lab has just the tubes that were registered, each with its own label and volume.
+pub spec fn is_in_order(state: State) -> Bool {
+  (every tube: Tube { is_in_lab(state, tube) == is_registered(state, tube) })
+    and every key: (Text, Text) {
+      if state.animals.row(key) is some(row) { row.owner == key.0 }
+    }
+}
+
+pub proof fn a_new_server_is_in_order() { claim is_in_order(State {}) }
+
+pub spec fn is_in_lab(state: State, tube: Tube) -> Bool {
+  (any id: Text { state.waiting.row(id) == tube }) or any id: Text {
+    state.batches.row(id) is some(batch) and batch.tubes.has(tube)
+  }
+}
+
+pub spec fn is_registered(state: State, tube: Tube) -> Bool {
+  any key: (Text, Text) {
+    animal_at(state, key) is some(animal)
+      and (animal.sample == tube or animal.earlier_samples.has(tube))
+  }
+}
+
+pub spec fn animal_at(state: State, key: (Text, Text)) -> Animal? {
+  row = try state.animals.row(key)
+  row.read(private_rows.read_as(row.owner))
 }

@@ -7,6 +7,7 @@ import server/saved_state { Tx }
 import server/verbs { Verbs }
 import ./access { Rancher }
 import ./batch { Tube }
+import ./custody { is_in_order }
 import ./lab { Microliters }
 import ./pooling
 import ./results { Status, status_of }
@@ -72,20 +73,31 @@ data NewSamples is Json { samples: NewSampleList }
 // If one sample is refused, none is registered.
 fn add_samples(caller: SignedIn<Text>, request: Request, new: NewSamples) -> Response {
   database.write(request, caller, (state, tx) => {
-    rancher = access.rancher_of_change(tx)
-    var animals = List<Animal>()
-    for index, sample in new.samples {
-      animals.push(add_sample(edit state, edit tx, rancher, sample) catch e {
-        fail error.with_field(e, "samples[{index}]")
-      })
-    }
-
+    animals = add_all(edit state, edit tx, new.samples)
     pooling.fill_pools(edit state, edit tx)
     Created(Animals { animals: animals.map(animal => view(state, animal)) }).respond()
   })
 }
 
+fn add_all(edit state: State, edit tx: Tx, samples: [NewSample]) -> List<Animal> {
+  claim if succeeds and is_in_order(old state) { is_in_order(state) }
+
+  rancher = access.rancher_of_change(tx)
+  var animals = List<Animal>()
+  for index, sample in samples {
+    invariant if is_in_order(old state) { is_in_order(state) }
+
+    animals.push(add_sample(edit state, edit tx, rancher, sample) catch e {
+      fail error.with_field(e, "samples[{index}]")
+    })
+  }
+
+  animals
+}
+
 fn add_sample(edit state: State, edit tx: Tx, rancher: Rancher, new: NewSample) -> Animal {
+  claim if succeeds and is_in_order(old state) { is_in_order(state) }
+
   sample = Tube { label: pooling.new_label(state), volume_ul: new.volume_ul }
   var animal = Animal { tag: new.tag, sample }
   if rancher.animal(state, new.tag) is some(known) {
@@ -98,7 +110,22 @@ fn add_sample(edit state: State, edit tx: Tx, rancher: Rancher, new: NewSample) 
 
   // A pool may have missed this animal's trait once, so it doesn't go into another.
   pooling.receive(edit state, edit tx, sample, must_be_alone: not animal.earlier_samples.is_empty())
-  state.animals.put(rancher.key(new.tag), Private(tx.user_id, animal))
+  spec received = state
+  state.animals.put(rancher.key(new.tag), Private(rancher.id(), animal))
+
+  // The new sample is the only one that's added, both to the lab and to the herd.
+  prove custody.animal_at(state, rancher.key(new.tag)) == animal
+  prove every tube: Tube {
+    custody.is_in_lab(state, tube) == custody.is_in_lab(received, tube)
+  }
+
+  prove if is_in_order(old state) {
+    every tube: Tube {
+      custody.is_registered(state, tube)
+        == (tube == animal.sample or custody.is_registered(old state, tube))
+    }
+  }
+
   animal
 }
 

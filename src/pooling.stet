@@ -2,6 +2,7 @@
 import error
 import server/saved_state { Tx }
 import ./batch { Batch, Tube }
+import ./custody { is_in_lab }
 import ./lab { Settings }
 import ./state { State }
 
@@ -24,6 +25,12 @@ pub fn new_label(state: State) -> Text {
 
 // A tube waits for a pool, unless it has to be tested alone.
 pub fn receive(edit state: State, edit tx: Tx, take tube: Tube, must_be_alone: Bool) {
+  claim if succeeds {
+    every other: Tube {
+      is_in_lab(state, other) == (other == tube or is_in_lab(old state, other))
+    }
+  }
+
   assay = settings_of(state).assay
   if tube.volume_ul < assay.individual_draw_ul {
     fail error.new(422, "a sample needs at least {assay.individual_draw_ul} µL", code: "too_little")
@@ -38,15 +45,52 @@ pub fn receive(edit state: State, edit tx: Tx, take tube: Tube, must_be_alone: B
 
 // Makes as many full pools as it can, oldest samples first.
 pub fn fill_pools(edit state: State, edit tx: Tx) {
+  claim if succeeds { has_same_tubes(state, old state) }
+
   size = settings_of(state).pool_size()
-  while state.waiting.size() >= size { pool_oldest(edit state, edit tx, size) }
+  while state.waiting.size() >= size {
+    invariant has_same_tubes(state, old state)
+
+    pool_oldest(edit state, edit tx, size)
+  }
 }
 
 pub fn pool_oldest(edit state: State, edit tx: Tx, count: Size) {
+  claim if succeeds { has_same_tubes(state, old state) }
+
   oldest = state.waiting.all().limit(count).to_list()
-  for (id, _) in oldest { state.waiting.remove(id) }
-  state.batches.insert(
-    tx.new_id(),
-    Batch(settings_of(state).assay, oldest.map(((_, tube)) => tube)),
-  )
+  for done, (id, _) in oldest {
+    invariant every other: Text {
+      state.waiting.row(other)
+        == if (any i in 0..done { oldest[i].0 == other }) {
+          none
+        } else {
+          (old state).waiting.row(other)
+        }
+    }
+
+    state.waiting.remove(id)
+  }
+
+  batch = Batch(settings_of(state).assay, oldest.map(((_, tube)) => tube))
+  spec pooled = batch.tubes
+  prove every (_, tube) in oldest { pooled.has(tube) }
+  prove every tube in pooled {
+    any (id, _) in oldest { (old state).waiting.row(id) == tube }
+  }
+
+  batch_id = tx.new_id()
+  state.batches.insert(batch_id, batch)
+  prove state.batches.row(batch_id)?.tubes == pooled
+  prove every tube: Tube {
+    if is_in_lab(state, tube) { is_in_lab(old state, tube) }
+  }
+
+  prove every tube: Tube {
+    if is_in_lab(old state, tube) { is_in_lab(state, tube) }
+  }
+}
+
+spec fn has_same_tubes(state: State, earlier: State) -> Bool {
+  every tube: Tube { is_in_lab(state, tube) == is_in_lab(earlier, tube) }
 }

@@ -165,6 +165,7 @@ pub State is saved_state.Stored {
     // Tests that break a rule on purpose skip this, and package.stet doesn't let a route.
     if not tx.skips_proof {
       proved require results.keeps_results(before, after)
+      proved require if custody.is_in_order(before) { custody.is_in_order(after) }
     }
 
     herd_size = animals.count_under(tx.user_id)
