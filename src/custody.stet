@@ -4,8 +4,9 @@ import server/private_rows { Private }
 import server/saved_state { Tx }
 import ./access
 import ./batch { Tube }
-import ./results
+import ./results { Status }
 import ./state { Animal, State }
+import ./verdicts
 
 // The rules read as the change's rancher does, so this is none for anyone else's row.
 pub fn own_animal(tx: Tx, row: Private<Animal>?) -> Animal? {
@@ -47,6 +48,47 @@ pub spec fn is_in_order(state: State) -> Bool {
 }
 
 pub proof fn a_new_server_is_in_order() { claim is_in_order(State {}) }
+
+// No animal or sample is dropped, and only one that's flagged or inconclusive is followed by
+// another.
+pub spec fn keeps_animals(before: State, after: State) -> Bool {
+  every key: (Text, Text) {
+    if animal_at(before, key) is some(was) {
+      animal_at(after, key) is some(now)
+        and ((now.sample == was.sample and now.earlier_samples == was.earlier_samples)
+          or (gave_no_answer(before, was.sample.label)
+            and (was.earlier_samples + [was.sample]).is_prefix_of(now.earlier_samples)))
+    }
+  }
+}
+
+pub spec fn gave_no_answer(state: State, label: Text) -> Bool {
+  any id: Text {
+    state.batches.row(id) is some(batch) and any position, tube in batch.tubes {
+      tube.label == label and verdicts.verdict(batch, position) is :flagged | :inconclusive
+    }
+  }
+}
+
+// Once an animal is cleared or named a carrier, no change can show its rancher anything else.
+pub proof fn an_answer_is_final(
+  before: State,
+  after: State,
+  key: (Text, Text),
+  given: Status,
+  now: Status,
+) {
+  require keeps_animals(before, after) and results.keeps_results(before, after)
+  require animal_at(before, key) is some(was)
+    and results.is_status_of(given, before, was.sample.label)
+  require given is :cleared | :carrier
+  claim animal_at(after, key) is some(animal)
+    and if results.is_status_of(now, after, animal.sample.label) { now == given }
+
+  if animal_at(before, key) is some(was) and results.is_status_of(now, after, was.sample.label) {
+    results.a_result_is_final(given, before, now, after, was.sample.label)
+  }
+}
 
 pub spec fn is_in_lab(state: State, tube: Tube) -> Bool {
   (any id: Text { state.waiting.row(id) == tube }) or any id: Text {

@@ -7,7 +7,7 @@ import server/saved_state { Tx }
 import server/verbs { Verbs }
 import ./access { Rancher }
 import ./batch { Tube }
-import ./custody { is_in_order }
+import ./custody { gave_no_answer, is_in_order, keeps_animals }
 import ./lab { Microliters }
 import ./pooling
 import ./results { Status, status_of }
@@ -80,12 +80,17 @@ fn add_samples(caller: SignedIn<Text>, request: Request, new: NewSamples) -> Res
 }
 
 fn add_all(edit state: State, edit tx: Tx, samples: [NewSample]) -> List<Animal> {
-  claim if succeeds and is_in_order(old state) { is_in_order(state) }
+  claim if succeeds and is_in_order(old state) {
+    is_in_order(state) and keeps_animals(old state, state)
+  }
 
   rancher = access.rancher_of_change(tx)
   var animals = List<Animal>()
   for index, sample in samples {
-    invariant if is_in_order(old state) { is_in_order(state) }
+    invariant if is_in_order(old state) { is_in_order(state) and keeps_animals(old state, state) }
+    invariant every label: Text {
+      if gave_no_answer(state, label) { gave_no_answer(old state, label) }
+    }
 
     animals.push(add_sample(edit state, edit tx, rancher, sample) catch e {
       fail error.with_field(e, "samples[{index}]")
@@ -97,6 +102,12 @@ fn add_all(edit state: State, edit tx: Tx, samples: [NewSample]) -> List<Animal>
 
 fn add_sample(edit state: State, edit tx: Tx, rancher: Rancher, new: NewSample) -> Animal {
   claim if succeeds and is_in_order(old state) { is_in_order(state) }
+  claim if succeeds and is_in_order(old state) { keeps_animals(old state, state) }
+  claim if succeeds {
+    every label: Text {
+      if gave_no_answer(state, label) { gave_no_answer(old state, label) }
+    }
+  }
 
   sample = Tube { label: pooling.new_label(state), volume_ul: new.volume_ul }
   var animal = Animal { tag: new.tag, sample }

@@ -2,7 +2,7 @@
 import error
 import server/saved_state { Tx }
 import ./batch { Batch, Tube }
-import ./custody { is_in_lab }
+import ./custody { gave_no_answer, is_in_lab }
 import ./lab { Settings }
 import ./state { State }
 
@@ -28,6 +28,12 @@ pub fn receive(edit state: State, edit tx: Tx, take tube: Tube, must_be_alone: B
   claim if succeeds {
     every other: Tube {
       is_in_lab(state, other) == (other == tube or is_in_lab(old state, other))
+    }
+  }
+
+  claim if succeeds {
+    every label: Text {
+      if gave_no_answer(state, label) { gave_no_answer(old state, label) }
     }
   }
 

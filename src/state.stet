@@ -166,6 +166,7 @@ pub State is saved_state.Stored {
     if not tx.skips_proof {
       proved require results.keeps_results(before, after)
       proved require if custody.is_in_order(before) { custody.is_in_order(after) }
+      proved require if custody.is_in_order(before) { custody.keeps_animals(before, after) }
     }
 
     herd_size = animals.count_under(tx.user_id)
