@@ -37,6 +37,17 @@ pub fn is_batched(state: State, tube: Tube) -> Bool {
   state.batches.find(it => it.label, tube.label) is some((_, batch)) and batch.tubes.has(tube)
 }
 
+// Otherwise the waiting tubes couldn't be pooled, and would hold up all that came after them.
+pub fn waiting_fits_one_pool(state: State) -> Bool {
+  claim result == can_pool_waiting(state)
+
+  assay = state.settings?.assay else return state.waiting.size() == 0
+  state.waiting.size() <= assay.dilution_limit
+    and state.waiting.all()
+      .values()
+      .all(tube => tube.volume_ul >= assay.pooled_draw_ul + assay.individual_draw_ul)
+}
+
 // ## What's proved of every change
 
 // The lab has just the tubes that were registered, each with its own label and volume.
@@ -47,7 +58,23 @@ pub spec fn is_in_order(state: State) -> Bool {
     }
 }
 
-pub proof fn a_new_server_is_in_order() { claim is_in_order(State {}) }
+pub spec fn can_pool_waiting(state: State) -> Bool {
+  state.waiting.size() <= (state.settings?.assay.dilution_limit else 0)
+    and has_enough_to_pool(state)
+}
+
+pub spec fn has_enough_to_pool(state: State) -> Bool {
+  every id: Text {
+    if state.waiting.row(id) is some(tube) {
+      state.settings?.assay is some(assay)
+        and tube.volume_ul >= assay.pooled_draw_ul + assay.individual_draw_ul
+    }
+  }
+}
+
+pub proof fn a_new_server_is_in_order() {
+  claim is_in_order(State {}) and can_pool_waiting(State {})
+}
 
 // No animal or sample is dropped, and only one that's flagged or inconclusive is followed by
 // another.

@@ -7,7 +7,7 @@ import server/saved_state { Tx }
 import server/verbs { Verbs }
 import ./access { Rancher }
 import ./batch { Tube }
-import ./custody { gave_no_answer, is_in_order, keeps_animals }
+import ./custody { gave_no_answer, has_enough_to_pool, is_in_order, keeps_animals }
 import ./lab { Microliters }
 import ./pooling
 import ./results { Status, status_of }
@@ -80,6 +80,7 @@ fn add_samples(caller: SignedIn<Text>, request: Request, new: NewSamples) -> Res
 }
 
 fn add_all(edit state: State, edit tx: Tx, samples: [NewSample]) -> List<Animal> {
+  claim if succeeds and has_enough_to_pool(old state) { has_enough_to_pool(state) }
   claim if succeeds and is_in_order(old state) {
     is_in_order(state) and keeps_animals(old state, state)
   }
@@ -87,6 +88,7 @@ fn add_all(edit state: State, edit tx: Tx, samples: [NewSample]) -> List<Animal>
   rancher = access.rancher_of_change(tx)
   var animals = List<Animal>()
   for index, sample in samples {
+    invariant if has_enough_to_pool(old state) { has_enough_to_pool(state) }
     invariant if is_in_order(old state) { is_in_order(state) and keeps_animals(old state, state) }
     invariant every label: Text {
       if gave_no_answer(state, label) { gave_no_answer(old state, label) }
@@ -101,6 +103,7 @@ fn add_all(edit state: State, edit tx: Tx, samples: [NewSample]) -> List<Animal>
 }
 
 fn add_sample(edit state: State, edit tx: Tx, rancher: Rancher, new: NewSample) -> Animal {
+  claim if succeeds and has_enough_to_pool(old state) { has_enough_to_pool(state) }
   claim if succeeds and is_in_order(old state) { is_in_order(state) }
   claim if succeeds and is_in_order(old state) { keeps_animals(old state, state) }
   claim if succeeds {

@@ -173,9 +173,7 @@ data Pooled is Json { samples: Int }
 fn pool_waiting(caller: SignedIn<Text>, request: Request) -> Response {
   database.write(request, caller, (state, tx) => {
     access.check_lab_staff(tx.role)
-    samples = state.waiting.size()
-    if samples > 0 { pooling.pool_oldest(edit state, edit tx, samples) }
-    http.json_of(200, Pooled { samples })
+    http.json_of(200, Pooled { samples: pooling.pool_the_rest(edit state, edit tx) })
   })
 }
 

@@ -2,7 +2,7 @@
 import error
 import server/saved_state { Tx }
 import ./batch { Batch, Tube }
-import ./custody { gave_no_answer, is_in_lab }
+import ./custody { gave_no_answer, has_enough_to_pool, is_in_lab }
 import ./lab { Settings }
 import ./state { State }
 
@@ -25,6 +25,7 @@ pub fn new_label(state: State) -> Text {
 
 // A tube waits for a pool, unless it has to be tested alone.
 pub fn receive(edit state: State, edit tx: Tx, take tube: Tube, must_be_alone: Bool) {
+  claim if succeeds and has_enough_to_pool(old state) { has_enough_to_pool(state) }
   claim if succeeds {
     every other: Tube {
       is_in_lab(state, other) == (other == tube or is_in_lab(old state, other))
@@ -51,17 +52,35 @@ pub fn receive(edit state: State, edit tx: Tx, take tube: Tube, must_be_alone: B
 
 // Makes as many full pools as it can, oldest samples first.
 pub fn fill_pools(edit state: State, edit tx: Tx) {
+  claim if succeeds and has_enough_to_pool(old state) { custody.can_pool_waiting(state) }
   claim if succeeds { has_same_tubes(state, old state) }
 
   size = settings_of(state).pool_size()
   while state.waiting.size() >= size {
     invariant has_same_tubes(state, old state)
+    invariant if has_enough_to_pool(old state) { has_enough_to_pool(state) }
 
     pool_oldest(edit state, edit tx, size)
   }
 }
 
-pub fn pool_oldest(edit state: State, edit tx: Tx, count: Size) {
+// Pools all that's waiting, though it doesn't fill a pool, and returns how many tubes that was.
+pub fn pool_the_rest(edit state: State, edit tx: Tx) -> Size {
+  claim if succeeds {
+    state.waiting.size() == 0 and has_same_tubes(state, old state)
+  }
+
+  count = state.waiting.size()
+  if count > 0 { pool_oldest(edit state, edit tx, count) }
+  count
+}
+
+fn pool_oldest(edit state: State, edit tx: Tx, count: Size) {
+  claim if succeeds and has_enough_to_pool(old state) { has_enough_to_pool(state) }
+  claim if succeeds {
+    state.waiting.size() == max((old state).waiting.size() - count, 0)
+  }
+
   claim if succeeds { has_same_tubes(state, old state) }
 
   oldest = state.waiting.all().limit(count).to_list()
@@ -74,6 +93,8 @@ pub fn pool_oldest(edit state: State, edit tx: Tx, count: Size) {
           (old state).waiting.row(other)
         }
     }
+
+    invariant state.waiting.size() == (old state).waiting.size() - done
 
     state.waiting.remove(id)
   }

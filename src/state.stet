@@ -142,6 +142,8 @@ pub State is saved_state.Stored {
 
     tx.guard_rule("a tube in a batch isn't waiting too", in_one_place)
 
+    tx.guard_rule("the waiting tubes would fit in one pool", custody.waiting_fits_one_pool(after))
+
     labs_assay = batches.all_new_values(
       before.batches,
       batch => batch.assay,
@@ -167,6 +169,7 @@ pub State is saved_state.Stored {
       proved require results.keeps_results(before, after)
       proved require if custody.is_in_order(before) { custody.is_in_order(after) }
       proved require if custody.is_in_order(before) { custody.keeps_animals(before, after) }
+      proved require if custody.can_pool_waiting(before) { custody.can_pool_waiting(after) }
     }
 
     herd_size = animals.count_under(tx.user_id)

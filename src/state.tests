@@ -141,6 +141,25 @@ test "a tube in a batch isn't waiting too" {
   expect broken_by_ann(before, state => state.waiting.put("0", tube("0"))) == rule
 }
 
+test "the waiting tubes would fit in one pool" {
+  (before, rule) = (two_waiting(), "the waiting tubes would fit in one pool")
+  (dilution_limit, individual_draw_ul) = (each<lab.PoolSize>(1, 2), each<lab.Microliters>(490, 491))
+  broken = rule_broken(before, "vet", :veterinarian, state => {
+    state.settings = Settings {
+      ..settings,
+      assay: lab.Assay { ..assay, dilution_limit, individual_draw_ul },
+    }
+  })
+
+  expect if dilution_limit == 2 and individual_draw_ul == 490 {
+    broken is none
+  } else {
+    broken == rule
+  }
+
+  expect rule_broken(before, "vet", :veterinarian, state => state.settings = none) == rule
+}
+
 test "no label is given to two animals, waits twice, or is in two batches" {
   var state = two_waiting()
   expect state.waiting.has_conflict("b", tube("0"))
