@@ -8,6 +8,9 @@
   parts that are all negative. Nothing explains this positive either, so it's flagged too.
 - **Does a flag spread to the larger pool that a flagged pool came from?** No. That pool had a
   positive part, so its negative parts are cleared.
+- **May a rancher infer anything from sharing a pool?** A little, which mixed pools can't avoid. By
+  when their status changes, they can tell how many samples were waiting, and that their pool was
+  positive or flagged. They never learn whose the other samples are, or their tags.
 - **When does a sample reach the lab?** The spec has no step for that, so a sample can be pooled as
   soon as it's registered. Technicians choose their jobs, and can leave one until its tubes arrive.
 - **Can a result that was typed wrongly be corrected?** Not today, since a rancher may have acted

@@ -1,11 +1,14 @@
 // The routes by which ranchers register samples and see their results.
+part hiding
+
 import error
 import json { Json }
+import unicode
 import server/http { Created, Reply, Request, Response, SignedIn }
 import server/private_rows { Private }
 import server/saved_state { Tx }
 import server/verbs { Verbs }
-import ./access { Rancher }
+import ./access { Rancher, Role }
 import ./batch { Tube }
 import ./custody { gave_no_answer, has_enough_to_pool, is_in_order, keeps_animals }
 import ./lab { Microliters }
@@ -159,7 +162,16 @@ fn list(caller: SignedIn<Text>, request: Request, wanted: Wanted) -> Animals {
 }
 
 fn show(caller: SignedIn<Text>, request: Request, tag: http.WithSlashes) -> AnimalView {
-  database.read(request, state => {
-    view(state, error.found(access.rancher_for(caller).animal(state, tag.text)))
-  })
+  database.read(request, state => look_up(state, caller, tag.text))
+}
+
+fn look_up(state: State, caller: SignedIn<Text>, tag: Str) -> AnimalView {
+  spec key = (caller.id, unicode.name_key(tag))
+  claim succeeds
+    == (caller.role == Role.rancher.rank and state.animals.row(key)?.owner == caller.id)
+  claim if succeeds {
+    custody.animal_at(state, key) is some(animal) and shows(result, state, animal)
+  }
+
+  view(state, error.found(access.rancher_for(caller).animal(state, tag)))
 }
