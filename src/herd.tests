@@ -1,5 +1,6 @@
+import tasks
 import server/scenarios
-import ./scenes { admit, open_lab, register, statuses, with_server }
+import ./scenes { admit, all_pages, open_lab, register, run_jobs, statuses, with_server }
 
 with scenarios
 
@@ -54,5 +55,37 @@ test "registering takes a rancher, a lab that's set up, and a tag" {
     }
 
     for tag in ["", "\u{a0}", "a".repeat(65)] { expect register(ann, tag).status() == 400 }
+  })
+}
+
+test "a herd's pages have each of its animals once, and another's cursor shows none of them" {
+  with_server(() => {
+    _ = open_lab(dilution_limit: 8)
+    (ann, bo) = (admit("ann", "rancher"), admit("bo", "rancher"))
+    tags = List.filled_by(203, i => i.zero_pad(3))
+    expect register(ann, tags.join(" ")).status() == 201
+    _ = register(bo, "zed")
+    expect all_pages(ann, "/animals", "animals", "tag") == tags
+
+    cursor = ann.get("/animals").text_at("next").percent_encode()
+    page = bo.get("/animals?from={cursor}")
+    expect page.int_at("animals.size") == 1 and page.text_at("animals.0.tag") == "zed"
+  })
+}
+
+test "when two new samples of a flagged animal cross, one is taken and the old one is kept" {
+  with_server(() => {
+    _ = open_lab(dilution_limit: 2)
+    (ann, tess) = (admit("ann", "rancher"), admit("tess", "technician"))
+    first_label = register(ann, "a b").text_at("animals.0.label")
+    run_jobs(tess, "positive negative negative")
+    expect register(ann, "a a").text_at("error") == "already_sampled"
+
+    replies = simulate(only: [], () => tasks.map_index(2, _ => register(ann, "a").status()))
+    expect replies.sorted() == [201, 409]
+    animal = ann.get("/animals/a")
+    expect animal.int_at("earlier_samples.size") == 1
+    expect animal.text_at("earlier_samples.0.label") == first_label
+    expect all_pages(tess, "/jobs", "jobs", "samples.0") == [animal.text_at("label")]
   })
 }

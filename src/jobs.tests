@@ -1,7 +1,8 @@
 import tasks
 import server/scenarios
 import ./scenes {
-  admit, first_job, open_lab, register, run_jobs, send_result, statuses, take_job, with_server,
+  admit, all_pages, first_job, open_lab, register, run_jobs, send_result, statuses, take_job,
+  with_server,
 }
 
 with scenarios
@@ -134,5 +135,36 @@ test "when a result and a write-off cross, just one of them counts" {
 
     expect (reported, written_off) is (200, 409) | (409, 200)
     expect statuses(ann) == if reported == 200 { "a:carrier" } else { "a:inconclusive" }
+  })
+}
+
+test "every open job is on one page, oldest first" {
+  with_server(() => {
+    _ = open_lab(dilution_limit: 1)
+    (ann, tess) = (admit("ann", "rancher"), admit("tess", "technician"))
+    _ = register(ann, List.filled_by(53, i => i.zero_pad(2)).join(" "))
+    labels = all_pages(ann, "/animals", "animals", "label")
+    expect labels.size == 53 and all_pages(tess, "/jobs", "jobs", "samples.0") == labels
+  })
+}
+
+test "when registering, pooling and a new rate cross, each sample ends up in one job" {
+  with_server(() => {
+    (vet, tess) = (open_lab(dilution_limit: 4), admit("tess", "technician"))
+    ann = admit("ann", "rancher")
+    _ = register(ann, "a b c")
+    replies = simulate(only: [], () => {
+      tasks.all(
+        () => register(ann, "d e").status(),
+        () => tess.post("/pools", "").status(),
+        () => vet.put("/settings", scenes.settings_body(4, rate: 0.2)).status(),
+      )
+    })
+
+    expect replies == (201, 200, 200)
+    _ = tess.post("/pools", "")
+    pooled = json.decode<Jobs>(tess.get("/jobs").body).jobs.flat_map(job => job.samples)
+    expect pooled.size == 5
+    expect pooled.sorted() == all_pages(ann, "/animals", "animals", "label").sorted()
   })
 }

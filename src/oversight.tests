@@ -1,5 +1,5 @@
 import server/scenarios { TestClient }
-import ./scenes { admit, open_lab, register, run_jobs, with_server }
+import ./scenes { admit, all_pages, open_lab, register, run_jobs, with_server }
 
 with scenarios
 
@@ -62,5 +62,19 @@ test "tests saved are the answers of finished batches, less their tests" {
     expect vet.get("/summary").int_at("flagged_pools") == 1
     expect vet.get("/summary").json_at("samples")
       == json.encode(Counts { waiting: 1, cleared: 15, carrier: 1, flagged: 8 })
+  })
+}
+
+test "every flagged pool is on one page, newest first" {
+  with_server(() => {
+    (vet, tess) = (open_lab(dilution_limit: 2), admit("tess", "technician"))
+    ann = admit("ann", "rancher")
+    for i in 0..22 {
+      _ = register(ann, "a{i} b{i}")
+      run_jobs(tess, "positive negative negative")
+    }
+
+    expect all_pages(vet, "/inconsistencies", "inconsistencies", "animals.0.tag")
+      == List.filled_by(22, i => "a{21 - i}")
   })
 }

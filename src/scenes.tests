@@ -64,6 +64,16 @@ pub fn statuses(rancher: TestClient) -> Text {
     .join(" ")
 }
 
+// Follows a list's cursors to its end, and returns one field of each item.
+pub fn all_pages(reader: TestClient, path: Str, list: Str, field: Str) -> List<Text> {
+  var found = List<Text>(), cursor = ""
+  loop {
+    page = reader.get("{path}?from={cursor.percent_encode()}")
+    for i in 0..page.int_at("{list}.size") { found.push(page.text_at("{list}.{i}.{field}")) }
+    cursor = json.parse(page.body).at("next").opt_text() else return found
+  }
+}
+
 pub fn first_job(technician: TestClient) -> Text { technician.get("/jobs").text_at("jobs.0.id") }
 
 pub fn take_job(technician: TestClient, id: Str) -> Reply {
