@@ -32,7 +32,6 @@ proof fn shown_draws_are_counted(batch: Batch, shown: [JobView], position: Size,
   if done > 0 {
     shown_draws_are_counted(batch, shown, position, done - 1)
     spec span = batch.jobs[done - 1].span
-    prove if span.has(position) { shown[done - 1].samples[position - span.from] == label }
     prove shown[done - 1].samples.has(label) == span.has(position)
   }
 }

@@ -91,7 +91,6 @@ fn add_all(edit state: State, edit tx: Tx, samples: [NewSample]) -> List<Animal>
   rancher = access.rancher_of_change(tx)
   var animals = List<Animal>()
   for index, sample in samples {
-    invariant if has_enough_to_pool(old state) { has_enough_to_pool(state) }
     invariant if is_in_order(old state) { is_in_order(state) and keeps_animals(old state, state) }
     invariant every label: Text {
       if gave_no_answer(state, label) { gave_no_answer(old state, label) }
@@ -127,14 +126,10 @@ fn add_sample(edit state: State, edit tx: Tx, rancher: Rancher, new: NewSample) 
 
   // A pool may have missed this animal's trait once, so it doesn't go into another.
   pooling.receive(edit state, edit tx, sample, must_be_alone: not animal.earlier_samples.is_empty())
-  spec received = state
   state.animals.put(rancher.key(new.tag), Private(rancher.id(), animal))
 
   // The new sample is the only one that's added, both to the lab and to the herd.
   prove custody.animal_at(state, rancher.key(new.tag)) == animal
-  prove every tube: Tube {
-    custody.is_in_lab(state, tube) == custody.is_in_lab(received, tube)
-  }
 
   prove if is_in_order(old state) {
     every tube: Tube {

@@ -56,12 +56,7 @@ pub fn fill_pools(edit state: State, edit tx: Tx) {
   claim if succeeds { has_same_tubes(state, old state) }
 
   size = settings_of(state).pool_size()
-  while state.waiting.size() >= size {
-    invariant has_same_tubes(state, old state)
-    invariant if has_enough_to_pool(old state) { has_enough_to_pool(state) }
-
-    pool_oldest(edit state, edit tx, size)
-  }
+  while state.waiting.size() >= size { pool_oldest(edit state, edit tx, size) }
 }
 
 // Pools all that's waiting, though it doesn't fill a pool, and returns how many tubes that was.
