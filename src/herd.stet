@@ -83,6 +83,10 @@ fn add_samples(caller: SignedIn<Text>, request: Request, new: NewSamples) -> Res
 }
 
 fn add_all(edit state: State, edit tx: Tx, samples: [NewSample]) -> List<Animal> {
+  claim if succeeds {
+    result.size == samples.size and every i, animal in result { is_as_sent(animal, samples[i]) }
+  }
+
   claim if succeeds and has_enough_to_pool(old state) { has_enough_to_pool(state) }
   claim if succeeds and is_in_order(old state) {
     is_in_order(state) and keeps_animals(old state, state)
@@ -91,6 +95,8 @@ fn add_all(edit state: State, edit tx: Tx, samples: [NewSample]) -> List<Animal>
   rancher = access.rancher_of_change(tx)
   var animals = List<Animal>()
   for index, sample in samples {
+    invariant animals.size == index
+      and every i, animal in animals { is_as_sent(animal, samples[i]) }
     invariant if is_in_order(old state) { is_in_order(state) and keeps_animals(old state, state) }
     invariant every label: Text {
       if gave_no_answer(state, label) { gave_no_answer(old state, label) }
@@ -105,6 +111,10 @@ fn add_all(edit state: State, edit tx: Tx, samples: [NewSample]) -> List<Animal>
 }
 
 fn add_sample(edit state: State, edit tx: Tx, rancher: Rancher, new: NewSample) -> Animal {
+  claim if succeeds {
+    is_as_sent(result, new) and custody.animal_at(state, rancher.key(new.tag)) == result
+  }
+
   claim if succeeds and has_enough_to_pool(old state) { has_enough_to_pool(state) }
   claim if succeeds and is_in_order(old state) { is_in_order(state) }
   claim if succeeds and is_in_order(old state) { keeps_animals(old state, state) }
@@ -139,6 +149,10 @@ fn add_sample(edit state: State, edit tx: Tx, rancher: Rancher, new: NewSample) 
   }
 
   animal
+}
+
+spec fn is_as_sent(animal: Animal, sent: NewSample) -> Bool {
+  animal.tag == sent.tag and animal.sample.volume_ul == sent.volume_ul
 }
 
 data Wanted is http.Query { from: Text = "", status: Status? }
