@@ -26,6 +26,8 @@
 5. No other rancher sees my animals or their results.
 6. A job is with one technician at a time, and only that technician can report its result.
 7. Every sample reaches a result, and a result that I've been given doesn't change or get lost.
+8. My sample is never left out, whether it's waiting or its pool is split, and the lab goes by the
+   volume that I registered.
 
 ## Other rules
 

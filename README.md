@@ -65,26 +65,58 @@ If a list has a `next`, pass it as `?from=` for the following page. To retry a w
 
 ## What's proved, checked and tested
 
-**Proved,** for any results in any order (src/batch.stet and src/verdicts.stet):
+**Proved of a batch,** for any results in any order (src/batch.stet, verdicts.stet and draws.stet):
 
-- A sample's verdict is "carrier" exactly when it has tested positive alone.
-- Pooling leaves enough of each sample for one individual test, and no job asks for more than is
-  left. That goes by the volume that was registered, and by technicians drawing what they're told.
+- A sample is a carrier exactly when it has tested positive alone.
+- If technicians draw what each job shows, from the labels that it shows, pooling leaves enough of
+  each sample for one individual test, and no tube runs dry.
+- Every sample of a positive pool goes into a smaller job. A sample is only inconclusive after an
+  unclear test of its own.
 - A positive pool whose parts are all negative or unclear is flagged, and none of its samples is
   cleared. A sample is cleared exactly when it has had a negative test, and each positive pool that
   it was in has a positive part.
-- A verdict doesn't change when more jobs are claimed or reported.
-- No pool is larger than the dilution limit of the assay that it was made under.
-- A job can only be claimed while it's open, and only reported by whoever claimed it. The
-  veterinarian's write-off is the one other way to end it, and that's checked and tested.
+- A sample is only in testing while its batch has a job to do, and a batch has fewer than four jobs
+  for each sample. So if the lab does its jobs, every sample in a batch gets a verdict.
+- No pool is larger than its batch's dilution limit.
+- A job can be claimed exactly when it's open. Whoever claimed it can report or release it, and
+  nobody else can.
+
+**Proved of what's shown** (src/results.stet, herd.stet, hiding.stet and jobs.stet):
+
+- An animal is shown the verdict on the tube that has its label, or `waiting` if no batch has it. So
+  are its earlier samples. The rules above therefore hold of the animal.
+- Looking up a tag gives a rancher their own animal, whenever they have one. The answer or refusal
+  is the same whatever other ranchers' animal rows hold. It does depend on the pools that they
+  share.
 - An animal's stored row can only be read for its rancher or a veterinarian.
+- A job's id leads back to that job.
 
-**Checked on every write,** which is refused otherwise (src/state.stet): who may change the settings,
-an animal or a job; that no result is changed or removed; that no sample is in two batches; and that
-a new batch follows the lab's assay.
+**Proved of every route,** including any that's added later (src/state.stet and custody.stet):
 
-**Only tested:** that an animal is matched to its own tube and shown that tube's verdict; that every
-sample reaches a verdict; the best pool size, and how pools are split and repeated; that no reply shows
-one rancher another's animals; who may read the jobs and reports; the veterinarian's lists and
-totals; and that acknowledged work survives crashes, races and retries. src/season.tests compares
-whole seasons with a separate lab notebook.
+- The tubes that are waiting or in a batch are just those that were registered, with the same labels
+  and volumes. Registering saves the tag and the volume that were sent.
+- The waiting tubes always fit in one pool under the lab's assay. `POST /pools` leaves none waiting.
+- No animal or sample is dropped, and only a flagged or inconclusive sample is followed by another.
+- A sample's verdict never changes, and an animal that's cleared or a carrier stays so.
+- Only a veterinarian changes the settings, and only its rancher saves an animal. A new batch
+  follows the lab's assay, and keeps it.
+- Only a technician claims a job, and only its holder reports or releases it. The one other way to
+  end it is a veterinarian's write-off, as `unclear`.
+
+**Where the proofs stop.** They trust the store, sign-in and JSON libraries, and that the right
+label is on each tube. They're about calls that return, so that a valid request is accepted is
+mostly tested. The rules on tubes and samples hold of a new server and are kept by every change, but
+rows that were saved before those rules aren't scanned.
+
+**Checked on every write,** which is refused otherwise: `State.rules` also tests each change to a
+tube, an animal, a job or the settings as the server runs. These are checked and not proved: that no
+label belongs to two animals, is in two batches, or is both waiting and in a batch; that an animal
+is kept under its own tag; and the limit on a herd's size.
+
+**Only tested:** that each handler passes on the caller, id and outcome that it was sent; the lists'
+filters and pages; the best pool size, where pools are cut, and when tests are repeated; that a
+second sample is tested alone; that the assay can't change while a job is out; who may read the jobs
+and reports; the veterinarian's lists and totals; and that acknowledged work survives crashes, races
+and retries. src/season.tests compares whole seasons with a separate lab notebook. src/privacy.tests
+checks that no other reply gives away an animal, its result or whose it is, beyond what NOTES.md
+allows.
