@@ -89,3 +89,16 @@ test "when two new samples of a flagged animal cross, one is taken and the old o
     expect all_pages(tess, "/jobs", "jobs", "samples.0") == [animal.text_at("label")]
   })
 }
+
+test "a tag that couldn't be looked up is refused, along with the rest of its registration" {
+  with_server(() => {
+    _ = open_lab(dilution_limit: 8)
+    ann = admit("ann", "rancher")
+    for tag in ["840\t17", "840\u{1d}17", "A1\r", ".", "..", "7/../2", "7\\.", ".;7"] {
+      refused = register(ann, "bess {tag}")
+      expect refused.status() == 400 and refused.text_at("field") == "samples[1].tag"
+    }
+
+    expect statuses(ann) == ""
+  })
+}
