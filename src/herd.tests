@@ -1,6 +1,8 @@
 import tasks
-import server/scenarios
-import ./scenes { admit, all_pages, open_lab, register, run_jobs, statuses, with_server }
+import server/scenarios { TestClient }
+import ./scenes {
+  admit, all_pages, open_lab, register, register_tags, run_jobs, statuses, with_server,
+}
 
 with scenarios
 
@@ -100,5 +102,64 @@ test "a tag that couldn't be looked up is refused, along with the rest of its re
     }
 
     expect statuses(ann) == ""
+  })
+}
+
+// Returns whether the tag was accepted. If so, it has to lead back to its animal.
+fn register_and_find(rancher: TestClient, tag: Str) -> Bool {
+  registered = register_tags(rancher, [tag])
+  if registered.status() == 400 { return false }
+
+  found = rancher.get("/animals/{tag.percent_encode()}")
+  expect found.status() == 200
+  if registered.status() == 201 {
+    expect found.text_at("label") == registered.text_at("animals.0.label")
+  } else {
+    expect registered.text_at("error") == "already_sampled"
+  }
+
+  true
+}
+
+test "whatever ASCII character an accepted tag has, it leads back to its animal" {
+  with_server(() => {
+    _ = open_lab(dilution_limit: 8)
+    ann = admit("ann", "rancher")
+    for code in 0..128 {
+      c = Char(u8(code))
+      for tag in ["{c}", "7{c}", ".{c}7", "7{c}.."] { _ = register_and_find(ann, tag) }
+      if 32 <= code <= 126 { expect register_and_find(ann, "7.{c}.7") }
+    }
+  })
+}
+
+// Most of these mean something in an address.
+table Sign  | text: Str {
+  digit     | "7"
+  dot       | "."
+  slash     | "/"
+  backslash | "\\"
+  semicolon | ";"
+  percent   | "%2e"
+  space     | " "
+}
+
+type Piece = sign(Sign) | other(Char)
+
+test "any tag that's accepted leads back to its animal" (tags: List<List<Piece>>) {
+  with_server(() => {
+    _ = open_lab(dilution_limit: 8)
+    ann = admit("ann", "rancher")
+    for pieces in tags {
+      var tag = ""
+      for piece in pieces {
+        match piece {
+          :sign(sign) => tag.add(sign.text)
+          :other(c) => tag.push_char(c)
+        }
+      }
+
+      _ = register_and_find(ann, tag)
+    }
   })
 }

@@ -51,7 +51,11 @@ data NewSample is json.Json { tag: Text, volume_ul: Int }
 
 // The tags are separated by spaces.
 pub fn register(rancher: TestClient, tags: Str, volume_ul: Int = 500) -> Reply {
-  samples = tags.split(' ').map(tag => NewSample { tag, volume_ul })
+  register_tags(rancher, tags.split(' ').list(), volume_ul)
+}
+
+pub fn register_tags(rancher: TestClient, tags: [Str], volume_ul: Int = 500) -> Reply {
+  samples = tags.map(tag => NewSample { tag, volume_ul })
   rancher.post("/samples", json.object().put("samples", samples).finish())
 }
 
