@@ -14,7 +14,7 @@ import ./custody { gave_no_answer, has_enough_to_pool, is_in_order, keeps_animal
 import ./lab { Microliters }
 import ./pooling
 import ./results { Status, status_of }
-import ./state { Animal, State, Tag, database }
+import ./state { Animal, State, Tag, can_look_up, database }
 
 pub fn add_routes(edit router: http.Router<Text>) {
   router.with(
@@ -102,12 +102,22 @@ fn add_all(edit state: State, edit tx: Tx, samples: [NewSample]) -> List<Animal>
       if gave_no_answer(state, label) { gave_no_answer(old state, label) }
     }
 
+    check_tag(state, rancher, sample.tag) catch e {
+      fail error.with_field(e, "samples[{index}].tag")
+    }
+
     animals.push(add_sample(edit state, edit tx, rancher, sample) catch e {
       fail error.with_field(e, "samples[{index}]")
     })
   }
 
   animals
+}
+
+// A tag that's already saved is let through, since its animal may need another sample.
+fn check_tag(state: State, rancher: Rancher, tag: Tag) {
+  if can_look_up(tag) or rancher.animal(state, tag)?.tag == tag { return }
+  fail error.bad_request("can't have a control character, or a part that's just . or ..")
 }
 
 fn add_sample(edit state: State, edit tx: Tx, rancher: Rancher, new: NewSample) -> Animal {

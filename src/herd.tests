@@ -1,5 +1,7 @@
 import tasks
 import server/scenarios { TestClient }
+import ./bench
+import ./lab { Settings }
 import ./scenes {
   admit, all_pages, open_lab, register, register_tags, run_jobs, statuses, with_server,
 }
@@ -162,4 +164,19 @@ test "any tag that's accepted leads back to its animal" (tags: List<List<Piece>>
       _ = register_and_find(ann, tag)
     }
   })
+}
+
+test "an animal that was saved with a tag that's now refused can still get a new sample" {
+  (tag, flagged) = ("840\t17", bench.after([500, 500], "+--"))
+  var before = State { settings: Settings { expected_rate: 0.01, assay: bench.assay } }
+  before.batches.put("1", flagged)
+  before.animals.put(("ann", tag), Private("ann", Animal {
+    tag: Tag(tag),
+    sample: flagged.tubes[0],
+  }))
+
+  var after = copy before, tx = saved_state.fake_tx("ann", Moment.epoch(), Role.rancher.rank)
+  added = add_all(edit after, edit tx, [NewSample { tag: Tag(tag), volume_ul: 500 }])
+  saved_state.run_rules(before, after, edit tx)
+  expect tx.broken_rule is none and added[0].earlier_samples == [flagged.tubes[0]]
 }

@@ -14,6 +14,15 @@ import ./verdicts
 pub type Tag = Text
   where not unicode.trim(it).is_empty() and it.char_count() <= 64, "must have 1 to 64 characters"
 
+// A tag is looked up as part of a path, which can't have a control character, or "." or ".." as a
+// part. This isn't in Tag's `where`, because rows that were saved with such tags have to be read.
+pub fn can_look_up(tag: Str) -> Bool {
+  not tag.char_list().any(c => c.is_unsafe_to_print())
+    and not tag.split_in(path_separators).any(part => part is "." | "..")
+}
+
+const path_separators = ascii_set("/\\;")
+
 pub data Animal { tag: Tag, sample: Tube, earlier_samples: List<Tube> = [] }
 
 pub data AnimalIndexes { label: store.Index<Text> }
@@ -101,6 +110,13 @@ pub State is saved_state.Stored {
       "an animal keeps its tag and samples, and only gets one that it needs",
       samples_kept,
     )
+
+    tags_usable = animals.all_changes(before.animals, (_, old_row, new_row) => {
+      custody.own_animal(tx, new_row) is some(animal)
+        and (custody.own_animal(tx, old_row)?.tag == animal.tag or can_look_up(animal.tag))
+    })
+
+    tx.guard_rule("a new tag can be looked up", tags_usable)
 
     reaches_lab = animals.all_changes(before.animals, (_, _, new_row) => {
       custody.own_animal(tx, new_row) is some(animal)

@@ -98,6 +98,11 @@ test "an animal keeps its tag and its samples" {
   }) == samples_rule
 }
 
+test "a new tag can be looked up" {
+  expect broken_by_ann(two_waiting(), state => add_animal(edit state, "ann", "ann", ".."))
+    == "a new tag can be looked up"
+}
+
 test "a new sample waits for a pool, or is in a batch" {
   (before, rule) = (two_waiting(), "a new sample waits for a pool, or is in a batch")
   expect broken_by_ann(before, state => put_animal(edit state, "b", tube("b"))) == rule
