@@ -180,3 +180,19 @@ test "an animal that was saved with a tag that's now refused can still get a new
   saved_state.run_rules(before, after, edit tx)
   expect tx.broken_rule is none and added[0].earlier_samples == [flagged.tubes[0]]
 }
+
+test "a tag that only looks like a carrier's doesn't register it a second time" {
+  with_server(() => {
+    _ = open_lab(dilution_limit: 1)
+    (ann, tess) = (admit("ann", "rancher"), admit("tess", "technician"))
+    _ = register_tags(ann, ["840 17"])
+    run_jobs(tess, "positive")
+
+    // A spreadsheet's export starts with the first, and text that's pasted often has the others.
+    for tag in ["\u{feff}840 17", "840 17\u{200b}", "840\u{a0}17"] {
+      expect register_tags(ann, [tag]).status() == 400
+    }
+
+    expect statuses(ann) == "840 17:carrier"
+  })
+}
