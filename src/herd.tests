@@ -196,3 +196,40 @@ test "a tag that only looks like a carrier's doesn't register it a second time" 
     expect statuses(ann) == "840 17:carrier"
   })
 }
+
+fn chars_with(property: Str) -> List<Char> {
+  ranges = unicode.property_ranges(property) else panic("Unicode has this property")
+  var chars = List<Char>()
+  for i in 0..ranges.size by 2 {
+    for code in ranges[i]..=ranges[i + 1] {
+      chars.push(Char.of(u32(code)) else panic("it isn't a surrogate"))
+    }
+  }
+
+  chars
+}
+
+test "no invisible character or kind of space makes one tag into two animals" {
+  set_time_limit(120s)
+  with_server(() => {
+    _ = open_lab(dilution_limit: 8)
+    ann = admit("ann", "rancher")
+    _ = register_tags(ann, ["840 17"])
+    for c in chars_with("Default_Ignorable_Code_Point") { _ = register_tags(ann, ["{c}840 17"]) }
+    for c in chars_with("White_Space") {
+      for tag in ["840{c}17", "840 17{c}"] { _ = register_tags(ann, [tag]) }
+    }
+
+    expect ann.get("/animals").int_at("animals.size") == 1
+  })
+}
+
+test "a tag may be in any script, and have spaces at its ends" {
+  with_server(() => {
+    _ = open_lab(dilution_limit: 8)
+    ann = admit("ann", "rancher")
+    for tag in ["DE 09 123", "Zoe\u{308}", "牛-12", "गाय ७", "بقرة", "🐄 #4", " 7\u{a0}"] {
+      expect register_and_find(ann, tag)
+    }
+  })
+}
