@@ -28,7 +28,7 @@
 7. Every sample reaches a result, and a result that I've been given doesn't change or get lost.
 8. My sample is never left out, whether it's waiting or its pool is split, and the lab goes by the
    volume that I registered.
-9. If my tag is accepted, I can look my animal up by it.
+9. If my tag is accepted, I can look my animal up by it, and it has no character that I can't see.
 
 ## Other rules
 
@@ -44,9 +44,10 @@
 - A claim doesn't expire, even if its technician loses their role. The veterinarian writes it off.
 - A tag has 1 to 64 characters, and belongs to its rancher. Tags that differ only in case, or in
   spaces at their ends, name the same animal.
-- A new tag is refused if it has a control character, such as a tab, or if a part of it is just `.`
-  or `..`, where `/`, `\` and `;` separate parts. An animal that already has such a tag is in
-  `GET /animals`, and can get a new sample under the tag exactly as it's listed.
+- A new tag is refused if it has a control character such as a tab, an invisible one such as a byte
+  order mark or a joiner, or a space inside it that isn't a plain one. So is one with a part that's
+  just `.` or `..`, where `/`, `\` and `;` separate parts. An animal that already has such a tag is
+  in `GET /animals`, and can get a new sample under the tag exactly as it's listed.
 - An animal gets another sample only if its last was flagged or inconclusive, and that's tested alone.
 - If one sample in a registration is refused, none is registered. A rancher has at most 100,000
   animals.

@@ -117,7 +117,9 @@ fn add_all(edit state: State, edit tx: Tx, samples: [NewSample]) -> List<Animal>
 // A tag that's already saved is let through, since its animal may need another sample.
 fn check_tag(state: State, rancher: Rancher, tag: Tag) {
   if can_look_up(tag) or rancher.animal(state, tag)?.tag == tag { return }
-  fail error.bad_request("can't have a control character, or a part that's just . or ..")
+  fail error.bad_request(
+    "can't have an invisible character, an unusual space, or . or .. as a part"
+  )
 }
 
 fn add_sample(edit state: State, edit tx: Tx, rancher: Rancher, new: NewSample) -> Animal {

@@ -14,11 +14,18 @@ import ./verdicts
 pub type Tag = Text
   where not unicode.trim(it).is_empty() and it.char_count() <= 64, "must have 1 to 64 characters"
 
-// A tag is looked up as part of a path, which can't have a control character, or "." or ".." as a
-// part. This isn't in Tag's `where`, because rows that were saved with such tags have to be read.
+// A rancher looks a tag up by typing what they see into a path, which can't have a control
+// character, or "." or ".." as a part. This isn't in Tag's `where`, because rows that were saved
+// with other tags still have to be read.
 pub fn can_look_up(tag: Str) -> Bool {
   not tag.char_list().any(c => c.is_unsafe_to_print())
+    and not unicode.trim(tag).char_list().any(c => is_hidden(c))
     and not tag.split_in(path_separators).any(part => part is "." | "..")
+}
+
+// It's invisible, or can't be told from a plain space.
+fn is_hidden(c: Char) -> Bool {
+  unicode.is_default_ignorable(c) or (c.is_space() and c != ' ')
 }
 
 const path_separators = ascii_set("/\\;")
