@@ -71,7 +71,7 @@ If a list has a `next`, pass it as `?from=` for the following page. To retry a w
 - If technicians draw what each job shows, from the labels that it shows, pooling leaves enough of
   each sample for one individual test, and no tube runs dry.
 - Every sample of a positive pool goes into a smaller job. A sample is only inconclusive after an
-  unclear test of its own.
+  unclear test of its own, and a write-off counts as one.
 - A positive pool whose parts are all negative or unclear is flagged, and none of its samples is
   cleared. A sample is cleared exactly when it has had a negative test, and each positive pool that
   it was in has a positive part.
@@ -84,11 +84,14 @@ If a list has a `next`, pass it as `?from=` for the following page. To retry a w
 **Proved of what's shown** (src/results.stet, herd.stet, hiding.stet and jobs.stet):
 
 - An animal is shown the verdict on the tube that has its label, or `waiting` if no batch has it. So
-  are its earlier samples. The rules above therefore hold of the animal.
-- Looking up a tag gives a rancher their own animal, whenever they have one. The answer or refusal
-  is the same whatever other ranchers' animal rows hold. It does depend on the pools that they
-  share.
-- An animal's stored row can only be read for its rancher or a veterinarian.
+  are its earlier samples. The rules above are about each sample, so a flagged animal can be cleared
+  by a new one.
+- Once a lookup reaches its handler, it gives a rancher their own animal, whenever they have one. The
+  answer or refusal is the same whatever other ranchers' animal rows hold. It does depend on the
+  pools that they share, which can give away another sample's result (NOTES.md).
+- An animal's stored row can only be opened for its rancher or a veterinarian. That doesn't hide its
+  tag, label, owner or result from the server's other code, so it's only tested that no route shows
+  them.
 - A job's id leads back to that job.
 
 **Proved of every route,** including any that's added later (src/state.stet and custody.stet):
@@ -103,20 +106,22 @@ If a list has a `next`, pass it as `?from=` for the following page. To retry a w
 - Only a technician claims a job, and only its holder reports or releases it. The one other way to
   end it is a veterinarian's write-off, as `unclear`.
 
-**Where the proofs stop.** They trust the store, sign-in and JSON libraries, and that the right
-label is on each tube. They're about calls that return, so that a valid request is accepted is
-mostly tested. The rules on tubes and samples hold of a new server and are kept by every change, but
-rows that were saved before those rules aren't scanned.
+**Where the proofs stop.** They trust the store, sign-in and JSON libraries, that each tube has
+the label and the volume that were registered, and that nothing was drawn for a job that's released.
+They're about calls that return, so that a valid request is accepted is mostly tested. The rules on
+tubes and samples hold of a new server and are kept by every change, but rows that were saved before
+those rules aren't scanned.
 
 **Checked on every write,** which is refused otherwise: `State.rules` also tests each change to a
 tube, an animal, a job or the settings as the server runs. These are checked and not proved: that no
 label belongs to two animals, is in two batches, or is both waiting and in a batch; that an animal
-is kept under its own tag; and the limit on a herd's size.
+is kept under its own tag; that a new tag has nothing that NOTES.md rules out; and the limit on a
+herd's size.
 
-**Only tested:** that each handler passes on the caller, id and outcome that it was sent; the lists'
-filters and pages; the best pool size, where pools are cut, and when tests are repeated; that a
-second sample is tested alone; that the assay can't change while a job is out; who may read the jobs
-and reports; the veterinarian's lists and totals; and that acknowledged work survives crashes, races
-and retries. src/season.tests compares whole seasons with a separate lab notebook. src/privacy.tests
-checks that no other reply gives away an animal, its result or whose it is, beyond what NOTES.md
-allows.
+**Only tested:** that each handler passes on the caller, id and outcome that it was sent; that a tag
+that's accepted can be looked up; the lists' filters and pages; the best pool size, where pools are
+cut, and when tests are repeated; that a second sample is tested alone; that the assay can't change
+while a job is out; who may read the jobs and reports; the veterinarian's lists and totals; and that
+acknowledged work survives crashes, races and retries. src/season.tests compares whole seasons with a
+separate lab notebook. src/privacy.tests checks that no other reply gives away an animal, its result
+or whose it is, beyond what NOTES.md allows.
