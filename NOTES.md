@@ -2,19 +2,33 @@
 
 ## Open questions
 
+- **Should the veterinarian be able to correct the assay while jobs are out?** Not today. If the
+  dilution limit was typed as 100 for 10, the pools of 100 stay on offer, and a negative result clears
+  them. The assay can't be changed until every job is reported, and an open job can't be withdrawn.
+  The alternative is to pool untouched samples again under the new assay.
+- **Should a lost or stolen login be recoverable?** Not today. A rancher who forgets their password
+  can't see their results again, and the veterinarian can't look them up. Nor can a veterinarian who
+  has left be removed, even by a new one. The alternative is a reset, and a way to remove a vet.
 - **May the animals of a flagged pool ever be cleared?** Never on those samples. Their rancher may
   send a new one, which is tested alone, and its result stands.
 - **What if a positive pool has no positive part, but some parts stay unclear?** The spec only names
   parts that are all negative. Nothing explains this positive either, so it's flagged too.
 - **Does a flag spread to the larger pool that a flagged pool came from?** No. That pool had a
   positive part, so its negative parts are cleared.
-- **May a rancher infer anything from sharing a pool?** A little, which mixed pools can't avoid. By
-  when their status changes, they can tell how many samples were waiting, and that their pool was
-  positive or flagged. They never learn whose the other samples are, or their tags.
+- **May a rancher infer anything from sharing a pool?** Yes. By when their statuses change, they can
+  tell how many samples were waiting, and that their pool was positive or flagged. If all but one of
+  a pool's samples are theirs, and they're cleared at different times, they can tell that the other
+  is likely a carrier. They aren't told whose it is or its tag, but a neighbor may guess. The
+  alternative is to keep each pool to one rancher, which takes more tests.
 - **When does a sample reach the lab?** The spec has no step for that, so a sample can be pooled as
   soon as it's registered. Technicians choose their jobs, and can leave one until its tubes arrive.
+  A tube that never comes holds up its whole pool, and any change of assay, until the lab reports
+  `unclear` often enough to split it off. A sample can't be withdrawn, or its volume corrected.
 - **Can a result that was typed wrongly be corrected?** Not today, since a rancher may have acted
-  on it.
+  on it. A result that comes after its write-off is refused too, even a positive one.
+- **Should samples with little to spare get smaller pools?** Not today, since the spec sizes pools
+  by the rate and the dilution limit alone. If they can spare just one pooled draw, a positive pool
+  goes straight to individual tests. At a rate of 1%, that took about four times as many tests.
 
 ## Rules that must always hold
 
@@ -34,7 +48,7 @@
 
 - The service screens for one trait. Pools mix ranchers' samples, oldest first.
 - The pool size is the one within the dilution limit, which is at most 128, that's expected to take
-  the fewest tests per animal. From a rate of about 30%, that's 1.
+  the fewest tests per animal if positive pools can be halved. From a rate of about 30%, that's 1.
 - A sample too small for an individual test is refused. One too small to be pooled as well is tested
   alone, and so is one that runs that low as its pool is split.
 - An unclear test is repeated once, if the samples allow. After that a pool is split, and a single
