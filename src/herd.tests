@@ -98,7 +98,7 @@ test "a tag that couldn't be looked up is refused, along with the rest of its re
   with_server(() => {
     _ = open_lab(dilution_limit: 8)
     ann = admit("ann", "rancher")
-    for tag in ["840\t17", "840\u{1d}17", "A1\r", ".", "..", "7/../2", "7\\.", ".;7"] {
+    for tag in ["840\t17", "840\u{1d}17", "A1\r", ".", "..", "7/../2", "7\\.", ".;7", "\u{fffd}"] {
       refused = register(ann, "bess {tag}")
       expect refused.status() == 400 and refused.text_at("field") == "samples[1].tag"
     }
