@@ -59,9 +59,10 @@
 - A tag has 1 to 64 characters, and belongs to its rancher. Tags that differ only in case, or in
   spaces at their ends, name the same animal.
 - A new tag is refused if it has a control character such as a tab, an invisible one such as a byte
-  order mark or a joiner, or a space inside it that isn't a plain one. So is one with a part that's
-  just `.` or `..`, where `/`, `\` and `;` separate parts. An animal that already has such a tag is
-  in `GET /animals`, and can get a new sample under the tag exactly as it's listed.
+  order mark or a joiner, the mark of garbled text (U+FFFD), or a space inside it that isn't a plain
+  one. So is one with a part that's just `.` or `..`, where `/`, `\` and `;` separate parts. An animal
+  that already has such a tag is in `GET /animals`, and can get a new sample under the tag exactly as
+  it's listed.
 - An animal gets another sample only if its last was flagged or inconclusive, and that's tested alone.
 - If one sample in a registration is refused, none is registered. A rancher has at most 100,000
   animals.

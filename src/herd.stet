@@ -118,7 +118,7 @@ fn add_all(edit state: State, edit tx: Tx, samples: [NewSample]) -> List<Animal>
 fn check_tag(state: State, rancher: Rancher, tag: Tag) {
   if can_look_up(tag) or rancher.animal(state, tag)?.tag == tag { return }
   fail error.bad_request(
-    "can't have an invisible character, an unusual space, or . or .. as a part"
+    "can't have an invisible or garbled character, an unusual space, or . or .. as a part"
   )
 }
 

@@ -20,6 +20,7 @@ pub type Tag = Text
 pub fn can_look_up(tag: Str) -> Bool {
   not tag.char_list().any(c => c.is_unsafe_to_print())
     and not unicode.trim(tag).char_list().any(c => is_hidden(c))
+    and not tag.contains("\u{fffd}")  // It stands for a character that was decoded wrongly.
     and not tag.split_in(path_separators).any(part => part is "." | "..")
 }
 
