@@ -6,26 +6,10 @@
   dilution limit was typed as 100 for 10, the pools of 100 stay on offer, and a negative result clears
   them. The assay can't be changed until every job is reported, and an open job can't be withdrawn.
   The alternative is to pool untouched samples again under the new assay.
-- **Should a lost or stolen login be recoverable?** Not today. A rancher who forgets their password
-  can't see their results again, and the veterinarian can't look them up. Nor can a veterinarian who
-  has left be removed, even by a new one. The alternative is a reset, and a way to remove a vet.
-- **May the animals of a flagged pool ever be cleared?** Never on those samples. Their rancher may
-  send a new one, which is tested alone, and its result stands.
-- **What if a positive pool has no positive part, but some parts stay unclear?** The spec only names
-  parts that are all negative. Nothing explains this positive either, so it's flagged too.
-- **Does a flag spread to the larger pool that a flagged pool came from?** No. That pool had a
-  positive part, so its negative parts are cleared.
-- **May a rancher infer anything from sharing a pool?** Yes. By when their statuses change, they can
-  tell how many samples were waiting, and that their pool was positive or flagged. If all but one of
-  a pool's samples are theirs, and they're cleared at different times, they can tell that the other
-  is likely a carrier. They aren't told whose it is or its tag, but a neighbor may guess. The
-  alternative is to keep each pool to one rancher, which takes more tests.
 - **When does a sample reach the lab?** The spec has no step for that, so a sample can be pooled as
   soon as it's registered. Technicians choose their jobs, and can leave one until its tubes arrive.
   A tube that never comes holds up its whole pool, and any change of assay, until the lab reports
   `unclear` often enough to split it off. A sample can't be withdrawn, or its volume corrected.
-- **Can a result that was typed wrongly be corrected?** Not today, since a rancher may have acted
-  on it. A result that comes after its write-off is refused too, even a positive one.
 - **Should samples with little to spare get smaller pools?** Not today, since the spec sizes pools
   by the rate and the dilution limit alone. If they can spare just one pooled draw, a positive pool
   goes straight to individual tests. At a rate of 1%, that took about four times as many tests.
@@ -37,16 +21,23 @@
 3. A positive pool whose parts all test negative is flagged, and its animals aren't cleared, not
    even for a while.
 4. No pool has more samples than the lab's dilution limit.
-5. No other rancher sees my animals or their results.
+5. No other rancher is told my name, or my animals' tags or results. They may only infer what comes
+   of sharing a pool, as described below.
 6. A job is with one technician at a time, and only that technician can report its result.
 7. Every sample reaches a result, and a result that I've been given doesn't change or get lost.
 8. My sample is never left out, whether it's waiting or its pool is split, and the lab goes by the
    volume that I registered.
 9. If my tag is accepted, I can look my animal up by it, and it has no character that I can't see.
+10. There's always a veterinarian, and no request takes over or removes another veterinarian's
+    account.
 
 ## Other rules
 
 - The service screens for one trait. Pools mix ranchers' samples, oldest first.
+- The owner accepts what ranchers can infer from sharing a pool. By when their statuses change, they
+  can tell how many samples were waiting, and that their pool was positive or flagged. If all but one
+  of a pool's samples are theirs, and they're cleared at different times, they can tell that the
+  other is likely a carrier. They aren't told whose it is or its tag, but a neighbor may guess.
 - The pool size is the one within the dilution limit, which is at most 128, that's expected to take
   the fewest tests per animal if positive pools can be halved. From a rate of about 30%, that's 1.
 - A sample too small for an individual test is refused. One too small to be pooled as well is tested
@@ -55,6 +46,10 @@
   sample is inconclusive.
 - A negative part of a positive pool stays `testing` until another part is positive, or the pool is
   flagged.
+- A positive pool with no positive part is flagged even if some parts stay unclear. The flag doesn't
+  spread to a larger pool that it came from, whose negative parts are cleared.
+- A reported result is final, even if it was typed wrongly. So is a write-off, and a result that
+  comes after it is refused, even a positive one.
 - A claim doesn't expire, even if its technician loses their role. The veterinarian writes it off.
 - A tag has 1 to 64 characters, and belongs to its rancher. Tags that differ only in case, or in
   spaces at their ends, name the same animal.
@@ -64,6 +59,7 @@
   that already has such a tag is in `GET /animals`, and can get a new sample under the tag exactly as
   it's listed.
 - An animal gets another sample only if its last was flagged or inconclusive, and that's tested alone.
+  Its result stands, so it may clear a flagged animal.
 - If one sample in a registration is refused, none is registered. A rancher has at most 100,000
   animals.
 - The expected rate can change at any time, and affects the samples that aren't pooled yet. The assay
@@ -72,5 +68,9 @@
   their cleared and carrier samples less their tests, so it can be negative. A write-off is a test.
 - Technicians see labels, and never tags or ranchers. The veterinarian sees those only for animals
   that were flagged.
-- Nothing is deleted, and a forgotten password can't be reset, since the service sends no mail.
-  Starting the server with a new `VET_NAME` adds another veterinarian.
+- Nothing is deleted.
+- The veterinarian can give a new password to anyone but a veterinarian. That ends their sessions,
+  and their role, animals and claims stay theirs.
+- Starting the server with a new `VET_NAME` adds another veterinarian. After that, `REMOVE_VET` makes
+  the one that it names a visitor for good, and ends their sessions. If it names the only
+  veterinarian, or someone who isn't one, the server logs a warning and starts.
