@@ -3,29 +3,50 @@
 // server's code.
 import json { Json }
 import server/scenarios { TestClient, kill, start }
-import ./scenes { admit, open_lab, register, send_result, take_job, with_server }
+import ./scenes { admit, open_lab, register, send_result, settings_body, take_job, with_server }
 
 with scenarios
 
 // These match `settings_body`.
 const pooled_ul = 10
 const individual_ul = 50
-const dilution_limit = 5
+const first_limit = 5
 
 type Outcome = positive | negative | unclear
 
 data Entry { samples: List<Text>, outcome: Outcome }
-data Notebook { left_ul: Map<Text, Int> = Map(), entries: List<Entry> = [] }
 
-data ListedJob is Json { id: Text, samples: List<Text>, draw_ul: Int }
+data Notebook {
+  limit: Int = first_limit,
+  lowest_limit: Map<Text, Int> = Map(),  // for each sample, since it was pooled
+  left_ul: Map<Text, Int> = Map(),
+  entries: List<Entry> = [],
+}
+
+data ListedJob is Json { id: Text, samples: List<Text>, draw_ul: Int, status: Text }
 data ListedJobs is Json { jobs: List<ListedJob> }
 data ListedSample is Json { label: Text, status: Text }
 data ListedAnimal is Json { label: Text, status: Text, earlier_samples: List<ListedSample> }
 data ListedAnimals is Json { animals: List<ListedAnimal> }
 
+fn Notebook.is_too_large(self, job: ListedJob) -> Bool {
+  job.samples.any(label => @lowest_limit.get(label) is some(limit) and job.samples.size > limit)
+}
+
+// Notes the limit that's in force for these jobs, and checks that each open one is within it.
+fn Notebook.note_jobs(edit self, jobs: [ListedJob]) {
+  for job in jobs {
+    for label in job.samples {
+      edit lowest = @lowest_limit.get_or_insert(label, @limit)
+      lowest = min(lowest, @limit)
+    }
+
+    if job.status == "open" { expect not @is_too_large(job) }
+  }
+}
+
 fn Notebook.record(edit self, job: ListedJob, outcome: Outcome) {
   is_pool = job.samples.size > 1
-  expect job.samples.size <= dilution_limit
   expect job.draw_ul == if is_pool { pooled_ul } else { individual_ul }
   for label in job.samples {
     edit left = @left_ul.get(label) else panic("nobody registered this sample")
@@ -59,12 +80,18 @@ fn Notebook.status(self, label: Str, pending: Set<Text>) -> Text {
   "inconclusive"
 }
 
-fn open_jobs(technician: TestClient) -> List<ListedJob> {
-  json.decode<ListedJobs>(technician.get("/jobs").body).jobs
+fn unfinished_jobs(technician: TestClient) -> List<ListedJob> {
+  ["claimed", "open"].flat_map(status => {
+    json.decode<ListedJobs>(technician.get("/jobs?status={status}").body).jobs
+  })
 }
 
-fn Notebook.check_against(self, ranchers: [TestClient], technician: TestClient) {
-  pending = Set.of(open_jobs(technician).flat_map(job => job.samples))
+fn Notebook.check_against(edit self, ranchers: [TestClient], technician: TestClient) {
+  jobs = unfinished_jobs(technician)
+  @note_jobs(jobs)
+  pending = Set.of(jobs.flat_map(job => job.samples))
+  expect pending.size == jobs.sum(job => job.samples.size)
+
   var seen = 0
   for rancher in ranchers {
     for animal in json.decode<ListedAnimals>(rancher.get("/animals").body).animals {
@@ -83,27 +110,32 @@ type Small = Int where 0 <= it <= 7
 
 type Step =
   | send(Small, Small)
+  | hold(Small)
   | run(Small, Outcome)
   | write_off(Small)
   | release(Small)
+  | set_limit(Small)
   | pool
   | crash
 
 type Steps = List<Step> where it.size <= 24
 
 test "whatever happens in a season, the server agrees with the notebook" (
+  is_first_held: Bool,
+  first_change: Small,
   steps: Steps,
   last: Outcome,
 ) {
   set_time_limit(5m)
   with_server(() => {
-    (vet, tess) = (open_lab(dilution_limit), admit("tess", "technician"))
+    (vet, tess) = (open_lab(first_limit), admit("tess", "technician"))
     ranchers = [admit("ann", "rancher"), admit("bo", "rancher")]
     var notebook = Notebook {}
 
-    opening = List.filled_by<Step>(6, i => :send(Small(i), Small(7 - i)))
-    for step in opening + steps + [:pool] {
-      jobs = open_jobs(tess)
+    var opening = List.filled_by<Step>(6, i => :send(Small(i), Small(7 - i)))
+    if is_first_held { opening.push(:hold(0)) }
+    for step in opening + [:set_limit(first_change)] + steps + [:pool] {
+      jobs = unfinished_jobs(tess)
       match step {
         :send(animal, size) => {
           volume_ul = 50 + 10 * size
@@ -113,19 +145,31 @@ test "whatever happens in a season, the server agrees with the notebook" (
             notebook.left_ul[reply.text_at("animals.0.label")] = volume_ul
           }
         }
+        :hold(n) => if not jobs.is_empty() { hold(tess, jobs[n % jobs.size]) }
         :run(n, outcome) => if not jobs.is_empty() {
           run(edit notebook, tess, jobs[n % jobs.size], outcome)
         }
         :write_off(n) => if not jobs.is_empty() {
           job = jobs[n % jobs.size]
-          _ = take_job(tess, job.id)
+          hold(tess, job)
           expect vet.post("/jobs/{job.id}/write-off", "").status() == 200
           notebook.record(job, :unclear)
         }
         :release(n) => if not jobs.is_empty() {
           job = jobs[n % jobs.size]
-          _ = take_job(tess, job.id)
-          expect tess.post("/jobs/{job.id}/release", "").status() == 200
+          hold(tess, job)
+          expect tess.post("/jobs/{job.id}/release", "").text_at("status")
+            == if notebook.is_too_large(job) { "withdrawn" } else { "open" }
+        }
+        :set_limit(n) => {
+          notebook.limit = n + 1
+          expect vet.put("/settings", settings_body(notebook.limit)).status() == 200
+
+          // A job stays as it is, unless it's open and too large.
+          left = unfinished_jobs(tess)
+          for job in jobs {
+            expect left.has(job) == (job.status == "claimed" or job.samples.size <= notebook.limit)
+          }
         }
         :pool => expect tess.post("/pools", "").status() == 200
         :crash => {
@@ -137,7 +181,11 @@ test "whatever happens in a season, the server agrees with the notebook" (
       notebook.check_against(ranchers, tess)
     }
 
-    while open_jobs(tess).first() is some(job) { run(edit notebook, tess, job, last) }
+    while unfinished_jobs(tess).first() is some(job) {
+      notebook.note_jobs([job])
+      run(edit notebook, tess, job, last)
+    }
+
     notebook.check_against(ranchers, tess)
     summary = vet.get("/summary")
     answers =
@@ -147,8 +195,15 @@ test "whatever happens in a season, the server agrees with the notebook" (
   })
 }
 
-fn run(edit notebook: Notebook, technician: TestClient, job: ListedJob, outcome: Outcome) {
-  expect take_job(technician, job.id).status() == 200
-  expect send_result(technician, job.id, outcome.name).status() == 200
+fn hold(technician: TestClient, job: ListedJob) {
+  if job.status == "open" { expect take_job(technician, job.id).status() == 200 }
+}
+
+fn run(edit notebook: Notebook, technician: TestClient, job: ListedJob, found: Outcome) {
+  hold(technician, job)
+
+  // A pool that's too dilute can miss a carrier.
+  outcome = if found == :negative and notebook.is_too_large(job) { Outcome.unclear } else { found }
+  expect send_result(technician, job.id, found.name).text_at("outcome") == outcome.name
   notebook.record(job, outcome)
 }
