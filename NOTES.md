@@ -2,13 +2,9 @@
 
 ## Open questions
 
-- **Should the veterinarian be able to correct the assay while jobs are out?** Not today. If the
-  dilution limit was typed as 100 for 10, the pools of 100 stay on offer, and a negative result clears
-  them. The assay can't be changed until every job is reported, and an open job can't be withdrawn.
-  The alternative is to pool untouched samples again under the new assay.
 - **When does a sample reach the lab?** The spec has no step for that, so a sample can be pooled as
   soon as it's registered. Technicians choose their jobs, and can leave one until its tubes arrive.
-  A tube that never comes holds up its whole pool, and any change of assay, until the lab reports
+  A tube that never comes holds up its whole pool, and any change of draws, until the lab reports
   `unclear` often enough to split it off. A sample can't be withdrawn, or its volume corrected.
 - **Should samples with little to spare get smaller pools?** Not today, since the spec sizes pools
   by the rate and the dilution limit alone. If they can spare just one pooled draw, a positive pool
@@ -20,7 +16,8 @@
 2. Pooling always leaves enough of my sample for one individual test.
 3. A positive pool whose parts all test negative is flagged, and its animals aren't cleared, not
    even for a while.
-4. No pool has more samples than the lab's dilution limit.
+4. No technician is offered a pool that's larger than the dilution limit in force, and a negative
+   that's reported for one clears nobody.
 5. No other rancher is told my name, or my animals' tags or results. They may only infer what comes
    of sharing a pool, as described below.
 6. A job is with one technician at a time, and only that technician can report its result.
@@ -30,6 +27,8 @@
 9. If my tag is accepted, I can look my animal up by it, and it has no character that I can't see.
 10. There's always a veterinarian, and no request takes over or removes another veterinarian's
     account.
+11. Changing the dilution limit loses no sample, changes no result that was given, and leaves enough
+    of each sample for one individual test.
 
 ## Other rules
 
@@ -62,8 +61,11 @@
   Its result stands, so it may clear a flagged animal.
 - If one sample in a registration is refused, none is registered. A rancher has at most 100,000
   animals.
-- The expected rate can change at any time, and affects the samples that aren't pooled yet. The assay
+- The expected rate can change at any time, and affects the samples that aren't pooled yet. The draws
   can't change while a job is unfinished, or so that a waiting sample would be too small to pool.
+- A job that's over a lowered limit stays too large, even if the limit is raised again before it
+  ends. A withdrawn job shows a `draw_ul` of 0, and reporting, releasing or writing it off gets 409
+  `withdrawn`, as claiming it does.
 - Tests saved counts finished batches, where a batch is a first pool and all that came from it. It's
   their cleared and carrier samples less their tests, so it can be negative. A write-off is a test.
 - Technicians see labels, and never tags or ranchers. The veterinarian sees those only for animals

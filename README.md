@@ -51,7 +51,7 @@ api $vet GET /summary     # "tests_saved":2
 | | `POST /jobs/:id/result` | Reports an `outcome` of `positive`, `negative` or `unclear` |
 | | `POST /jobs/:id/release` | Gives a job back, **only if nothing was drawn**. Otherwise report `unclear` |
 | Veterinarian | `GET /people`, `PUT /people/:id/role` | Makes someone a `rancher`, a `technician` or a `visitor` again |
-| | `PUT /settings` | Sets the expected rate and the assay |
+| | `PUT /settings` | Sets the expected rate and the assay. The draws can't change while a job is out |
 | | `POST /jobs/:id/write-off` | Ends a claim whose result will never come, as `unclear` |
 | | `GET /inconsistencies` | Flagged pools, with their parts, animals and ranchers |
 | | `GET /summary` | Samples by status, tests run and tests saved |
@@ -62,6 +62,22 @@ two need a new sample.
 
 If a list has a `next`, pass it as `?from=` for the following page. To retry a write safely, send an
 `idempotency-key` header. Errors look like `{"error":"already_claimed","message":"…"}`.
+
+## Correcting the dilution limit
+
+`PUT /settings` takes a new limit at any time, if both draws stay the same. A higher one only affects
+samples that aren't pooled yet. A lower one applies at once to all unfinished work:
+
+- An open job that's too large becomes `withdrawn`, and is in no list. It isn't a test, and draws
+  nothing. Its samples go into new jobs, halved until each fits, and so do those of any later job that
+  would be too large.
+- A claimed job that's too large stays with its holder. A positive counts, but a negative is recorded
+  as `unclear`. However it ends as `unclear`, it's split and not repeated. If it's released, it's
+  withdrawn.
+
+**Results that were reported before the change stand,** even a negative for a pool that's over the new
+limit. Animals that it cleared stay cleared, and it still clears those that are waiting for the other
+parts of their pool.
 
 ## What's proved, checked and tested
 

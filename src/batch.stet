@@ -2,7 +2,7 @@
 // Only this module can add a job to one or change a job, so its rules hold for every route.
 import json
 import server/store
-import ./lab { Assay, Microliters }
+import ./lab { Assay, Microliters, PoolSize }
 
 // A sample as the lab knows it, with nothing to say whose it is.
 pub data Tube { label: Text, volume_ul: Microliters }
@@ -22,7 +22,8 @@ pub Outcome is json.Json
 // Who did something, and when.
 pub data Stamp { by: Text, at: Moment }
 
-pub type Stage = open | claimed(Stamp) | reported(Outcome, Stamp)
+// A job is withdrawn, with nothing drawn for it, if the dilution limit falls below its size.
+pub type Stage = open | claimed(Stamp) | reported(Outcome, Stamp) | withdrawn
 
 // One test, of a pool or of a single sample.
 pub data Job { span: Span, is_repeat: Bool = false, stage: Stage = :open }
@@ -31,20 +32,24 @@ pub fn Job.outcome(self) -> Outcome? {
   if @stage is :reported(outcome, _) { outcome } else { none }
 }
 
+pub fn Job.is_unfinished(self) -> Bool { @stage is :open | :claimed(_) }
+
 pub fn Job.holder(self) -> Text? {
   if @stage is :claimed(stamp) { stamp.by } else { none }
 }
 
-// How much a test of this span takes from each of its tubes.
-pub fn Span.draw_ul(self, assay: Assay) -> Microliters {
-  if @is_pool() { assay.pooled_draw_ul } else { assay.individual_draw_ul }
+// How much this job takes from each of its tubes.
+pub fn Job.draw_ul(self, assay: Assay) -> Int {
+  if @stage is :withdrawn { return 0 }
+  if @span.is_pool() { assay.pooled_draw_ul } else { assay.individual_draw_ul }
 }
 
 pub fn can_be_pooled(assay: Assay, left_ul: Int) -> Bool {
   left_ul >= assay.pooled_draw_ul + assay.individual_draw_ul
 }
 
-// A job's number is its position in `jobs`.
+// A job's number is its position in `jobs`. `assay` is the one that the tubes were pooled under,
+// except that its dilution limit may have been lowered since.
 pub type Batch {
   pub readonly assay: Assay,
   pub readonly tubes: List<Tube>,
@@ -58,8 +63,10 @@ pub type Batch {
     every earlier in 0..later { @tubes[earlier].label != @tubes[later].label }
   }
 
-  // No pool is larger than the dilution limit.
-  claim every job in @jobs { job.span.to - job.span.from <= @assay.dilution_limit }
+  // No pool that's on offer is larger than the dilution limit.
+  claim every job in @jobs {
+    job.stage is not :open or job.span.to - job.span.from <= @assay.dilution_limit
+  }
 
   // Pooling always leaves enough of each sample for one individual test.
   // allow(slow-guard): A batch has at most 128 tubes, and four jobs for each.
@@ -96,17 +103,19 @@ pub type Batch {
 
 // No result has changed since `earlier`, and new jobs have only come from unfinished ones.
 pub spec fn Batch.continues(self, earlier: Batch) -> Bool {
-  @assay == earlier.assay
+  @assay.pooled_draw_ul == earlier.assay.pooled_draw_ul
+    and @assay.individual_draw_ul == earlier.assay.individual_draw_ul
+    and @assay.dilution_limit <= earlier.assay.dilution_limit
     and @tubes == earlier.tubes
     and @jobs.size >= earlier.jobs.size
     and every number, job in @jobs {
       if number < earlier.jobs.size {
         job.span == earlier.jobs[number].span
-          and (earlier.jobs[number].stage is not :reported(_, _)
+          and (earlier.jobs[number].stage is :open | :claimed(_)
             or job.stage == earlier.jobs[number].stage)
       } else {
         any source in earlier.jobs {
-          source.stage is not :reported(_, _)
+          source.stage is :open | :claimed(_)
             and source.span.from <= job.span.from
             and job.span.to <= source.span.to
         }
@@ -123,24 +132,30 @@ spec fn Batch.most_tests(self) -> Int {
 
 // At worst, a job is repeated and then split, and so is each of its parts.
 spec fn most_tests_from(job: Job) -> Int {
-  if job.stage is :reported(_, _) { return 1 }
+  if job.stage is :reported(_, _) | :withdrawn { return 1 }
   4 * (job.span.to - job.span.from) - if job.is_repeat { 3 } else { 2 }
 }
 
 // Only claims call these four, so that a slip in the code can't change them too.
 pub fn pool_count(jobs: [Job], position: Int) -> Int {
-  jobs.count(job => job.span.from <= position < job.span.to and job.span.to - job.span.from > 1)
+  jobs.count(job => {
+    job.stage is not :withdrawn
+      and job.span.from <= position < job.span.to
+      and job.span.to - job.span.from > 1
+  })
 }
 
 pub fn individual_count(jobs: [Job], position: Int) -> Int {
-  jobs.count(job => job.span.from == position and job.span.to - 1 == position)
+  jobs.count(job => {
+    job.stage is not :withdrawn and job.span.from == position and job.span.to - 1 == position
+  })
 }
 
 fn may_follow(earlier: Job, span: Span) -> Bool {
   is_apart = span.to <= earlier.span.from or earlier.span.to <= span.from
   is_within = earlier.span.from <= span.from and span.to <= earlier.span.to
   match earlier.stage {
-    :reported(:positive, _) => is_apart or (is_within and span != earlier.span)
+    :reported(:positive, _) | :withdrawn => is_apart or (is_within and span != earlier.span)
     :reported(:unclear, _) => is_apart or is_within
     else => is_apart
   }
@@ -148,6 +163,7 @@ fn may_follow(earlier: Job, span: Span) -> Bool {
 
 fn accounts_for(job: Job, position: Int) -> Bool {
   job.span.from <= position < job.span.to
+    and job.stage is not :withdrawn
     and (job.span.to - job.span.from == 1 or job.stage is not :reported(:positive | :unclear, _))
 }
 
@@ -172,7 +188,9 @@ pub fn Batch.new(assay: Assay, take tubes: List<Tube>) -> Batch {
   Batch { assay, tubes, jobs: [Job { span }] }
 }
 
-pub fn Batch.is_finished(self) -> Bool { @jobs.all(job => job.outcome() is not none) }
+pub fn Batch.is_finished(self) -> Bool { not @jobs.any(job => job.is_unfinished()) }
+
+fn Batch.is_too_large(self, job: Job) -> Bool { job.span.size() > @assay.dilution_limit }
 
 spec fn Batch.unspent_ul(self, position: Int) -> Int {
   @tubes[position].volume_ul
@@ -186,13 +204,13 @@ fn Batch.left_ul(self, position: Size) -> Int {
 
   var left: Int = @tubes[position].volume_ul
   for job in @jobs {
-    if job.span.has(position) { left -= job.span.draw_ul(@assay) }
+    if job.span.has(position) { left -= job.draw_ul(@assay) }
   }
 
   left
 }
 
-pub type Refusal = already_claimed | not_claimed | not_yours | already_reported
+pub type Refusal = already_claimed | not_claimed | not_yours | already_reported | withdrawn
 
 pub fn Batch.hand_out(edit self, number: Size, stamp: Stamp) {
   claim succeeds == ((old @jobs)[number].stage is :open)
@@ -202,6 +220,7 @@ pub fn Batch.hand_out(edit self, number: Size, stamp: Stamp) {
     :open => @jobs[number].stage = :claimed(stamp)
     :claimed(_) => fail Refusal.already_claimed
     :reported(_, _) => fail Refusal.already_reported
+    :withdrawn => fail Refusal.withdrawn
   }
 }
 
@@ -210,16 +229,48 @@ fn Job.check_held_by(self, technician: Str) {
     :open => fail Refusal.not_claimed
     :claimed(stamp) => if stamp.by != technician { fail Refusal.not_yours }
     :reported(_, _) => fail Refusal.already_reported
+    :withdrawn => fail Refusal.withdrawn
   }
 }
 
 // For a technician who hasn't drawn from the tubes, so the next one can use the same share.
 pub fn Batch.release(edit self, number: Size, technician: Str) {
   claim succeeds == ((old @jobs)[number].stage is :claimed(held) and held.by == technician)
-  claim if succeeds { @jobs[number].stage is :open }
+  claim if succeeds {
+    @jobs[number].stage
+      == if @jobs[number].span.size() > @assay.dilution_limit { :withdrawn } else { :open }
+  }
 
   @jobs[number].check_held_by(technician)
-  @jobs[number].stage = :open
+  if @is_too_large(@jobs[number]) {
+    @withdraw(number, @assay.dilution_limit)
+  } else {
+    @jobs[number].stage = :open
+  }
+}
+
+// A claimed job stays with its holder, who may have drawn it.
+pub fn Batch.lower_limit(edit self, limit: PoolSize) {
+  claim @assay.dilution_limit == min(limit, (old @assay).dilution_limit)
+
+  if limit >= @assay.dilution_limit { return }
+  for number in 0..@jobs.size {
+    if @jobs[number].stage is :open and @jobs[number].span.size() > limit {
+      @withdraw(number, limit)
+    }
+  }
+
+  @assay.dilution_limit = limit
+}
+
+// The job's share of each tube wasn't drawn, so it goes to the smaller job that takes its place.
+fn Batch.withdraw(edit self, number: Size, limit: PoolSize) {
+  proved require number < @jobs.size and @jobs[number].is_unfinished()
+  proved require limit < @jobs[number].span.size() and limit <= @assay.dilution_limit
+
+  parts = halve_to_fit(@jobs[number].span, limit)
+  @jobs[number].stage = :withdrawn
+  @jobs.extend(parts)
 }
 
 // For a claim whose result will never come. Its share may have been drawn, so the job can't just be
@@ -232,19 +283,29 @@ pub fn Batch.write_off(edit self, number: Size, stamp: Stamp) {
     :open => fail Refusal.not_claimed
     :claimed(_) => @finish(number, :unclear, stamp)
     :reported(_, _) => fail Refusal.already_reported
+    :withdrawn => fail Refusal.withdrawn
   }
 }
 
 pub fn Batch.report(edit self, number: Size, outcome: Outcome, stamp: Stamp) {
   claim succeeds == ((old @jobs)[number].stage is :claimed(held) and held.by == stamp.by)
-  claim if succeeds { @jobs[number].stage == :reported(outcome, stamp) }
+  claim if succeeds {
+    if outcome == :negative and @jobs[number].span.size() > @assay.dilution_limit {
+      @jobs[number].stage == :reported(:unclear, stamp)
+    } else {
+      @jobs[number].stage == :reported(outcome, stamp)
+    }
+  }
 
   @jobs[number].check_held_by(stamp.by)
-  @finish(number, outcome, stamp)
+
+  // A pool that's too dilute can miss a carrier.
+  may_have_missed = outcome == :negative and @is_too_large(@jobs[number])
+  @finish(number, if may_have_missed { :unclear } else { outcome }, stamp)
 }
 
 fn Batch.finish(edit self, number: Size, outcome: Outcome, stamp: Stamp) {
-  proved require number < @jobs.size and @jobs[number].outcome() is none
+  proved require number < @jobs.size and @jobs[number].is_unfinished()
   claim @jobs[number].stage == :reported(outcome, stamp)
 
   follow_ups = @follow_ups(@jobs[number], outcome)
@@ -261,7 +322,7 @@ fn Batch.finish(edit self, number: Size, outcome: Outcome, stamp: Stamp) {
 }
 
 fn Batch.follow_ups(self, job: Job, outcome: Outcome) -> List<Job> {
-  proved require @jobs.has(job) and job.outcome() is none
+  proved require @jobs.has(job) and job.is_unfinished()
   claim every position in 0..@tubes.size {
     @assay.individual_draw_ul * individual_count(result, position)
         + @assay.pooled_draw_ul * pool_count(result, position)
@@ -269,7 +330,8 @@ fn Batch.follow_ups(self, job: Job, outcome: Outcome) -> List<Job> {
   }
 
   if outcome == :negative { return [] }
-  if outcome == :unclear and not job.is_repeat and @has_enough_for(job.span) {
+  may_repeat = not job.is_repeat and not @is_too_large(job)
+  if outcome == :unclear and may_repeat and @has_enough_for(job.span) {
     return [Job { span: job.span, is_repeat: true }]
   }
 
@@ -299,12 +361,16 @@ fn Batch.split(self, span: Span) -> List<Job> {
 
   end = @end_of_poolable(span)
   middle = span.from + (end - span.from) / 2
+  limit = @assay.dilution_limit
   var parts = List<Job>()
   if span.from < middle {
-    parts.push(Job { span: Span { from: span.from, to: middle } })
+    parts.extend(halve_to_fit(Span { from: span.from, to: middle }, limit))
   }
 
-  if middle < end { parts.push(Job { span: Span { from: middle, to: end } }) }
+  if middle < end {
+    parts.extend(halve_to_fit(Span { from: middle, to: end }, limit))
+  }
+
   for position in end..span.to {
     invariant divides(parts, span, position)
     invariant parts.sum(part => most_tests_from(part))
@@ -316,6 +382,17 @@ fn Batch.split(self, span: Span) -> List<Job> {
   }
 
   parts
+}
+
+// Returns one job for the span if it's within the limit, and otherwise does the same for each half.
+// allow(deep-input): It halves a size of at most 128.
+fn halve_to_fit(span: Span, limit: PoolSize) -> List<Job> {
+  claim terminates
+
+  if span.size() <= limit { return [Job { span }] }
+  middle = span.from + span.size() / 2
+  halve_to_fit(Span { from: span.from, to: middle }, limit)
+    + halve_to_fit(Span { from: middle, to: span.to }, limit)
 }
 
 // These are new jobs, each smaller than the pool, and each of its tubes before `end` is in just

@@ -4,7 +4,7 @@ import ./bench { after, batch_of, stamp }
 fn jobs_after(volumes: [Microliters], outcomes: Str) -> Text {
   batch = after(volumes, outcomes)
   batch.jobs
-    .filter(job => job.outcome() is none)
+    .filter(job => job.is_unfinished())
     .map(job => batch.tubes[job.span.from..job.span.to].map(tube => tube.label).join(""))
     .join(" ")
 }

@@ -46,7 +46,7 @@ fn find(state: State, id: Str) -> (JobId, Batch)? {
   if number < batch.jobs.size { (JobId { batch: batch_id, number }, batch) } else { none }
 }
 
-pub type Progress = open | claimed | reported
+pub type Progress = open | claimed | reported | withdrawn
 
 // It has the tubes' labels, and nothing about their animals or ranchers.
 pub data JobView is Json {
@@ -68,12 +68,13 @@ pub fn view(id: JobId, batch: Batch) -> JobView {
     :open => (:open, none)
     :claimed(claimed) => (:claimed, claimed)
     :reported(_, reported) => (:reported, reported)
+    :withdrawn => (:withdrawn, none)
   }
 
   JobView {
     id: id.text(),
     samples: batch.tubes[job.span.from..job.span.to].map(tube => tube.label),
-    draw_ul: job.span.draw_ul(batch.assay),
+    draw_ul: job.draw_ul(batch.assay),
     is_repeat: job.is_repeat,
     status,
     outcome: job.outcome(),
@@ -87,7 +88,9 @@ spec fn describes(shown: JobView, batch: Batch, job: Job) -> Bool {
   shown.samples.size == job.span.to - job.span.from
     and (every i, label in shown.samples { batch.tubes.get(job.span.from + i)?.label == label })
     and shown.draw_ul
-      == (if shown.samples.size == 1 {
+      == (if shown.status == :withdrawn {
+        0
+      } else if shown.samples.size == 1 {
         batch.assay.individual_draw_ul
       } else {
         batch.assay.pooled_draw_ul
@@ -96,6 +99,7 @@ spec fn describes(shown: JobView, batch: Batch, job: Job) -> Bool {
       :open => shown.status == :open and shown.outcome is none
       :claimed(_) => shown.status == :claimed and shown.outcome is none
       :reported(outcome, _) => shown.status == :reported and shown.outcome == outcome
+      :withdrawn => shown.status == :withdrawn and shown.outcome is none
     }
 }
 
@@ -194,5 +198,6 @@ fn explain(refusal: Refusal) -> error.Error {
     :not_claimed => error.conflict("nobody has claimed the job", code: "not_claimed")
     :not_yours => error.forbidden("another technician has the job", code: "not_yours")
     :already_reported => error.conflict("the job has a result", code: "already_reported")
+    :withdrawn => error.conflict("the job was over the dilution limit", code: "withdrawn")
   }
 }

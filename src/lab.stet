@@ -16,6 +16,10 @@ pub data Assay is Json {
   individual_draw_ul: Microliters,
 }
 
+pub fn Assay.has_same_draws(self, other: Assay) -> Bool {
+  @pooled_draw_ul == other.pooled_draw_ul and @individual_draw_ul == other.individual_draw_ul
+}
+
 pub data Settings is Json { expected_rate: Rate, assay: Assay }
 
 // The pool size within the dilution limit that's expected to take the fewest tests for each animal.

@@ -47,3 +47,113 @@ test "a pool that's known to be too dilute clears nobody" {
     expect corrected.status() == 200 and lab.on_offer() == "2x20 2x20 2x20 2x20"
   })
 }
+
+fn Lab.status_of_pool(self) -> Text { @tess.get("/jobs/{@pool}").text_at("status") }
+
+fn Lab.run_and_saved(self) -> (Int, Int) {
+  summary = @vet.get("/summary")
+  (summary.int_at("tests_run"), summary.int_at("tests_saved"))
+}
+
+test "an open job that's over the new limit is withdrawn, and halved until it fits" {
+  with_server(() => {
+    lab = pool_of_eight()
+    labels = lab.open_jobs()[0].samples
+    expect set_limit(lab.vet, 3).int_at("pool_size") == 3
+    expect lab.status_of_pool() == "withdrawn"
+    expect lab.tess.get("/jobs/{lab.pool}").int_at("draw_ul") == 0
+    for refusal in [
+      take_job(lab.tess, lab.pool),
+      send_result(lab.tess, lab.pool, "negative"),
+      lab.tess.post("/jobs/{lab.pool}/release", ""),
+      lab.vet.post("/jobs/{lab.pool}/write-off", ""),
+    ] {
+      expect refusal.status() == 409 and refusal.text_at("error") == "withdrawn"
+    }
+
+    expect lab.on_offer() == "2x20 2x20 2x20 2x20"
+    expect lab.open_jobs().flat_map(job => job.samples) == labels
+    run_jobs(lab.tess, "negative negative negative negative")
+    expect lab.count("cleared") == 8 and lab.run_and_saved() == (4, 4)
+    expect set_limit(lab.vet, 3, pooled_draw_ul: 30).status() == 200
+  })
+}
+
+test "a withdrawn job draws nothing" {
+  with_server(() => {
+    lab = pool_of_eight(volume_ul: 120)
+    expect set_limit(lab.vet, 4).status() == 200 and lab.on_offer() == "4x20 4x20"
+    run_jobs(lab.tess, "positive")
+    expect lab.on_offer() == "4x20 1x100 1x100 1x100 1x100"
+  })
+}
+
+test "a claimed job that's too large and ends as unclear is split, and never repeated" {
+  (volume_ul, ending) = (each(500, 120), each("negative", "unclear", "write-off"))
+  with_server(() => {
+    lab = pool_of_eight(volume_ul)
+    _ = take_job(lab.tess, lab.pool)
+    expect set_limit(lab.vet, 4).status() == 200
+    ended = if ending == "write-off" {
+      lab.vet.post("/jobs/{lab.pool}/write-off", "")
+    } else {
+      send_result(lab.tess, lab.pool, ending)
+    }
+
+    expect ended.status() == 200 and ended.text_at("outcome") == "unclear"
+    expect lab.count("testing") == 8 and not lab.open_jobs().any(job => job.is_repeat)
+    if volume_ul == 120 {
+      expect lab.on_offer() == "1x100 1x100 1x100 1x100 1x100 1x100 1x100 1x100"
+      return
+    }
+
+    expect lab.on_offer() == "4x20 4x20"
+    run_jobs(lab.tess, "negative negative")
+    expect lab.count("cleared") == 8 and lab.run_and_saved() == (3, 5)
+  })
+}
+
+test "the jobs that replace a positive pool's parts are its parts too" {
+  with_server(() => {
+    lab = pool_of_eight()
+    run_jobs(lab.tess, "positive")
+    expect lab.on_offer() == "4x20 4x20"
+    expect set_limit(lab.vet, 2).status() == 200 and lab.on_offer() == "2x20 2x20 2x20 2x20"
+    run_jobs(lab.tess, "negative negative negative negative")
+    expect lab.count("flagged") == 8 and lab.run_and_saved().0 == 5
+
+    listed = lab.vet.get("/inconsistencies")
+    expect listed.int_at("inconsistencies.size") == 1
+    expect listed.text_at("inconsistencies.0.kind") == "all_parts_negative"
+    expect listed.int_at("inconsistencies.0.parts.size") == 4
+    for i in 0..4 {
+      expect listed.int_at("inconsistencies.0.parts.{i}.samples.size") == 2
+    }
+  })
+}
+
+test "a claimed job that's too large is withdrawn once it's released" {
+  with_server(() => {
+    lab = pool_of_eight()
+    _ = take_job(lab.tess, lab.pool)
+    refusal = set_limit(lab.vet, 3, pooled_draw_ul: 30)
+    expect refusal.status() == 409 and refusal.text_at("error") == "lab_busy"
+    expect lab.vet.get("/settings").int_at("assay.dilution_limit") == 8
+
+    expect set_limit(lab.vet, 3).status() == 200
+    expect lab.status_of_pool() == "claimed" and lab.on_offer() == ""
+    expect lab.tess.post("/jobs/{lab.pool}/release", "").text_at("status") == "withdrawn"
+    expect lab.on_offer() == "2x20 2x20 2x20 2x20"
+    expect set_limit(lab.vet, 8).status() == 200 and lab.on_offer() == "2x20 2x20 2x20 2x20"
+  })
+}
+
+test "a positive counts, though its pool was too large" {
+  with_server(() => {
+    lab = pool_of_eight()
+    _ = take_job(lab.tess, lab.pool)
+    expect set_limit(lab.vet, 3).status() == 200
+    expect send_result(lab.tess, lab.pool, "positive").text_at("outcome") == "positive"
+    expect lab.on_offer() == "2x20 2x20 2x20 2x20"
+  })
+}

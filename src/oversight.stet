@@ -69,7 +69,7 @@ fn kind_of(batch: Batch, pool: Span) -> Kind {
 fn parts_of(id: Str, batch: Batch, pool: Span) -> List<JobView> {
   var parts = List<JobView>()
   for number, job in batch.jobs {
-    if verdicts.is_part(job.span, pool) {
+    if verdicts.is_part(job.span, pool) and job.stage is not :withdrawn {
       parts.push(jobs.view(JobId { batch: id, number }, batch))
     }
   }

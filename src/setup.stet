@@ -5,15 +5,18 @@ import server/http { Request, Response, SignedIn, Staff }
 import server/verbs { Verbs }
 import ./access
 import ./batch
-import ./lab { Assay, Rate, Settings }
+import ./lab { Assay, PoolSize, Rate, Settings }
 import ./pooling
 import ./state { State, database }
 
 pub fn add_routes(edit router: http.Router<Text>) {
   router.read("GET /settings", show)
 
-  // allow(mass-assignment): The veterinarian is meant to set every field.
-  router.write("PUT /settings", change)
+  // A lower limit may split every unfinished batch, in one change.
+  router.with(http.Options { cpu: 20s }, group => {
+    // allow(mass-assignment): The veterinarian is meant to set every field.
+    group.write("PUT /settings", change)
+  })
 }
 
 data SettingsView is Json { expected_rate: Rate, assay: Assay, pool_size: Int }
@@ -34,20 +37,35 @@ fn show(caller: SignedIn<Text>) -> SettingsView {
 fn change(vet: Staff<Text>, request: Request, settings: Settings) -> Response {
   database.write(request, vet, (state, tx) => {
     access.check_role(tx.role, :veterinarian)
-    if state.settings?.assay != settings.assay { check_assay_can_change(state, settings.assay) }
+    if state.settings?.assay is some(was) {
+      assay = settings.assay
+      if not assay.has_same_draws(was) { check_draws_can_change(state, assay) }
+      if assay.dilution_limit < was.dilution_limit { lower_limit(edit state, assay.dilution_limit) }
+    }
+
     state.settings = settings
     pooling.fill_pools(edit state, edit tx)
     http.json_of(200, view(settings))
   })
 }
 
-// The samples that are under way were measured against the assay as it is.
-fn check_assay_can_change(state: State, assay: Assay) {
+// The samples that are under way were measured against the draws as they are.
+fn check_draws_can_change(state: State, assay: Assay) {
   if state.batches.count_by(it => it.is_finished, false) > 0 {
-    fail error.conflict("the assay can't change until every job is reported", code: "lab_busy")
+    fail error.conflict("the draws can't change until every job is reported", code: "lab_busy")
   }
 
   if not state.waiting.all().values().all(tube => batch.can_be_pooled(assay, tube.volume_ul)) {
     fail error.conflict("a sample that's waiting is too small for that assay", code: "lab_busy")
+  }
+}
+
+// A batch whose unfinished jobs all fit is left alone, since its later ones can be no larger.
+fn lower_limit(edit state: State, limit: PoolSize) {
+  for id in state.batches.all_with_key(it => it.is_finished, false).keys() {
+    var batch = state.batches.get(id) else panic("the index has just listed it")
+    if not batch.jobs.any(job => job.is_unfinished() and job.span.size() > limit) { continue }
+    batch.lower_limit(limit)
+    state.batches.put(id, batch)
   }
 }

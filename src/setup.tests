@@ -37,13 +37,13 @@ test "a new rate pools the samples that are waiting, and can be set while jobs a
   })
 }
 
-test "the assay can't change under samples that depend on it" {
+test "the draws can't change under samples that depend on it" {
   with_server(() => {
     (vet, ann) = (open_lab(dilution_limit: 8), admit("ann", "rancher"))
     _ = register(ann, "a b c", volume_ul: 100)
     expect vet.put("/settings", settings_body(8, individual_ul: 91)).status() == 409
     expect vet.put("/settings", settings_body(3, individual_ul: 90)).status() == 200
-    expect vet.put("/settings", settings_body(2, individual_ul: 90)).status() == 409
+    expect vet.put("/settings", settings_body(2, individual_ul: 89)).status() == 409
   })
 }
 

@@ -6,7 +6,7 @@ import server/store
 import ./access { Role }
 import ./batch { Batch, Stage, Tube }
 import ./custody
-import ./lab { Settings }
+import ./lab { Assay, Settings }
 import ./results
 import ./verdicts
 
@@ -168,12 +168,15 @@ pub State is saved_state.Stored {
 
     tx.guard_rule("the waiting tubes would fit in one pool", custody.waiting_fits_one_pool(after))
 
-    labs_assay = batches.all_new_values(
-      before.batches,
-      batch => batch.assay,
-      assay => settings?.assay == assay,
-    )
-    kept_labs_assay = tx.keeps_rule("a new batch follows the lab's assay", labs_assay)
+    labs_assay = batches.all_changes(before.batches, (_, old_batch, new_batch) => {
+      match (old_batch?.assay, new_batch?.assay) {
+        (_, none) => true
+        (none, some(assay)) => settings?.assay == assay
+        (some(was), some(now)) => now == was or is_corrected(was, now, settings)
+      }
+    })
+
+    kept_labs_assay = tx.keeps_rule("a batch follows the lab's assay", labs_assay)
     proved require kept_labs_assay
 
     only_in_order = batches.all_changes(before.batches, (_, old_batch, new_batch) => {
@@ -205,13 +208,22 @@ pub State is saved_state.Stored {
   }
 }
 
+// Once tubes are pooled, all that can change is the dilution limit, which can fall to the lab's.
+fn is_corrected(was: Assay, now: Assay, settings: Settings?) -> Bool {
+  now.has_same_draws(was)
+    and now.dilution_limit < was.dilution_limit
+    and settings?.assay.dilution_limit == now.dilution_limit
+}
+
 fn is_next_state(earlier: Batch, later: Batch, user_id: Str, role: Role) -> Bool {
-  if later.assay != earlier.assay or later.tubes != earlier.tubes { return false }
+  if later.tubes != earlier.tubes { return false }
   if later.jobs.size < earlier.jobs.size { return false }
   for number, job in earlier.jobs {
     now = later.jobs[number]
     if now.span != job.span { return false }
-    if now.stage != job.stage and not may_move(job.stage, now.stage, user_id, role) { return false }
+    if now.stage == job.stage { continue }
+    if not may_move(job.stage, now.stage, user_id, role) { return false }
+    if now.stage is :withdrawn and now.span.size() <= later.assay.dilution_limit { return false }
   }
 
   later.jobs[earlier.jobs.size..].all(job => job.stage is :open)
@@ -220,8 +232,9 @@ fn is_next_state(earlier: Batch, later: Batch, user_id: Str, role: Role) -> Bool
 fn may_move(from: Stage, to: Stage, user_id: Str, role: Role) -> Bool {
   match (role, from, to) {
     (:technician, :open, :claimed(held)) => held.by == user_id
-    (:technician, :claimed(held), :open | :reported(_, _)) => held.by == user_id
+    (:technician, :claimed(held), :open | :reported(_, _) | :withdrawn) => held.by == user_id
     (:veterinarian, :claimed(_), :reported(:unclear, _)) => true
+    (:veterinarian, :open, :withdrawn) => true
     else => false
   }
 }

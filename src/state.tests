@@ -183,7 +183,7 @@ test "a new batch follows the lab's assay" {
   expect if dilution_limit == 128 {
     broken is none
   } else {
-    broken == "a new batch follows the lab's assay"
+    broken == "a batch follows the lab's assay"
   }
 }
 

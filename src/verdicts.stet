@@ -22,7 +22,7 @@ pub fn is_flagged(batch: Batch, pool: Job) -> Bool {
   claim result == is_contradicted(batch, pool)
 
   is_unexplained(batch, pool)
-    and not batch.jobs.any(job => is_part(job.span, pool.span) and job.outcome() is none)
+    and not batch.jobs.any(job => is_part(job.span, pool.span) and job.is_unfinished())
 }
 
 pub fn verdict(batch: Batch, position: Size) -> Verdict {
@@ -54,7 +54,7 @@ pub fn verdict(batch: Batch, position: Size) -> Verdict {
 
   // A sample is only said to be in testing while the lab has a job to do.
   claim if result == :testing {
-    any job in batch.jobs { job.stage is not :reported(_, _) }
+    any job in batch.jobs { job.stage is :open | :claimed(_) }
   }
 
   tests = batch.jobs.filter(job => job.span.has(position))
@@ -62,7 +62,7 @@ pub fn verdict(batch: Batch, position: Size) -> Verdict {
   if tests.any(job => is_flagged(batch, job)) { return :flagged }
 
   // A negative part has to wait for the other parts, since their pool may yet be flagged.
-  if tests.any(job => job.outcome() is none or is_unexplained(batch, job)) { return :testing }
+  if tests.any(job => job.is_unfinished() or is_unexplained(batch, job)) { return :testing }
   if tests.any(job => job.outcome() == :negative) { :cleared } else { :inconclusive }
 }
 
@@ -71,7 +71,9 @@ pub proof fn a_positive_pool_is_split(batch: Batch, number: Size, position: Size
   require number < batch.jobs.size and includes(batch.jobs[number], position)
   require is_positive(batch.jobs[number]) and batch.jobs[number].span.size() > 1
   claim any part in batch.jobs {
-    is_inside(part, batch.jobs[number]) and includes(part, position)
+    is_inside(part, batch.jobs[number])
+      and includes(part, position)
+      and part.stage is not :withdrawn
   }
 }
 
@@ -103,7 +105,9 @@ spec fn is_inside(part: Job, pool: Job) -> Bool {
 
 pub spec fn is_contradicted(batch: Batch, pool: Job) -> Bool {
   is_positive(pool) and pool.span.to - pool.span.from > 1 and every part in batch.jobs {
-    if is_inside(part, pool) { part.stage is :reported(:negative | :unclear, _) }
+    if is_inside(part, pool) {
+      part.stage is :reported(:negative | :unclear, _) | :withdrawn
+    }
   }
 }
 
@@ -123,7 +127,7 @@ spec fn has_positive_part(batch: Batch, pool: Job) -> Bool {
 spec fn is_settled(batch: Batch, position: Int) -> Bool {
   every job in batch.jobs {
     if includes(job, position) {
-      job.stage is :reported(_, _)
+      job.stage is :reported(_, _) | :withdrawn
         and (not is_positive(job)
           or job.span.to - job.span.from == 1
           or is_contradicted(batch, job)

@@ -45,7 +45,7 @@ type Volumes = List<Volume> where 1 <= it.size <= 12
 
 fn unfinished(batch: Batch) -> List<Size> {
   List.filled_by<Size>(batch.jobs.size, number => number)
-    .filter(number => batch.jobs[number].outcome() is none)
+    .filter(number => batch.jobs[number].is_unfinished())
 }
 
 test "a lab that makes no mistakes finds just the carriers" (volumes: Volumes, carriers: u16) {
