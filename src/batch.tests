@@ -32,6 +32,23 @@ test jobs_after {
   [99], "?"                   => ""
 }
 
+// Lists the sizes of the jobs that take the place of one pool.
+fn sizes_within(size: Size, limit: PoolSize) -> Text {
+  var batch = batch_of(List.filled<Microliters>(size, 60))
+  batch.lower_limit(limit)
+  batch.jobs.filter(job => job.is_unfinished()).map(job => "{job.span.size()}").join(" ")
+}
+
+test sizes_within {
+  8, 8     => "8"
+  8, 7     => "4 4"
+  8, 3     => "2 2 2 2"
+  7, 3     => "3 2 2"
+  5, 2     => "2 1 2"
+  3, 1     => "1 1 1"
+  128, 127 => "64 64"
+}
+
 test "a job is claimed once, and reported once, by whoever claimed it" {
   var batch = batch_of([500, 500])
   expect batch.report(0, :negative, stamp("tess")) fails :not_claimed

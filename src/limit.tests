@@ -1,5 +1,6 @@
 // Scenes in which the veterinarian corrects the dilution limit while jobs are out.
 import json { Json }
+import tasks
 import server/scenarios { Reply, TestClient }
 import ./scenes { admit, first_job, log_in, register, run_jobs, send_result, take_job, with_server }
 
@@ -155,5 +156,98 @@ test "a positive counts, though its pool was too large" {
     expect set_limit(lab.vet, 3).status() == 200
     expect send_result(lab.tess, lab.pool, "positive").text_at("outcome") == "positive"
     expect lab.on_offer() == "2x20 2x20 2x20 2x20"
+  })
+}
+
+test "a pool stays too large, though the limit is raised again before it ends" {
+  with_server(() => {
+    lab = pool_of_eight()
+    _ = take_job(lab.tess, lab.pool)
+    for limit in [3, 16, 8] { expect set_limit(lab.vet, limit).status() == 200 }
+    expect send_result(lab.tess, lab.pool, "negative").text_at("outcome") == "unclear"
+    expect lab.on_offer() == "2x20 2x20 2x20 2x20"
+  })
+}
+
+test "a repeat that's withdrawn is replaced by jobs that aren't repeats" {
+  with_server(() => {
+    lab = pool_of_eight()
+    run_jobs(lab.tess, "unclear")
+    expect lab.open_jobs().map(job => job.is_repeat) == [true]
+    expect set_limit(lab.vet, 7).status() == 200
+    expect lab.open_jobs().map(job => job.is_repeat) == [false, false]
+    run_jobs(lab.tess, "unclear")
+    expect lab.open_jobs().map(job => job.is_repeat) == [false, true]
+  })
+}
+
+test "a negative that was reported before the limit fell still stands" {
+  with_server(() => {
+    lab = pool_of_eight()
+    run_jobs(lab.tess, "positive negative")
+    expect set_limit(lab.vet, 2).status() == 200 and lab.on_offer() == "2x20 2x20"
+    run_jobs(lab.tess, "positive")
+    expect lab.count("cleared") == 4
+    expect set_limit(lab.vet, 1).status() == 200 and lab.count("cleared") == 4
+    expect lab.on_offer() == "1x100 1x100 1x100 1x100"
+  })
+}
+
+// An earlier release wrote this, with the limit at 8 and eight samples in one open job.
+const earlier_journal: [u8] = embed "fixtures/pool_of_eight.journal"
+
+test "a job that was saved before jobs could be withdrawn is withdrawn too" {
+  with_server(files: [("data/state.1", earlier_journal)], () => {
+    (vet, tess) = (log_in("vet"), admit("tess", "technician"))
+    pool = first_job(tess)
+    expect set_limit(vet, 3).int_at("pool_size") == 3
+    expect take_job(tess, pool).text_at("error") == "withdrawn"
+    run_jobs(tess, "negative negative negative negative")
+    summary = vet.get("/summary")
+    expect summary.int_at("samples.cleared") == 8 and summary.int_at("tests_saved") == 4
+  })
+}
+
+test "when a claim and a lower limit cross, the job is either held or withdrawn" {
+  with_server(() => {
+    lab = pool_of_eight()
+    replies = simulate(only: [], () => {
+      tasks.all(() => take_job(lab.tess, lab.pool).status(), () => set_limit(lab.vet, 4).status())
+    })
+
+    expect replies is (200 | 409, 200)
+    if replies.0 == 200 {
+      expect send_result(lab.tess, lab.pool, "negative").text_at("outcome") == "unclear"
+    }
+
+    expect lab.on_offer() == "4x20 4x20"
+  })
+}
+
+test "when a negative and a lower limit cross, animals are cleared only if it was taken as negative" {
+  with_server(() => {
+    lab = pool_of_eight()
+    _ = take_job(lab.tess, lab.pool)
+    (outcome, status) = simulate(only: [], () => {
+      tasks.all(
+        () => send_result(lab.tess, lab.pool, "negative").text_at("outcome"),
+        () => set_limit(lab.vet, 4).status(),
+      )
+    })
+
+    expect status == 200
+    expect (lab.count("cleared"), lab.on_offer())
+      == if outcome == "negative" { (8, "") } else { (0, "4x20 4x20") }
+  })
+}
+
+test "whatever fails, the limit and the jobs change together" {
+  set_time_limit(5m)
+  with_server(() => {
+    lab = pool_of_eight()
+    reply = simulate(() => set_limit(lab.vet, 4))
+    limit = lab.vet.get("/settings").int_at("assay.dilution_limit")
+    if reply.end is :status(200) { expect limit == 4 }
+    expect lab.on_offer() == if limit == 4 { "4x20 4x20" } else { "8x20" }
   })
 }

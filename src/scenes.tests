@@ -3,8 +3,13 @@ import json
 import server/scenarios { Reply, TestClient, anonymous, as_user }
 import ./main
 
-pub fn with_server(scene: fn()) {
-  scenarios.run(main.main, settings: ["VET_NAME=vet", "VET_PASSWORD=vet password"], scene)
+pub fn with_server(files: [(Str, [u8])] = [], scene: fn()) {
+  scenarios.run(
+    main.main,
+    settings: ["VET_NAME=vet", "VET_PASSWORD=vet password"],
+    files: files,
+    scene,
+  )
 }
 
 fn login(name: Str) -> Text {

@@ -223,7 +223,9 @@ fn is_next_state(earlier: Batch, later: Batch, user_id: Str, role: Role) -> Bool
     if now.span != job.span { return false }
     if now.stage == job.stage { continue }
     if not may_move(job.stage, now.stage, user_id, role) { return false }
-    if now.stage is :withdrawn and now.span.size() <= later.assay.dilution_limit { return false }
+    fits = now.span.size() <= later.assay.dilution_limit
+    if now.stage is :withdrawn and fits { return false }
+    if now.stage is :reported(:negative, _) and not fits { return false }
   }
 
   later.jobs[earlier.jobs.size..].all(job => job.stage is :open)

@@ -198,6 +198,47 @@ fn may_replace(earlier: Batch, later: Batch, user_id: Str, role: Role = :technic
   is_allowed(before, user_id, role, state => state.batches.put("1", later))
 }
 
+// The veterinarian sets the lab's limit, and the batch's is lowered to `batch_limit`.
+fn broken_by_limits(lab_limit: lab.PoolSize, batch_limit: lab.PoolSize) -> Text? {
+  var before = State { settings }, batch = batch_of([500, 500, 500])
+  before.batches.put("1", batch)
+  batch.lower_limit(batch_limit)
+  rule_broken(before, "vet", :veterinarian, state => {
+    state.settings = Settings {
+      ..settings,
+      assay: lab.Assay { ..assay, dilution_limit: lab_limit },
+    }
+
+    state.batches.put("1", batch)
+  })
+}
+
+test "a batch's limit only falls, and only to the lab's" {
+  expect broken_by_limits(2, 2) is none
+  expect broken_by_limits(2, 1) == "a batch follows the lab's assay"
+  expect not may_replace(
+    Batch(limit_of_two, batch_of([500]).tubes),
+    batch_of([500]),
+    "vet",
+    :veterinarian,
+  )
+}
+
+const limit_of_two = lab.Assay { ..assay, dilution_limit: 2 }
+
+test "a pool that's too large is withdrawn by its holder, and is never taken as negative" {
+  var held = batch_of([500, 500, 500])
+  held.hand_out(0, stamp("tess"))
+  held.lower_limit(2)
+  var released = copy held, trusted = after([500, 500, 500], "-")
+  released.release(0, "tess")
+  trusted.lower_limit(2)
+
+  expect may_replace(held, released, "tess") and not may_replace(held, released, "tom")
+  expect not may_replace(held, released, "vet", :veterinarian)
+  expect not may_replace(held, trusted, "tess")
+}
+
 test "a job is claimed, then reported by its holder, and then kept" {
   (open, reported) = (batch_of([500, 500]), after([500, 500], "+"))
   var claimed = copy open

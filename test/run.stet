@@ -1,5 +1,6 @@
 // Screens a herd through the built server, with real sockets and files. It sends the largest
 // registration that's allowed into the largest pools, and kills the server partway through.
+// Then it lowers the limit under as many samples again.
 import exec
 import json { Json }
 import settings
@@ -107,6 +108,15 @@ fn main() {
 
   if vet.api.get_json<Summary>("/summary") != expected or tests != 36 {
     panic("the summary is wrong")
+  }
+
+  more = samples.map(sample => Sample { ..sample, tag: sample.tag.replace("🐄", "🐂") })
+  _ = ann.api.post_json<Animals>("/samples", json.encode(Samples { samples: more }))
+  put(vet.api, "/settings", `{"expected_rate":0.003,"assay":` + assay.replace("128", "1") + "}")
+  offered = tess.api.get_json<Jobs>("/jobs").jobs
+  if offered.count(job => job.samples.size == 1) < 7 * 128
+      or offered.any(job => job.samples.size > 1) {
+    panic("the seven full pools weren't split into single samples")
   }
 
   // On Windows, :term is a kill.
