@@ -251,10 +251,22 @@ pub fn Batch.release(edit self, number: Size, technician: Str) {
 
 // A claimed job stays with its holder, who may have drawn it.
 pub fn Batch.lower_limit(edit self, limit: PoolSize) {
-  claim @assay.dilution_limit == min(limit, (old @assay).dilution_limit)
+  claim @is_lowered_from(old self, limit)
 
   if limit >= @assay.dilution_limit { return }
   for number in 0..@jobs.size {
+    invariant @assay == old @assay and @continues(old self)
+    invariant @most_tests() <= (old self).most_tests()
+    invariant every other, job in @jobs {
+      if other >= (old @jobs).size {
+        job.stage is :open and job.span.size() <= limit
+      } else if other < number {
+        job == limited((old @jobs)[other], limit)
+      } else {
+        job == (old @jobs)[other]
+      }
+    }
+
     if @jobs[number].stage is :open and @jobs[number].span.size() > limit {
       @withdraw(number, limit)
     }
@@ -263,14 +275,57 @@ pub fn Batch.lower_limit(edit self, limit: PoolSize) {
   @assay.dilution_limit = limit
 }
 
+// Just the open jobs that were over the limit are withdrawn, and any new job is open.
+pub spec fn Batch.is_lowered_from(self, earlier: Batch, limit: Int) -> Bool {
+  @continues(earlier)
+    and @assay.dilution_limit == min(limit, earlier.assay.dilution_limit)
+    and every number, job in @jobs {
+      if number < earlier.jobs.size {
+        job == limited(earlier.jobs[number], limit)
+      } else {
+        job.stage is :open
+      }
+    }
+}
+
+spec fn limited(job: Job, limit: Int) -> Job {
+  if job.stage is :open and job.span.size() > limit {
+    Job { ..job, stage: :withdrawn }
+  } else {
+    job
+  }
+}
+
 // The job's share of each tube wasn't drawn, so it goes to the smaller job that takes its place.
 fn Batch.withdraw(edit self, number: Size, limit: PoolSize) {
   proved require number < @jobs.size and @jobs[number].is_unfinished()
   proved require limit < @jobs[number].span.size() and limit <= @assay.dilution_limit
+  claim @assay == old @assay
+  claim every other, job in @jobs {
+    if other >= (old @jobs).size {
+      job.stage is :open and job.span.size() <= limit
+    } else if other == number {
+      job == Job { ..(old @jobs)[other], stage: :withdrawn }
+    } else {
+      job == (old @jobs)[other]
+    }
+  }
 
-  parts = halve_to_fit(@jobs[number].span, limit)
+  span = @jobs[number].span
+  parts = halve_to_fit(span, limit)
+  prove every position in span.from..span.to { individual_count(@jobs, position) == 0 }
+
   @jobs[number].stage = :withdrawn
   @jobs.extend(parts)
+
+  prove every position in 0..@tubes.size {
+    pool_count(@jobs, position)
+        == pool_count(old @jobs, position)
+          - (if span.has(position) { 1 } else { 0 })
+          + pool_count(parts, position)
+      and individual_count(@jobs, position)
+        == individual_count(old @jobs, position) + individual_count(parts, position)
+  }
 }
 
 // For a claim whose result will never come. Its share may have been drawn, so the job can't just be
@@ -351,7 +406,7 @@ fn Batch.has_enough_for(self, span: Span) -> Bool {
 // Halves the tubes that can spare another draw for a pool, and tests each of the others alone.
 fn Batch.split(self, span: Span) -> List<Job> {
   proved require span.to <= @tubes.size and span.is_pool()
-  claim divides(result, span, span.to)
+  claim divides(result, span.from, span.to, min(@assay.dilution_limit, span.size() - 1))
   claim result.sum(part => most_tests_from(part)) <= 4 * span.size() - 4
   claim every position in span.from..span.to {
     if pool_count(result, position) > 0 {
@@ -372,9 +427,7 @@ fn Batch.split(self, span: Span) -> List<Job> {
   }
 
   for position in end..span.to {
-    invariant divides(parts, span, position)
-    invariant parts.sum(part => most_tests_from(part))
-      == 4 * (position - span.from) - 2 * parts.size
+    invariant divides(parts, span.from, position, min(limit, span.size() - 1))
     invariant parts.size >= min(position - span.from, 2)
     invariant every later in end..span.to { pool_count(parts, later) == 0 }
 
@@ -388,6 +441,9 @@ fn Batch.split(self, span: Span) -> List<Job> {
 // allow(deep-input): It halves a size of at most 128.
 fn halve_to_fit(span: Span, limit: PoolSize) -> List<Job> {
   claim terminates
+  claim divides(result, span.from, span.to, limit)
+  claim result.size >= if span.size() <= limit { 1 } else { 2 }
+  decreases span.size()
 
   if span.size() <= limit { return [Job { span }] }
   middle = span.from + span.size() / 2
@@ -395,20 +451,20 @@ fn halve_to_fit(span: Span, limit: PoolSize) -> List<Job> {
     + halve_to_fit(Span { from: middle, to: span.to }, limit)
 }
 
-// These are new jobs, each smaller than the pool, and each of its tubes before `end` is in just
-// one.
-spec fn divides(parts: [Job], pool: Span, end: Int) -> Bool {
+// These are new jobs of at most `most` tubes, and each tube from `from` to `to` is in just one.
+spec fn divides(parts: [Job], from: Int, to: Int, most: Int) -> Bool {
   (every part in parts {
     part.stage is :open
       and not part.is_repeat
-      and pool.from <= part.span.from
-      and part.span.to <= end
-      and part.span != pool
+      and from <= part.span.from
+      and part.span.to <= to
+      and part.span.to - part.span.from <= most
   })
     and (every later in 0..parts.size {
       every earlier in 0..later { parts[earlier].span.to <= parts[later].span.from }
     })
-    and every position in pool.from..end {
+    and parts.sum(part => most_tests_from(part)) == 4 * (to - from) - 2 * parts.size
+    and every position in from..to {
       pool_count(parts, position) + individual_count(parts, position) == 1
     }
 }

@@ -54,9 +54,14 @@ pub fn receive(edit state: State, edit tx: Tx, take tube: Tube, must_be_alone: B
 pub fn fill_pools(edit state: State, edit tx: Tx) {
   claim if succeeds and has_enough_to_pool(old state) { custody.can_pool_waiting(state) }
   claim if succeeds { has_same_tubes(state, old state) }
+  claim if succeeds { only_adds_batches(state, old state) }
 
   size = settings_of(state).pool_size()
-  while state.waiting.size() >= size { pool_oldest(edit state, edit tx, size) }
+  while state.waiting.size() >= size {
+    invariant only_adds_batches(state, old state)
+
+    pool_oldest(edit state, edit tx, size)
+  }
 }
 
 // Pools all that's waiting, though it doesn't fill a pool, and returns how many tubes that was.
@@ -77,6 +82,7 @@ fn pool_oldest(edit state: State, edit tx: Tx, count: Size) {
   }
 
   claim if succeeds { has_same_tubes(state, old state) }
+  claim if succeeds { only_adds_batches(state, old state) }
 
   oldest = state.waiting.all().limit(count).to_list()
   for done, (id, _) in oldest {
@@ -115,4 +121,14 @@ fn pool_oldest(edit state: State, edit tx: Tx, count: Size) {
 
 spec fn has_same_tubes(state: State, earlier: State) -> Bool {
   every tube: Tube { is_in_lab(state, tube) == is_in_lab(earlier, tube) }
+}
+
+spec fn only_adds_batches(state: State, earlier: State) -> Bool {
+  every id: Text {
+    state.batches.row(id) == earlier.batches.row(id)
+      or (earlier.batches.row(id) is none
+        and state.batches.row(id) is some(added)
+        and state.settings?.assay == added.assay
+        and every job in added.jobs { job.stage is :open })
+  }
 }

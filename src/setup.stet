@@ -62,10 +62,31 @@ fn check_draws_can_change(state: State, assay: Assay) {
 
 // A batch whose unfinished jobs all fit is left alone, since its later ones can be no larger.
 fn lower_limit(edit state: State, limit: PoolSize) {
-  for id in state.batches.all_with_key(it => it.is_finished, false).keys() {
+  claim every id: Text { is_lowered(old state, state, id, limit) }
+
+  unfinished = state.batches.all_with_key(it => it.is_finished, false).keys()
+  for done, id in unfinished {
+    invariant every other: Text {
+      if (any i in 0..done { unfinished[i] == other }) {
+        is_lowered(old state, state, other, limit)
+      } else {
+        state.batches.row(other) == (old state).batches.row(other)
+      }
+    }
+
     var batch = state.batches.get(id) else panic("the index has just listed it")
     if not batch.jobs.any(job => job.is_unfinished() and job.span.size() > limit) { continue }
     batch.lower_limit(limit)
     state.batches.put(id, batch)
+  }
+}
+
+spec fn is_lowered(before: State, after: State, id: Text, limit: Int) -> Bool {
+  match (before.batches.row(id), after.batches.row(id)) {
+    (some(earlier), some(later)) => later.is_lowered_from(earlier, limit)
+      or (later == earlier
+        and every job in later.jobs { not job.is_unfinished() or job.span.size() <= limit })
+    (none, none) => true
+    else => false
   }
 }

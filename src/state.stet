@@ -62,6 +62,8 @@ pub BatchIndexes is store.Indexes<Text, Batch> {
         == ((old self).label.has(label) or any tube in batch.tubes { tube.label == label })
     }
 
+    claim @is_finished.has(false) == ((old self).is_finished.has(false) or not batch.is_finished())
+
     // No tube is ever in two batches, which would each count on all of its volume.
     for tube in batch.tubes { @label.add_unique(tube.label) }
     @is_finished.add(batch.is_finished())
