@@ -6,6 +6,7 @@ import server/store
 import ./access { Role }
 import ./batch { Batch, Stage, Tube }
 import ./custody
+import ./dilution
 import ./lab { Assay, Settings }
 import ./results
 import ./verdicts
@@ -199,6 +200,10 @@ pub State is saved_state.Stored {
       proved require if custody.is_in_order(before) { custody.is_in_order(after) }
       proved require if custody.is_in_order(before) { custody.keeps_animals(before, after) }
       proved require if custody.can_pool_waiting(before) { custody.can_pool_waiting(after) }
+      proved require if dilution.batches_heed_limit(before) { dilution.batches_heed_limit(after) }
+      proved require if dilution.batches_heed_limit(before) {
+        dilution.takes_no_dilute_negative(before, after)
+      }
     }
 
     herd_size = animals.count_under(tx.user_id)
