@@ -72,7 +72,9 @@
   that were flagged.
 - Nothing is deleted.
 - The veterinarian can give a new password to anyone but a veterinarian. That ends their sessions,
-  and their role, animals and claims stay theirs.
+  and their role, animals and claims stay theirs. It has to be one that joining would accept, so it
+  can't be their name, and it can't have a NUL. A retry under the same `idempotency-key` gets 409
+  `already_done`, since a request with a password isn't stored.
 - Starting the server with a new `VET_NAME` adds another veterinarian. After that, `REMOVE_VET` makes
   the one that it names a visitor for good, and ends their sessions. If it names the only
   veterinarian, or someone who isn't one, the server logs a warning and starts.

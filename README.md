@@ -51,6 +51,7 @@ api $vet GET /summary     # "tests_saved":2
 | | `POST /jobs/:id/result` | Reports an `outcome` of `positive`, `negative` or `unclear` |
 | | `POST /jobs/:id/release` | Gives a job back, **only if nothing was drawn**. Otherwise report `unclear` |
 | Veterinarian | `GET /people`, `PUT /people/:id/role` | Makes someone a `rancher`, a `technician` or a `visitor` again |
+| | `PUT /people/:id/password` | Gives anyone but a veterinarian a `new_password`, and ends their sessions |
 | | `PUT /settings` | Sets the expected rate and the assay. The draws can't change while a job is out |
 | | `POST /jobs/:id/write-off` | Ends a claim whose result will never come, as `unclear` |
 | | `GET /inconsistencies` | Flagged pools, with their parts, animals and ranchers |
@@ -59,6 +60,9 @@ api $vet GET /summary     # "tests_saved":2
 An animal is `waiting` for a pool, then `testing`, and then `cleared`, a `carrier`, `flagged` (it was
 in a positive pool that no part explained) or `inconclusive` (its own test stayed unclear). The last
 two need a new sample.
+
+**The veterinarian can sign in as anyone whom they give a password,** and so can see a rancher's animals
+or report a technician's jobs. Whoever gets one should change it, by `PUT /me/password`.
 
 If a list has a `next`, pass it as `?from=` for the following page. To retry a write safely, send an
 `idempotency-key` header. Errors look like `{"error":"already_claimed","message":"…"}`.

@@ -4,8 +4,8 @@ import server/access_test { Customer }
 import server/request_search
 import server/scenarios { anonymous, as_user }
 import ./scenes {
-  admit, first_job, log_in, open_lab, register, run_jobs, send_result, settings_body, statuses,
-  take_job, with_server,
+  admit, first_job, give_password, id_of, sign_up, log_in, open_lab, register, run_jobs,
+  send_result, settings_body, statuses, take_job, with_server,
 }
 
 fn set_up_customer(name: Str) -> Customer {
@@ -18,6 +18,9 @@ fn set_up_customer(name: Str) -> Customer {
   expect register(owner, "{name}-1 {name}-2 {name}-3 {name}-4 {name}-5").status() == 201
   technician = admit("lab-{name}", "technician")
   run_jobs(technician, "positive negative negative")
+
+  // The tests copy this request, and it ends sessions, so it's for someone who has no other part.
+  expect give_password(vet, id_of(sign_up("lost-{name}")), "{name} given password").status() == 200
   Customer {
     people: [owner],
     staff: [vet, technician],

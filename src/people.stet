@@ -1,6 +1,9 @@
-// The routes by which the veterinarian decides who is a rancher or a technician.
+// The routes by which the veterinarian decides who is a rancher or a technician, and replaces a
+// lost password.
 import error
 import json { Json }
+import unicode
+import server/account
 import server/http { Request, Response, SignedIn, Staff }
 import server/members { Member }
 import server/verbs { Verbs }
@@ -11,6 +14,7 @@ pub fn add_routes(edit router: http.Router<Text>) {
   router.read("GET /me", show_caller)
   router.read("GET /people", list)
   router.write("PUT /people/:id/role", set_role)
+  router.with(members.slow, group => group.write("PUT /people/:id/password", set_password))
 }
 
 data Person is Json { id: Text, name: Text, role: Role }
@@ -41,5 +45,24 @@ fn set_role(vet: Staff<Text>, request: Request, id: Str, new: NewRole) -> Respon
     members.set_role(edit tx, id, new.role.rank, members.as_staff(vet), database)
     tx.withhold_stored_responses(id)
     http.json_of(200, person(error.found(tx.members.get(id))))
+  })
+}
+
+fn set_password(vet: Staff<Text>, request: Request, id: Str) -> Response {
+  _ = account.password_in(request, "new_password")  // This refuses a missing one as joining does.
+  password = account.text_in(request, "new_password")
+  hash = members.hash_password(password, database)
+
+  database.write(request, vet, (_, tx) => {
+    // `as_staff` doesn't cover a veterinarian's account, even the caller's own.
+    members.set_password(edit tx, id, hash, members.as_staff(vet), database)
+    member = error.found(tx.members.get(id))
+
+    // Joining has this rule too, and `hash_password` checks only the others.
+    if unicode.name_key(password) == unicode.name_key(member.name) {
+      fail error.bad_request("the password can't be their name", code: "bad_password")
+    }
+
+    http.json_of(200, person(member))
   })
 }

@@ -1,5 +1,9 @@
-import server/scenarios
-import ./scenes { admit, give_role, id_of, log_in, sign_up, with_server }
+import tasks
+import server/scenarios { as_user, start }
+import ./scenes {
+  admit, enter, first_job, give_password, give_role, id_of, log_in, open_lab, register, send_result,
+  sign_up, take_job, with_server,
+}
 
 with scenarios
 
@@ -39,5 +43,128 @@ test "a new password ends the old sessions" {
     changed = ann.put("/me/password", `{"password":"ann password","new_password":"a better one"}`)
     expect id_of(ann.with_login(changed)) == changed.text_at("id")
     expect thief.get("/me").status() == 401
+  })
+}
+
+const given = "a new long password"
+
+test "a rancher who is given a new password loses their sessions, and keeps their animals" {
+  with_server(() => {
+    (vet, ann) = (open_lab(dilution_limit: 8), admit("ann", "rancher"))
+    _ = register(ann, "a b")
+    (me, animals, elsewhere) = (ann.get("/me"), ann.get("/animals"), log_in("ann"))
+    for guess in 0..8 {
+      expect enter("/login", "ann", "wrong guess {guess}").status() == 401
+    }
+
+    reply = give_password(vet, me.text_at("id"), given)
+    expect reply.status() == 200 and reply.body == me.body
+    for session in [ann, elsewhere] { expect session.get("/me").status() == 401 }
+    expect enter("/login", "ann", "ann password").status() == 401
+    expect as_user("ann").with_login(enter("/login", "ann", given)).get("/animals").body
+      == animals.body
+  })
+}
+
+test "someone who is given a new password keeps their role and their claims" {
+  with_server(() => {
+    (vet, tess) = (open_lab(dilution_limit: 1), admit("tess", "technician"))
+    _ = register(admit("ann", "rancher"), "a")
+    job = first_job(tess)
+    _ = take_job(tess, job)
+    expect give_password(vet, id_of(sign_up("vi")), given).text_at("role") == "visitor"
+    expect give_password(vet, id_of(tess), given).text_at("role") == "technician"
+    back = as_user("tess").with_login(enter("/login", "tess", given))
+    expect send_result(back, job, "negative").status() == 200
+  })
+}
+
+test "only a veterinarian gives a password, and never to a veterinarian" {
+  with_server(() => {
+    start(["VET_NAME=vera", "VET_PASSWORD=vera password"])
+    (vet, vera, ann) = (log_in("vet"), log_in("vera"), admit("ann", "rancher"))
+    other = admit("bo", each("visitor", "rancher", "technician"))
+    for target in [ann, other, vet] {
+      expect give_password(other, id_of(target), given).status() == 403
+    }
+
+    for target in [vet, vera] {
+      expect give_password(vet, id_of(target), given).status() == 403
+    }
+
+    expect give_role(vet, vera, "visitor").status() == 403
+    expect give_password(vet, "nobody", given).status() == 404
+
+    for (name, session) in [("vet", vet), ("vera", vera), ("ann", ann)] {
+      expect session.get("/me").status() == 200
+      expect enter("/login", name, "{name} password").status() == 200
+    }
+  })
+}
+
+test "a password can be given just when joining would accept it" {
+  (password, is_accepted) = each<(Text, Bool)>(
+    ("", false),
+    ("short", false),
+    ("iloveyou", false),
+    ("x".repeat(4_097), false),
+    ("Änderson", false),
+    (" A\u{308}NDERSON ", false),
+    (" with spaces ", true),
+    ("🐄".repeat(1_024), true),
+  )
+
+  with_server(() => {
+    joined = enter("/join", "Änderson", password)
+    expect joined.status() == if is_accepted { 200 } else { 400 }
+    ann = if is_accepted { as_user("ann").with_login(joined) } else { sign_up("Änderson") }
+    reply = give_password(log_in("vet"), id_of(ann), password)
+    expect reply.status() == joined.status()
+    if is_accepted {
+      expect enter("/login", "Änderson", password).status() == 200
+    } else {
+      expect reply.text_at("error") == "bad_password" and ann.get("/me").status() == 200
+    }
+  })
+}
+
+test "a retry doesn't give the password again" {
+  with_server(() => {
+    (vet, id) = (log_in("vet").with_header("idempotency-key", "k"), id_of(sign_up("ann")))
+    expect give_password(vet, id, given).status() == 200
+    ann = as_user("ann").with_login(enter("/login", "ann", given))
+    expect give_password(vet, id, given).text_at("error") == "already_done"
+    expect ann.get("/me").status() == 200
+  })
+}
+
+test "a missing password is a bad one" {
+  with_server(() => {
+    path = "/people/{id_of(sign_up("ann"))}/password"
+    for body in [`{}`, `{"new_password":null}`, `{"new_password":12345678}`] {
+      expect log_in("vet").put(path, body).text_at("error") == "bad_password"
+    }
+  })
+}
+
+test "a thief who is signing in or changing the password can't outlast a new one" {
+  with_server(() => {
+    (vet, thief) = (log_in("vet"), admit("ann", "rancher"))
+    id = id_of(thief)
+    (status, changed, entered) = simulate(only: [], () => {
+      tasks.all(
+        () => give_password(vet, id, given).status(),
+        () => thief.put(
+          "/me/password",
+          `{"password":"ann password","new_password":"a stolen one"}`,
+        ),
+        () => enter("/login", "ann", "ann password"),
+      )
+    })
+
+    expect status == 200 and enter("/login", "ann", given).status() == 200
+    for reply in [changed, entered] {
+      if reply.status() == 200 { expect thief.with_login(reply).get("/me").status() == 401 }
+    }
   })
 }

@@ -12,22 +12,27 @@ pub fn with_server(files: [(Str, [u8])] = [], scene: fn()) {
   )
 }
 
-fn login(name: Str) -> Text {
-  json.object().put("name", name).put("password", "{name} password").finish()
+// The path is /join or /login.
+pub fn enter(path: Str, name: Str, password: Str) -> Reply {
+  anonymous().post(path, json.object().put("name", name).put("password", password).finish())
 }
 
 pub fn sign_up(name: Str) -> TestClient {
-  as_user(name).with_login(anonymous().post("/join", login(name)))
+  as_user(name).with_login(enter("/join", name, "{name} password"))
 }
 
 pub fn log_in(name: Str) -> TestClient {
-  as_user(name).with_login(anonymous().post("/login", login(name)))
+  as_user(name).with_login(enter("/login", name, "{name} password"))
 }
 
 pub fn id_of(person: TestClient) -> Text { person.get("/me").text_at("id") }
 
 pub fn give_role(giver: TestClient, person: TestClient, role: Str) -> Reply {
   giver.put("/people/{id_of(person)}/role", json.object().put("role", role).finish())
+}
+
+pub fn give_password(giver: TestClient, id: Str, password: Str) -> Reply {
+  giver.put("/people/{id}/password", json.object().put("new_password", password).finish())
 }
 
 // Returns someone new who has this role.
