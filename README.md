@@ -36,6 +36,10 @@ api $ann GET /animals/A1  # "status":"cleared"
 api $vet GET /summary     # "tests_saved":2
 ```
 
+To add another veterinarian, start it with a new `VET_NAME` and `VET_PASSWORD`. To remove one who has
+left, start it with `REMOVE_VET` set to their name, which makes them a visitor and ends their sessions.
+One start can do both, and the only veterinarian is never removed.
+
 ## Routes
 
 | Who | Route | What it does |

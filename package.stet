@@ -8,3 +8,8 @@ limits src/main.stet
   may edit ($DATA or data) including $MORE_DATA
   // State.rules is proved for every route.
   nobody may use saved_state.Tx.skip_proof
+  // No request can take over or remove a veterinarian's account, since `members.as_staff` covers
+  // only lower roles.
+  only src/vets may use members.allowed_by_app
+  only src/main may use src/vets.stet
+  nobody may use members.as_self, members.delete_account

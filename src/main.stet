@@ -18,6 +18,7 @@ import ./oversight
 import ./people
 import ./setup
 import ./state { database }
+import ./vets
 
 // An animal's row can only be read through these, whose claims say for whom.
 claim never uses private_rows.read_as except [
@@ -56,6 +57,7 @@ fn main() {
   http_config.validate(host)
   with saved_state.Store = database.open() {
     members.add_admin_from_env("VET_NAME", "VET_PASSWORD", database, Role.veterinarian.rank)
+    vets.remove_from_env()
     cores.each(config.core_count(port), _ => {
       http.serve(
         host,
