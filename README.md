@@ -89,7 +89,7 @@ parts of their pool.
 
 ## What's proved, checked and tested
 
-**Proved of a batch,** for any results in any order (src/batch.stet, verdicts.stet and draws.stet):
+**Proved of a batch,** for any results and lowered limits, in any order (src/batch.stet, verdicts.stet and draws.stet):
 
 - A sample is a carrier exactly when it has tested positive alone.
 - If technicians draw what each job shows, from the labels that it shows, pooling leaves enough of
@@ -101,7 +101,9 @@ parts of their pool.
   it was in has a positive part.
 - A sample is only in testing while its batch has a job to do, and a batch has fewer than four jobs
   for each sample. So if the lab does its jobs, every sample in a batch gets a verdict.
-- No pool is larger than its batch's dilution limit.
+- No open job is larger than its batch's dilution limit, and a negative for a claimed one that's larger
+  is recorded as `unclear`. Lowering the limit withdraws just the open jobs that are over it. A
+  withdrawn job doesn't count as a draw, a test or a part, and its samples are all in other jobs.
 - A job can be claimed exactly when it's open. Whoever claimed it can report or release it, and
   nobody else can.
 
@@ -118,7 +120,8 @@ parts of their pool.
   them.
 - A job's id leads back to that job.
 
-**Proved of every route,** including any that's added later (src/state.stet and custody.stet):
+**Proved of every route,** including any that's added later (src/state.stet, custody.stet and
+dilution.stet):
 
 - The tubes that are waiting or in a batch are just those that were registered, with the same labels
   and volumes. Registering saves the tag and the volume that were sent.
@@ -126,14 +129,16 @@ parts of their pool.
 - No animal or sample is dropped, and only a flagged or inconclusive sample is followed by another.
 - A sample's verdict never changes, and an animal that's cleared or a carrier stays so.
 - Only a veterinarian changes the settings, and only its rancher saves an animal. A new batch
-  follows the lab's assay, and keeps it.
+  follows the lab's assay. It keeps its draws, and its limit can only fall, to the lab's.
+- No open job is larger than the limit in force, and no negative is recorded for a job that's larger.
 - Only a technician claims a job, and only its holder reports or releases it. The one other way to
-  end it is a veterinarian's write-off, as `unclear`.
+  end it is a veterinarian's write-off, as `unclear`. A job is only withdrawn if it's over its batch's
+  limit, and a claimed one only by its holder.
 
 **Where the proofs stop.** They trust the store, sign-in and JSON libraries, that each tube has
 the label and the volume that were registered, and that nothing was drawn for a job that's released.
 They're about calls that return, so that a valid request is accepted is mostly tested. The rules on
-tubes and samples hold of a new server and are kept by every change, but rows that were saved before
+tubes, samples and the limit hold of a new server and are kept by every change, but rows that were saved before
 those rules aren't scanned.
 
 **Checked on every write,** which is refused otherwise: `State.rules` also tests each change to a
@@ -142,10 +147,15 @@ label belongs to two animals, is in two batches, or is both waiting and in a bat
 is kept under its own tag; that a new tag has nothing that NOTES.md rules out; and the limit on a
 herd's size.
 
+**Checked by the compiler:** no route can use the permissions that reach a veterinarian's account,
+apart from changing one's own password (package.stet).
+
 **Only tested:** that each handler passes on the caller, id and outcome that it was sent; that a tag
 that's accepted can be looked up; the lists' filters and pages; the best pool size, where pools are
-cut, and when tests are repeated; that a second sample is tested alone; that the assay can't change
-while a job is out; who may read the jobs and reports; the veterinarian's lists and totals; and that
-acknowledged work survives crashes, races and retries. src/season.tests compares whole seasons with a
-separate lab notebook. src/privacy.tests checks that no other reply gives away an animal, its result
-or whose it is, beyond what NOTES.md allows.
+cut, and when tests are repeated; that a second sample is tested alone; that a new limit is accepted
+while a job is out, and new draws aren't; who may read the jobs and reports; the veterinarian's lists
+and totals; giving a password, and that it's refused for a veterinarian; `REMOVE_VET`, and that it
+always leaves one; and that acknowledged work survives crashes, races and retries. src/season.tests
+compares whole seasons, with changes of limit, with a separate lab notebook. src/privacy.tests checks
+that no other reply gives away an animal, its result or whose it is, beyond what NOTES.md allows. It
+doesn't cover the two routes that set a password.
