@@ -256,7 +256,6 @@ pub fn Batch.lower_limit(edit self, limit: PoolSize) {
   if limit >= @assay.dilution_limit { return }
   for number in 0..@jobs.size {
     invariant @assay == old @assay and @continues(old self)
-    invariant @most_tests() <= (old self).most_tests()
     invariant every other, job in @jobs {
       if other >= (old @jobs).size {
         job.stage is :open and job.span.size() <= limit

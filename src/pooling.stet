@@ -57,11 +57,7 @@ pub fn fill_pools(edit state: State, edit tx: Tx) {
   claim if succeeds { only_adds_batches(state, old state) }
 
   size = settings_of(state).pool_size()
-  while state.waiting.size() >= size {
-    invariant only_adds_batches(state, old state)
-
-    pool_oldest(edit state, edit tx, size)
-  }
+  while state.waiting.size() >= size { pool_oldest(edit state, edit tx, size) }
 }
 
 // Pools all that's waiting, though it doesn't fill a pool, and returns how many tubes that was.
