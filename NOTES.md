@@ -2,18 +2,15 @@
 
 ## Open questions
 
-- **When does a sample reach the lab?** The spec has no step for that, so a sample can be pooled as
-  soon as it's registered. Technicians choose their jobs, and can leave one until its tubes arrive.
-  A tube that never comes holds up its whole pool, and any change of draws, until the lab reports
-  `unclear` often enough to split it off. A sample can't be withdrawn, or its volume corrected.
-- **Should samples with little to spare get smaller pools?** Not today, since the spec sizes pools
-  by the rate and the dilution limit alone. If they can spare just one pooled draw, a positive pool
-  goes straight to individual tests. At a rate of 1%, that took about four times as many tests.
+- **Should an animal have a limit on its samples?** None was asked for, so there's none. But with
+  `check_in` on, a rancher can register and cancel without the lab doing anything, and each round adds
+  to `earlier_samples` for good. So the limit on a herd no longer bounds what one rancher can store.
 
 ## Rules that must always hold
 
 1. My animal is named a carrier only after its own sample tests positive.
-2. Pooling always leaves enough of my sample for one individual test.
+2. Pooling always leaves enough of my sample for one individual test, by the measured volume if there
+   is one.
 3. A positive pool whose parts all test negative is flagged, and its animals aren't cleared, not
    even for a while.
 4. No technician is offered a pool that's larger than the dilution limit in force, and a negative
@@ -21,26 +18,40 @@
 5. No other rancher is told my name, or my animals' tags or results. They may only infer what comes
    of sharing a pool, as described below.
 6. A job is with one technician at a time, and only that technician can report its result.
-7. Every sample reaches a result, and a result that I've been given doesn't change or get lost.
+7. Every sample that's checked in or needn't be reaches a result, unless it's rejected first. A result
+   or a rejection that I've been given doesn't change or get lost.
 8. My sample is never left out, whether it's waiting or its pool is split, and the lab goes by the
-   volume that I registered.
+   volume that I registered, unless it measured another at check-in.
 9. If my tag is accepted, I can look my animal up by it, and it has no character that I can't see.
 10. There's always a veterinarian, and no request takes over or removes another veterinarian's
     account.
 11. Changing the dilution limit loses no sample, changes no result that was given, and leaves enough
     of each sample for one individual test.
+12. A sample that was expected is in no job until it's checked in, and a rejected one never is. So no
+    animal is cleared by a tube that didn't come.
+13. Every registered sample is in just one place: expected, waiting, rejected or in the lab's tests.
+    Only staff can check it in, and no other rancher can cancel it or learn of it, beyond rule 5.
 
 ## Other rules
 
-- The service screens for one trait. Pools mix ranchers' samples, oldest first.
+- The service screens for one trait. Pools mix ranchers' samples, in the order that they were checked
+  in, or registered if they needed no check-in.
 - The owner accepts what ranchers can infer from sharing a pool. By when their statuses change, they
   can tell how many samples were waiting, and that their pool was positive or flagged. If all but one
   of a pool's samples are theirs, and they're cleared at different times, they can tell that the
   other is likely a carrier. They aren't told whose it is or its tag, but a neighbor may guess.
 - The pool size is the one within the dilution limit, which is at most 128, that's expected to take
   the fewest tests per animal if positive pools can be halved. From a rate of about 30%, that's 1.
+  The owner has settled that it ignores volumes, though samples with little to spare take more tests.
 - A sample too small for an individual test is refused. One too small to be pooled as well is tested
   alone, and so is one that runs that low as its pool is split.
+- The owner has settled when a sample reaches the lab: at check-in if `check_in` was on when it was
+  registered, and otherwise at once. An expected sample never expires.
+- A tube that's checked in with no `measured_ul` goes by its registered volume, so it's rejected as
+  `too_little` if the individual draw has since been raised above that.
+- A check-in is final, even if its volume was typed wrongly. While the tube waits, it can be rejected.
+- Two spellings of one label count as giving it twice. A check-in is refused for that first, and then
+  for its first entry that's unknown or isn't expected. The refusal's `field` is like `tubes[1]`.
 - An unclear test is repeated once, if the samples allow. After that a pool is split, and a single
   sample is inconclusive.
 - A negative part of a positive pool stays `testing` until another part is positive, or the pool is
@@ -57,8 +68,9 @@
   one. So is one with a part that's just `.` or `..`, where `/`, `\` and `;` separate parts. An animal
   that already has such a tag is in `GET /animals`, and can get a new sample under the tag exactly as
   it's listed.
-- An animal gets another sample only if its last was flagged or inconclusive, and that's tested alone.
-  Its result stands, so it may clear a flagged animal.
+- An animal gets another sample only if its last was flagged, inconclusive or rejected. It's tested
+  alone if any earlier one was flagged or inconclusive. Its result stands, so it may clear a flagged
+  animal.
 - If one sample in a registration is refused, none is registered. A rancher has at most 100,000
   animals.
 - The expected rate can change at any time, and affects the samples that aren't pooled yet. The draws
