@@ -2,10 +2,18 @@
 // Only this module can add a job to one or change a job, so its rules hold for every route.
 import json
 import server/store
-import ./lab { Assay, Microliters, PoolSize }
+import ./lab { Assay, Measured, Microliters, PoolSize }
 
-// A sample as the lab knows it, with nothing to say whose it is.
-pub data Tube { label: Text, volume_ul: Microliters }
+// A sample as the lab knows it, with nothing to say whose it is. `volume_ul` is what its rancher
+// registered, and `measured_ul` is what the lab found in it.
+pub data Tube { label: Text, volume_ul: Microliters, measured_ul: Measured? = none }
+
+// The volume that the lab goes by.
+pub fn Tube.usable_ul(self) -> Int {
+  claim if @measured_ul is some(measured) { result == measured } else { result == @volume_ul }
+
+  @measured_ul else @volume_ul
+}
 
 // A run of a batch's tubes, by position. It includes `from` and stops short of `to`.
 pub data Span { from: Size, to: Size } where from < to
@@ -72,7 +80,7 @@ pub type Batch {
   // allow(slow-guard): A batch has at most 128 tubes, and four jobs for each.
   claim every position, tube in @tubes {
     @assay.individual_draw_ul + @assay.pooled_draw_ul * pool_count(@jobs, position)
-      <= tube.volume_ul
+      <= tube.usable_ul()
   }
 
   // No job asks for more than is left in a tube.
@@ -80,7 +88,7 @@ pub type Batch {
   claim every position, tube in @tubes {
     @assay.individual_draw_ul * individual_count(@jobs, position)
         + @assay.pooled_draw_ul * pool_count(@jobs, position)
-      <= tube.volume_ul
+      <= tube.usable_ul()
   }
 
   // A sample is in one unfinished job at a time, and each of its jobs is part of the one before.
@@ -173,8 +181,8 @@ pub Batch is Equal
 // Starts with one job, for all of the tubes.
 pub fn Batch.new(assay: Assay, take tubes: List<Tube>) -> Batch {
   require 1 <= tubes.size <= assay.dilution_limit
-  require tubes.all(tube => tube.volume_ul >= assay.individual_draw_ul)
-  require tubes.size == 1 or tubes.all(tube => can_be_pooled(assay, tube.volume_ul))
+  require tubes.all(tube => tube.usable_ul() >= assay.individual_draw_ul)
+  require tubes.size == 1 or tubes.all(tube => can_be_pooled(assay, tube.usable_ul()))
   require every later in 0..tubes.size {
     every earlier in 0..later { tubes[earlier].label != tubes[later].label }
   }
@@ -183,7 +191,7 @@ pub fn Batch.new(assay: Assay, take tubes: List<Tube>) -> Batch {
   claim result.most_tests() < 4 * tubes.size
 
   // With the emptiest tubes last, those that run too low to pool are always at the end of a span.
-  tubes.sort_by(tube => -tube.volume_ul)
+  tubes.sort_by(tube => -tube.usable_ul())
   span = Span { from: 0, to: tubes.size }
   Batch { assay, tubes, jobs: [Job { span }] }
 }
@@ -193,7 +201,7 @@ pub fn Batch.is_finished(self) -> Bool { not @jobs.any(job => job.is_unfinished(
 fn Batch.is_too_large(self, job: Job) -> Bool { job.span.size() > @assay.dilution_limit }
 
 spec fn Batch.unspent_ul(self, position: Int) -> Int {
-  @tubes[position].volume_ul
+  @tubes[position].usable_ul()
     - @assay.pooled_draw_ul * pool_count(@jobs, position)
     - @assay.individual_draw_ul * individual_count(@jobs, position)
 }
@@ -202,7 +210,7 @@ spec fn Batch.unspent_ul(self, position: Int) -> Int {
 fn Batch.left_ul(self, position: Size) -> Int {
   claim result == @unspent_ul(position)
 
-  var left: Int = @tubes[position].volume_ul
+  var left: Int = @tubes[position].usable_ul()
   for job in @jobs {
     if job.span.has(position) { left -= job.draw_ul(@assay) }
   }

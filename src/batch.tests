@@ -1,4 +1,4 @@
-import ./bench { after, batch_of, stamp }
+import ./bench { after, assay, batch_of, run_job, stamp }
 
 // Lists the jobs that are left, each as its tubes' labels.
 fn jobs_after(volumes: [Microliters], outcomes: Str) -> Text {
@@ -30,6 +30,19 @@ test jobs_after {
   [70, 69], "?"               => "0 1"
   [70, 70, 70, 70], "?+"      => "0 1 2 3"
   [99], "?"                   => ""
+}
+
+test "a batch goes by the measured volumes, whether they're more or less than were registered" {
+  (volume_ul, measured_ul, sizes) =
+    each<(Microliters, Measured, Text)>((500, 69, "1 1 1 1"), (50, 70, "2 2"))
+  var batch = Batch(assay, List.filled_by(4, i => Tube { label: "{i}", volume_ul, measured_ul }))
+  run_job(edit batch, 0, :positive)
+  expect batch.jobs[1..].map(job => "{job.span.size()}").join(" ") == sizes
+}
+
+test "the tube that was measured as the emptiest goes last" {
+  leaked = Tube { label: "leaked", volume_ul: 900, measured_ul: 60 }
+  expect Batch(assay, [leaked, Tube { label: "whole", volume_ul: 500 }]).tubes[1] == leaked
 }
 
 // Lists the sizes of the jobs that take the place of one pool.

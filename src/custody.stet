@@ -45,7 +45,7 @@ pub fn waiting_fits_one_pool(state: State) -> Bool {
   state.waiting.size() <= assay.dilution_limit
     and state.waiting.all()
       .values()
-      .all(tube => tube.volume_ul >= assay.pooled_draw_ul + assay.individual_draw_ul)
+      .all(tube => tube.usable_ul() >= assay.pooled_draw_ul + assay.individual_draw_ul)
 }
 
 // ## What's proved of every change
@@ -67,7 +67,7 @@ pub spec fn has_enough_to_pool(state: State) -> Bool {
   every id: Text {
     if state.waiting.row(id) is some(tube) {
       state.settings?.assay is some(assay)
-        and tube.volume_ul >= assay.pooled_draw_ul + assay.individual_draw_ul
+        and tube.usable_ul() >= assay.pooled_draw_ul + assay.individual_draw_ul
     }
   }
 }

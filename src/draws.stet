@@ -10,10 +10,10 @@ pub proof fn shown_draws_leave_enough(batch: Batch, shown: [JobView], position: 
     draw_from(job, batch.tubes[position].label)
   } else {
     0
-  }) + batch.assay.individual_draw_ul <= batch.tubes[position].volume_ul
+  }) + batch.assay.individual_draw_ul <= batch.tubes[position].usable_ul()
 
   claim shown.sum(job => draw_from(job, batch.tubes[position].label))
-    <= batch.tubes[position].volume_ul
+    <= batch.tubes[position].usable_ul()
 
   shown_draws_are_counted(batch, shown, position, shown.size)
 }

@@ -2,6 +2,7 @@
 import json { Json }
 
 pub type Microliters = Int where 1 <= it <= 1_000_000
+pub type Measured = Int where 0 <= it <= 1_000_000  // A tube can arrive empty.
 pub type PoolSize = Int where 1 <= it <= 128
 
 pub type Fraction = Decimal(6)

@@ -39,11 +39,11 @@ pub fn receive(edit state: State, edit tx: Tx, take tube: Tube, must_be_alone: B
   }
 
   assay = settings_of(state).assay
-  if tube.volume_ul < assay.individual_draw_ul {
+  if tube.usable_ul() < assay.individual_draw_ul {
     fail error.new(422, "a sample needs at least {assay.individual_draw_ul} µL", code: "too_little")
   }
 
-  if must_be_alone or not batch.can_be_pooled(assay, tube.volume_ul) {
+  if must_be_alone or not batch.can_be_pooled(assay, tube.usable_ul()) {
     state.batches.insert(tx.new_id(), Batch(assay, [tube]))
   } else {
     state.waiting.insert(tx.new_id(), tube)

@@ -55,7 +55,7 @@ fn check_draws_can_change(state: State, assay: Assay) {
     fail error.conflict("the draws can't change until every job is reported", code: "lab_busy")
   }
 
-  if not state.waiting.all().values().all(tube => batch.can_be_pooled(assay, tube.volume_ul)) {
+  if not state.waiting.all().values().all(tube => batch.can_be_pooled(assay, tube.usable_ul())) {
     fail error.conflict("a sample that's waiting is too small for that assay", code: "lab_busy")
   }
 }
