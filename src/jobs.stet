@@ -46,6 +46,14 @@ fn find(state: State, id: Str) -> (JobId, Batch)? {
   if number < batch.jobs.size { (JobId { batch: batch_id, number }, batch) } else { none }
 }
 
+// A tube is in at most one.
+pub fn unfinished_for(state: State, label: Str) -> JobId? {
+  (id, batch) = try state.batches.find(it => it.label, label)
+  position = try batch.tubes.find_where(tube => tube.label == label)
+  number = try batch.jobs.find_where(job => job.is_unfinished() and job.span.has(position))
+  JobId { batch: id, number }
+}
+
 pub type Progress = open | claimed | reported | withdrawn
 
 // It has the tubes' labels, and nothing about their animals or ranchers.

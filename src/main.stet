@@ -18,6 +18,7 @@ import ./oversight
 import ./people
 import ./setup
 import ./state { database }
+import ./tubes
 import ./vets
 
 // An animal's row can only be read through these, whose claims say for whom.
@@ -34,6 +35,7 @@ fn add_routes(edit router: http.Router<Text>) {
   oversight.add_routes(edit router)
   people.add_routes(edit router)
   setup.add_routes(edit router)
+  tubes.add_routes(edit router)
   router.health("/healthz", () => true)
 }
 

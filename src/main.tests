@@ -24,7 +24,10 @@ fn set_up_customer(name: Str) -> Customer {
   Customer {
     people: [owner],
     staff: [vet, technician],
-    staff_only: ["/inconsistencies", "/jobs/*", "/people/*", "/pools", "PUT /settings", "/summary"],
+    staff_only: [
+      "/inconsistencies", "/jobs/*", "/people/*", "/pools", "PUT /settings", "/summary",
+      "/tubes/:label",
+    ],
     leavers: [(spare, spare.new_request("POST", "/logout", ""))],
   }
 }

@@ -14,6 +14,14 @@ pub fn settings_of(state: State) -> Settings {
 // Labels are written by hand, so they have no I, L, O or U.
 const label_characters = "0123456789ABCDEFGHJKMNPQRSTVWXYZ"
 
+// Returns the label that was meant by what someone wrote or read.
+pub fn read_label(written: Str) -> Text {
+  written.upper_ascii().replace("O", "0").replace("I", "1").replace("L", "1")
+}
+
+expect read_label("oO0iIlL1az") == "00011111AZ"
+expect read_label(label_characters) == label_characters
+
 // It's random so that no label is given out again after a restore from a backup.
 pub fn new_label(state: State) -> Text {
   loop {

@@ -1,4 +1,4 @@
-// What a rancher is told about a sample, which is found by the label on its tube.
+// What a rancher or the lab is told about a sample, which is found by the label on its tube.
 import json { Json }
 import ./batch { Batch, Job, Tube }
 import ./state { State }
@@ -15,20 +15,40 @@ pub table Status | needs_new_sample: Bool {
 
 pub Status is Json
 
+// A tube as the lab has it now.
+pub data Standing { tube: Tube, status: Status }
+
+pub fn standing_of(state: State, label: Str) -> Standing? {
+  claim if result is some(standing) { is_status_of(standing.status, state, label) }
+
+  if state.batches.find(it => it.label, label) is some((_, batch)) {
+    position = batch.tubes.find_where(tube => tube.label == label)
+      else panic("the index found the batch by this label")
+
+    status = status_for(verdicts.verdict(batch, position))
+    return Standing { tube: batch.tubes[position], status }
+  }
+
+  (_, tube) = try state.waiting.find(it => it.label, label)
+  Standing { tube, status: :waiting }
+}
+
+table status_for(verdict: Verdict) -> Status {
+  :testing      => :testing
+  :cleared      => :cleared
+  :carrier      => :carrier
+  :flagged      => :flagged
+  :inconclusive => :inconclusive
+}
+
+pub fn standing_of_sample(state: State, sample: Tube) -> Standing {
+  standing_of(state, sample.label) else panic("every sample that was registered is somewhere")
+}
+
 pub fn status_of(state: State, sample: Tube) -> Status {
   claim is_status_of(result, state, sample.label)
 
-  (_, batch) = state.batches.find(it => it.label, sample.label) else return :waiting
-  position = batch.tubes.find_where(tube => tube.label == sample.label)
-    else panic("the index found the batch by this label")
-
-  match verdicts.verdict(batch, position) {
-    :testing => :testing
-    :cleared => :cleared
-    :carrier => :carrier
-    :flagged => :flagged
-    :inconclusive => :inconclusive
-  }
+  standing_of_sample(state, sample).status
 }
 
 // A sample's status is the verdict on the tube that has its label, or `waiting` if no batch has it.
