@@ -52,6 +52,7 @@ One start can do both, and the only veterinarian is never removed.
 | Technician, vet | `GET /jobs?status=`, `GET /jobs/:id` | Jobs that are `open` (the default), `claimed` or `mine`, with the labels to test and how much to draw from each |
 | | `POST /pools` | Pools the samples that are waiting for a full pool |
 | | `GET /tubes/:label` | Any sample's status and volumes, and the `job` that it's in |
+| | `POST /tubes/:label/reject` | Gives up on a tube that's in no job yet, with a `reason` of `lost` or `damaged` |
 | Technician | `POST /jobs/:id/claim` | Takes a job |
 | | `POST /jobs/:id/result` | Reports an `outcome` of `positive`, `negative` or `unclear` |
 | | `POST /jobs/:id/release` | Gives a job back, **only if nothing was drawn**. Otherwise report `unclear` |

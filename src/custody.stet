@@ -20,10 +20,10 @@ pub fn keeps_samples(before: State, known: Animal?, animal: Animal) -> Bool {
   if animal.sample == was.sample { return animal.earlier_samples == was.earlier_samples }
 
   animal.earlier_samples == was.earlier_samples + [was.sample]
-    and results.status_of(before, was.sample) is :flagged | :inconclusive
+    and results.status_of(before, was.sample) is :flagged | :inconclusive | :rejected
 }
 
-// These three compare the whole tube, and so its volume too.
+// These compare the whole tube, and so its volumes too.
 pub fn is_own_sample(state: State, tx: Tx, tube: Tube) -> Bool {
   state.animals.find(it => it.label, tube.label) is some((_, row))
     and own_animal(tx, row)?.sample == tube
@@ -35,6 +35,16 @@ pub fn is_waiting(state: State, tube: Tube) -> Bool {
 
 pub fn is_batched(state: State, tube: Tube) -> Bool {
   state.batches.find(it => it.label, tube.label) is some((_, batch)) and batch.tubes.has(tube)
+}
+
+pub fn is_rejected(state: State, tube: Tube) -> Bool {
+  state.rejected.get(tube.label)?.tube(tube.label) == tube
+}
+
+pub fn place_count(state: State, label: Str) -> Int {
+  state.waiting.count_by(it => it.label, label)
+    + state.batches.count_by(it => it.label, label)
+    + if state.rejected.has(label) { 1 } else { 0 }
 }
 
 // Otherwise the waiting tubes couldn't be pooled, and would hold up all that came after them.

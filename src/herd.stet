@@ -14,7 +14,7 @@ import ./custody { gave_no_answer, has_enough_to_pool, is_in_order, keeps_animal
 import ./lab { Microliters }
 import ./pooling
 import ./results { Status, status_of }
-import ./state { Animal, State, Tag, can_look_up, database }
+import ./state { Animal, Reason, State, Tag, can_look_up, database }
 
 pub fn add_routes(edit router: http.Router<Text>) {
   router.with(
@@ -25,14 +25,33 @@ pub fn add_routes(edit router: http.Router<Text>) {
   router.read("GET /animals/:tag*", show)
 }
 
-data SampleView is Json { label: Text, volume_ul: Int, status: Status }
+data SampleView is Json {
+  label: Text,
+  volume_ul: Int,
+  measured_ul: Int?,
+  status: Status,
+  reason: Reason?,
+}
+
+fn sample_view(state: State, sample: Tube) -> SampleView {
+  standing = results.standing_of_sample(state, sample)
+  SampleView {
+    label: sample.label,
+    volume_ul: sample.volume_ul,
+    measured_ul: standing.tube.measured_ul,
+    status: standing.status,
+    reason: standing.reason,
+  }
+}
 
 // An animal's status is that of its latest sample.
 data AnimalView is Json {
   tag: Text,
   label: Text,
   volume_ul: Int,
+  measured_ul: Int?,
   status: Status,
+  reason: Reason?,
   needs_new_sample: Bool,
   earlier_samples: List<SampleView>,
 }
@@ -40,16 +59,16 @@ data AnimalView is Json {
 fn view(state: State, animal: Animal) -> AnimalView {
   claim shows(result, state, animal)
 
-  status = status_of(state, animal.sample)
+  latest = sample_view(state, animal.sample)
   AnimalView {
     tag: animal.tag,
-    label: animal.sample.label,
-    volume_ul: animal.sample.volume_ul,
-    status,
-    needs_new_sample: status.needs_new_sample,
-    earlier_samples: animal.earlier_samples.map(tube => {
-      SampleView { label: tube.label, volume_ul: tube.volume_ul, status: status_of(state, tube) }
-    }),
+    label: latest.label,
+    volume_ul: latest.volume_ul,
+    measured_ul: latest.measured_ul,
+    status: latest.status,
+    reason: latest.reason,
+    needs_new_sample: latest.status.needs_new_sample,
+    earlier_samples: animal.earlier_samples.map(tube => sample_view(state, tube)),
   }
 }
 
@@ -59,7 +78,7 @@ spec fn shows(shown: AnimalView, state: State, animal: Animal) -> Bool {
     and shown.label == animal.sample.label
     and shown.volume_ul == animal.sample.volume_ul
     and results.is_status_of(shown.status, state, shown.label)
-    and shown.needs_new_sample == (shown.status is :flagged | :inconclusive)
+    and shown.needs_new_sample == (shown.status is :flagged | :inconclusive | :rejected)
     and shown.earlier_samples.size == animal.earlier_samples.size
     and every i, earlier in shown.earlier_samples {
       earlier.label == animal.earlier_samples[i].label
@@ -147,7 +166,9 @@ fn add_sample(edit state: State, edit tx: Tx, rancher: Rancher, new: NewSample) 
   }
 
   // A pool may have missed this animal's trait once, so it doesn't go into another.
-  pooling.receive(edit state, edit tx, sample, must_be_alone: not animal.earlier_samples.is_empty())
+  must_be_alone =
+    animal.earlier_samples.any(tube => status_of(state, tube) is :flagged | :inconclusive)
+  pooling.receive(edit state, edit tx, sample, must_be_alone)
   state.animals.put(rancher.key(new.tag), Private(rancher.id(), animal))
 
   // The new sample is the only one that's added, both to the lab and to the herd.

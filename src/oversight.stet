@@ -96,6 +96,7 @@ data Counts is Json {
   carrier: Int = 0,
   flagged: Int = 0,
   inconclusive: Int = 0,
+  rejected: Int = 0,
 }
 
 data Summary is Json {
@@ -107,7 +108,10 @@ data Summary is Json {
 
 fn summarize(_: Staff<Text>, request: Request) -> Summary {
   database.read(request, state => {
-    var summary = Summary { samples: Counts { waiting: state.waiting.size() } }
+    var summary = Summary {
+      samples: Counts { waiting: state.waiting.size(), rejected: state.rejected.size() },
+    }
+
     for row in state.batches.all() { summary.add(row.value()) }
     summary
   })

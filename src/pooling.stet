@@ -4,7 +4,7 @@ import server/saved_state { Tx }
 import ./batch { Batch, Tube }
 import ./custody { gave_no_answer, has_enough_to_pool, is_in_lab }
 import ./lab { Settings }
-import ./state { State }
+import ./state { Reason, Rejected, State }
 
 pub fn settings_of(state: State) -> Settings {
   state.settings
@@ -56,6 +56,15 @@ pub fn receive(edit state: State, edit tx: Tx, take tube: Tube, must_be_alone: B
   } else {
     state.waiting.insert(tx.new_id(), tube)
   }
+}
+
+// The caller has taken the tube from where it was.
+pub fn reject(edit state: State, tube: Tube, reason: Reason) {
+  state.rejected.insert(tube.label, Rejected {
+    volume_ul: tube.volume_ul,
+    measured_ul: tube.measured_ul,
+    reason,
+  })
 }
 
 // Makes as many full pools as it can, oldest samples first.

@@ -1,7 +1,7 @@
 // What a rancher or the lab is told about a sample, which is found by the label on its tube.
 import json { Json }
 import ./batch { Batch, Job, Tube }
-import ./state { State }
+import ./state { Reason, State }
 import ./verdicts { Verdict }
 
 pub table Status | needs_new_sample: Bool {
@@ -11,12 +11,13 @@ pub table Status | needs_new_sample: Bool {
   carrier        | false
   flagged        | true
   inconclusive   | true
+  rejected       | true
 }
 
 pub Status is Json
 
 // A tube as the lab has it now.
-pub data Standing { tube: Tube, status: Status }
+pub data Standing { tube: Tube, status: Status, reason: Reason? = none }
 
 pub fn standing_of(state: State, label: Str) -> Standing? {
   claim if result is some(standing) { is_status_of(standing.status, state, label) }
@@ -27,6 +28,10 @@ pub fn standing_of(state: State, label: Str) -> Standing? {
 
     status = status_for(verdicts.verdict(batch, position))
     return Standing { tube: batch.tubes[position], status }
+  }
+
+  if state.rejected.get(label) is some(rejected) {
+    return Standing { tube: rejected.tube(label), status: :rejected, reason: rejected.reason }
   }
 
   (_, tube) = try state.waiting.find(it => it.label, label)

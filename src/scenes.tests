@@ -88,6 +88,10 @@ pub fn all_pages(reader: TestClient, path: Str, list: Str, field: Str) -> List<T
   }
 }
 
+pub fn reject_tube(staff: TestClient, label: Str, reason: Str = "lost") -> Reply {
+  staff.post("/tubes/{label}/reject", json.object().put("reason", reason).finish())
+}
+
 pub fn first_job(technician: TestClient) -> Text { technician.get("/jobs").text_at("jobs.0.id") }
 
 pub fn take_job(technician: TestClient, id: Str) -> Reply {

@@ -1,4 +1,5 @@
 // The stored data, and the rules that every change to it has to follow.
+import json
 import unicode
 import server/private_rows { Private }
 import server/saved_state { Tx }
@@ -7,7 +8,7 @@ import ./access { Role }
 import ./batch { Batch, Stage, Tube }
 import ./custody
 import ./dilution
-import ./lab { Assay, Settings }
+import ./lab { Assay, Measured, Microliters, Settings }
 import ./results
 import ./verdicts
 
@@ -32,6 +33,7 @@ fn is_hidden(c: Char) -> Bool {
 
 const path_separators = ascii_set("/\\;")
 
+// Its samples are as they were registered, and so have no measured volume.
 pub data Animal { tag: Tag, sample: Tube, earlier_samples: List<Tube> = [] }
 
 pub data AnimalIndexes { label: store.Index<Text> }
@@ -42,6 +44,16 @@ pub AnimalIndexes is store.Indexes<(Text, Text), Private<Animal>> {
     @label.add_unique(animal.sample.label)
     for tube in animal.earlier_samples { @label.add_unique(tube.label) }
   }
+}
+
+pub type Reason = too_little | lost | damaged | cancelled
+pub Reason is json.Json
+
+// A sample that will never be tested.
+pub data Rejected { volume_ul: Microliters, measured_ul: Measured?, reason: Reason }
+
+pub fn Rejected.tube(self, label: Str) -> Tube {
+  Tube { label, volume_ul: @volume_ul, measured_ul: @measured_ul }
 }
 
 pub data WaitingIndexes { label: store.Index<Text> }
@@ -72,7 +84,7 @@ pub BatchIndexes is store.Indexes<Text, Batch> {
   }
 }
 
-// A sample's tube is either waiting or in a batch. Only `animals` says whose it is.
+// A sample's tube is waiting, in a batch or rejected. Only `animals` says whose it is.
 pub type State {
   pub settings: Settings? = none,
 
@@ -83,6 +95,9 @@ pub type State {
   // The ids of these two put them in order, oldest first.
   pub waiting: store.Table<Text, Tube, store.InMemory, WaitingIndexes> = store.Table(),
   pub batches: store.Table<Text, Batch, store.InMemory, BatchIndexes> = store.Table(),
+
+  // This is keyed by label.
+  pub rejected: store.Table<Text, Rejected> = store.Table(),
 }
 
 pub State is store.Tables
@@ -96,7 +111,7 @@ pub State is saved_state.Stored {
   // Each `proved require` also shows that no route can break that rule.
   fn rules(before: State, after: State, edit tx: Tx) {
     // A new table won't compile until it's listed here.
-    State { settings, animals, waiting, batches } = after
+    State { settings, animals, waiting, batches, rejected } = after
     role = access.role_at(tx.role)
 
     set_by_vet = settings == before.settings or role == :veterinarian
@@ -136,8 +151,24 @@ pub State is saved_state.Stored {
 
     tx.guard_rule("a new sample waits for a pool, or is in a batch", reaches_lab)
 
-    none_lost = waiting.all_old_rows(before.waiting, tube => custody.is_batched(after, tube))
-    tx.guard_rule("a tube only stops waiting when it's in a batch", none_lost)
+    none_lost = waiting.all_old_rows(before.waiting, tube => {
+      custody.is_batched(after, tube) or custody.is_rejected(after, tube)
+    })
+
+    tx.guard_rule("a tube only stops waiting when it's in a batch or rejected", none_lost)
+
+    rejections_final = rejected.all_old_rows(before.rejected, _ => false)
+    kept_rejections_final = tx.keeps_rule("a rejection is final", rejections_final)
+    proved require kept_rejections_final
+
+    rightly_rejected = rejected.all_changes(before.rejected, (label, _, new_row) => {
+      new_row is some(row) and may_reject(before, row.tube(label), row.reason, role)
+    })
+
+    tx.guard_rule(
+      "a tube is only rejected before it's pooled, by someone who may",
+      rightly_rejected,
+    )
 
     as_registered = waiting.all_changes(before.waiting, (_, _, new_row) => {
       new_row is not some(tube) or custody.is_own_sample(after, tx, tube)
@@ -157,17 +188,20 @@ pub State is saved_state.Stored {
     in_one_place = waiting.all_new_values(
       before.waiting,
       tube => tube.label,
-      label => batches.count_by(it => it.label, label) == 0,
+      label => custody.place_count(after, label) == 1,
     )
       and batches.all_new_values(
         before.batches,
         batch => batch.tubes,
         tubes => {
-          tubes.all(tube => waiting.count_by(it => it.label, tube.label) == 0)
+          tubes.all(tube => custody.place_count(after, tube.label) == 1)
         },
       )
+      and rejected.all_changes(before.rejected, (label, _, _) => {
+        custody.place_count(after, label) == 1
+      })
 
-    tx.guard_rule("a tube in a batch isn't waiting too", in_one_place)
+    tx.guard_rule("a tube is in just one place", in_one_place)
 
     tx.guard_rule("the waiting tubes would fit in one pool", custody.waiting_fits_one_pool(after))
 
@@ -213,6 +247,12 @@ pub State is saved_state.Stored {
       message: "You have too many animals.",
     )
   }
+}
+
+fn may_reject(before: State, tube: Tube, reason: Reason, role: Role) -> Bool {
+  role is :technician | :veterinarian
+    and reason is :lost | :damaged
+    and custody.is_waiting(before, tube)
 }
 
 // Once tubes are pooled, all that can change is the dilution limit, which can fall to the lab's.

@@ -70,7 +70,7 @@ fn send_again(edit state: State, earlier_samples: List<Tube>) {
   state.batches.put("2", Batch(assay, [tube("new")]))
 }
 
-test "only a flagged or an inconclusive animal gets another sample" {
+test "an animal that was tested only gets another sample if it's flagged or inconclusive" {
   (outcomes, needs_one) =
     each(("", false), ("-", false), ("++-", false), ("+--", true), ("+?+?", true))
   var before = two_waiting()
@@ -120,8 +120,8 @@ test "a new sample waits for a pool, or is in a batch" {
   expect if volume_ul == 500 { broken is none } else { broken == rule }
 }
 
-test "a tube only stops waiting when it's in a batch" {
-  (before, rule) = (two_waiting(), "a tube only stops waiting when it's in a batch")
+test "a tube only stops waiting when it's in a batch or rejected" {
+  (before, rule) = (two_waiting(), "a tube only stops waiting when it's in a batch or rejected")
   expect is_allowed(before, "tess", :technician, state => pool_both(edit state, batch_of([
     500, 500,
   ])))
@@ -129,6 +129,42 @@ test "a tube only stops waiting when it's in a batch" {
   expect broken_by_ann(before, state => state.waiting.put("0", tube("0", 900))) == rule
   expect broken_by_ann(before, state => pool_both(edit state, batch_of([500]))) == rule
   expect broken_by_ann(before, state => pool_both(edit state, batch_of([500, 900]))) == rule
+  expect broken_by_ann(before, state => reject(edit state, "0", :lost, volume_ul: 900)) == rule
+}
+
+fn reject(edit state: State, label: Str, reason: Reason, volume_ul: Microliters = 500) {
+  state.waiting.remove(label)
+  state.rejected.put(label, Rejected { volume_ul, measured_ul: none, reason })
+}
+
+const rejecting_rule = "a tube is only rejected before it's pooled, by someone who may"
+
+test "only staff reject a waiting tube, as lost or damaged, and nobody rejects a pooled one" {
+  (role, reason) = (each(Role.all), each(Reason.all))
+  var before = two_waiting()
+  broken = rule_broken(before, "ann", role, state => reject(edit state, "0", reason))
+  is_right = role is :technician | :veterinarian and reason is :lost | :damaged
+  expect if is_right { broken is none } else { broken == rejecting_rule }
+
+  pool_both(edit before, batch_of([500, 500]))
+  expect rule_broken(before, "ann", role, state => reject(edit state, "0", reason))
+    == rejecting_rule
+}
+
+test "a rejection is final, and its tube is nowhere else" {
+  var before = two_waiting()
+  expect rule_broken(before, "tess", :technician, state => {
+    reject(edit state, "0", :lost)
+    pool_both(edit state, batch_of([500, 500]))
+  }) == one_place_rule
+
+  reject(edit before, "0", :lost)
+  expect broken_by_ann(before, state => state.rejected.remove("0")) == "a rejection is final"
+  expect broken_by_ann(before, state => reject(edit state, "0", :damaged)) == "a rejection is final"
+  expect broken_by_ann(before, state => state.waiting.put("0", tube("0"))) == one_place_rule
+  expect broken_by_ann(before, state => pool_both(edit state, batch_of([500, 500])))
+    == one_place_rule
+  expect broken_by_ann(before, state => send_again(edit state, [tube("0")])) is none
 }
 
 test "a tube has the label and the volume that were registered" {
@@ -138,12 +174,13 @@ test "a tube has the label and the volume that were registered" {
   expect broken_by_ann(before, state => state.batches.put("1", batch_of([900]))) == rule
 }
 
+const one_place_rule = "a tube is in just one place"
+
 test "a tube in a batch isn't waiting too" {
-  rule = "a tube in a batch isn't waiting too"
   var before = two_waiting()
-  expect broken_by_ann(before, state => state.batches.put("1", batch_of([500]))) == rule
+  expect broken_by_ann(before, state => state.batches.put("1", batch_of([500]))) == one_place_rule
   pool_both(edit before, batch_of([500, 500]))
-  expect broken_by_ann(before, state => state.waiting.put("0", tube("0"))) == rule
+  expect broken_by_ann(before, state => state.waiting.put("0", tube("0"))) == one_place_rule
 }
 
 test "the waiting tubes would fit in one pool" {

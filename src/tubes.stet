@@ -1,18 +1,28 @@
 // The routes about one sample's tube, which is found by the label that's written on it.
 import error
 import json { Json }
-import server/http { SignedIn }
+import server/http { Request, Response, SignedIn }
 import server/verbs { Verbs }
 import ./access
 import ./jobs
 import ./pooling
 import ./results { Status }
-import ./state { State, database }
+import ./state { Reason, State, database }
 
-pub fn add_routes(edit router: http.Router<Text>) { router.read("GET /tubes/:label", show) }
+pub fn add_routes(edit router: http.Router<Text>) {
+  router.read("GET /tubes/:label", show)
+  router.write("POST /tubes/:label/reject", reject)
+}
 
 // It has nothing about the tube's animal or rancher.
-data TubeView is Json { label: Text, status: Status, volume_ul: Int, measured_ul: Int?, job: Text? }
+data TubeView is Json {
+  label: Text,
+  status: Status,
+  volume_ul: Int,
+  measured_ul: Int?,
+  reason: Reason?,
+  job: Text?,
+}
 
 fn view(state: State, label: Str) -> TubeView {
   standing = error.found(results.standing_of(state, label))
@@ -21,6 +31,7 @@ fn view(state: State, label: Str) -> TubeView {
     status: standing.status,
     volume_ul: standing.tube.volume_ul,
     measured_ul: standing.tube.measured_ul,
+    reason: standing.reason,
     job: jobs.unfinished_for(state, label)?.text(),
   }
 }
@@ -28,4 +39,31 @@ fn view(state: State, label: Str) -> TubeView {
 fn show(caller: SignedIn<Text>, label: Str) -> TubeView {
   access.check_lab_staff(caller.role)
   view(database.state(), pooling.read_label(label))
+}
+
+type Mishap = lost | damaged
+data Rejection is Json { reason: Mishap }
+
+fn reject(
+  caller: SignedIn<Text>,
+  request: Request,
+  label: Str,
+  body: http.Later<Rejection>,
+) -> Response {
+  database.write(request, caller, (state, tx) => {
+    access.check_lab_staff(tx.role)
+    true_label = pooling.read_label(label)
+    give_up(edit state, true_label, if body.read().reason == :lost { :lost } else { :damaged })
+    http.json_of(200, view(state, true_label))
+  })
+}
+
+fn give_up(edit state: State, label: Str, reason: Reason) {
+  if state.waiting.find(it => it.label, label) is some((id, tube)) {
+    state.waiting.remove(id)
+    return pooling.reject(edit state, tube, reason)
+  }
+
+  _ = error.found(results.standing_of(state, label))
+  fail error.conflict("the tube is already in a job or rejected", code: "too_late")
 }

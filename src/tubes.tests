@@ -1,6 +1,7 @@
 import server/scenarios { Reply, TestClient, anonymous }
 import ./scenes {
-  admit, first_job, log_in, register, run_jobs, send_result, sign_up, take_job, with_server,
+  admit, first_job, give_password, log_in, register, reject_tube, run_jobs, send_result, sign_up,
+  statuses, take_job, with_server,
 }
 
 with scenarios
@@ -75,5 +76,73 @@ test "a label is read as it may have been written, and only for staff" {
     path = "/tubes/{lab.label("A1")}"
     expect lab.ann.get(path).status() == 403 and sign_up("vi").get(path).status() == 403
     expect anonymous().get(path).status() == 401
+  })
+}
+
+fn refusal(reply: Reply) -> Text { "{reply.status()} {reply.text_at("error")}" }
+
+test "staff can give up on a waiting tube, and it's then left out of the pool" {
+  with_server(() => {
+    lab = lab_with("A1 A2 A3")
+    (label, reason) = (lab.label("A1"), each("lost", "damaged"))
+    for other in [lab.ann, sign_up("vi")] {
+      expect reject_tube(other, label).status() == 403
+        and reject_tube(other, label, "").status() == 403
+    }
+
+    for wrong in ["cancelled", "too_little"] {
+      expect reject_tube(lab.tess, label, wrong).status() == 400
+    }
+
+    expect reject_tube(lab.tess, "ZZZZZZZZZZ").status() == 404
+
+    rejected = reject_tube(each(lab.tess, lab.vet), handwritten(label), reason)
+    expect rejected.status() == 200 and rejected.body == lab.tube("A1").body
+    expect rejected.text_at("status") == "rejected" and rejected.text_at("reason") == reason
+    expect refusal(reject_tube(lab.tess, label)) == "409 too_late"
+    expect lab.ann.get("/animals?status=rejected").text_at("animals.0.reason") == reason
+
+    expect lab.tess.post("/pools", "").int_at("samples") == 2
+    expect refusal(reject_tube(lab.tess, lab.label("A2"))) == "409 too_late"
+    run_jobs(lab.tess, "negative")
+    expect refusal(reject_tube(lab.tess, lab.label("A2"))) == "409 too_late"
+    expect statuses(lab.ann) == "A1:rejected A2:cleared A3:cleared"
+    expect lab.vet.get("/summary").int_at("samples.rejected") == 1
+  })
+}
+
+test "a rejected sample's successor is pooled like a first sample" {
+  with_server(() => {
+    lab = lab_with("A1")
+    for reason in ["lost", "damaged"] {
+      expect reject_tube(lab.tess, lab.label("A1"), reason).status() == 200
+      expect register(lab.ann, "A1").text_at("animals.0.status") == "waiting"
+    }
+
+    animal = lab.ann.get("/animals/A1")
+    expect animal.text_at("earlier_samples.0.reason") == "lost"
+    expect animal.text_at("earlier_samples.1.reason") == "damaged"
+  })
+}
+
+// The release before check-in wrote this, with the same settings and Ann's A1 to A5.
+const earlier_journal: [u8] = embed "fixtures/five_samples.journal"
+const earlier_ann = "m06647f771528d582e1af24968121a21a"
+const earlier_pool = "06647f7715e6252d69be3c891cbbdd72-0"
+
+test "samples that were saved before there was a check-in carry on as they are" {
+  with_server(files: [("data/state.1", earlier_journal)], () => {
+    // A scene can't check a password that was hashed outside it.
+    vet = log_in("vet")
+    expect give_password(vet, earlier_ann, "ann password").status() == 200
+    lab = Lab { vet, ann: log_in("ann"), tess: admit("tess", "technician") }
+    expect lab.tube("A1").text_at("status") == "testing"
+    expect lab.tube("A1").text_at("job") == earlier_pool and first_job(lab.tess) == earlier_pool
+    expect lab.tess.get("/jobs/{earlier_pool}").int_at("samples.size") == 4
+
+    expect reject_tube(lab.tess, lab.label("A5")).status() == 200
+    expect lab.tess.get("/jobs").int_at("waiting_samples") == 0
+    run_jobs(lab.tess, "negative")
+    expect statuses(lab.ann) == "A1:cleared A2:cleared A3:cleared A4:cleared A5:rejected"
   })
 }
