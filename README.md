@@ -46,11 +46,12 @@ One start can do both, and the only veterinarian is never removed.
 |-|-|-|
 | Anyone | `POST /join`, `POST /login` | Takes a `name` and `password`, and returns a `token`. Someone new is a `visitor` |
 | Signed in | `GET /me`, `PUT /me/password`, `POST /logout` | A change of password takes `password` and `new_password` |
-| All but visitors | `GET /settings` | The rate, the assay and the pool size. Volumes are in microliters |
+| All but visitors | `GET /settings` | The rate, the assay, `check_in` and the pool size. Volumes are in microliters |
 | Rancher | `POST /samples` | Registers up to 1,000 samples, and returns the `label` to write on each tube |
 | | `GET /animals?status=`, `GET /animals/:tag` | Their own animals' results |
 | Technician, vet | `GET /jobs?status=`, `GET /jobs/:id` | Jobs that are `open` (the default), `claimed` or `mine`, with the labels to test and how much to draw from each |
 | | `POST /pools` | Pools the samples that are waiting for a full pool |
+| | `GET /tubes` | The `tubes` that are expected, oldest first, each with its `registered_at` |
 | | `GET /tubes/:label` | Any sample's status and volumes, and the `job` that it's in |
 | | `POST /tubes/:label/reject` | Gives up on a tube that's in no job yet, with a `reason` of `lost` or `damaged` |
 | Technician | `POST /jobs/:id/claim` | Takes a job |
@@ -58,7 +59,7 @@ One start can do both, and the only veterinarian is never removed.
 | | `POST /jobs/:id/release` | Gives a job back, **only if nothing was drawn**. Otherwise report `unclear` |
 | Veterinarian | `GET /people`, `PUT /people/:id/role` | Makes someone a `rancher`, a `technician` or a `visitor` again |
 | | `PUT /people/:id/password` | Gives anyone but a veterinarian a `new_password`, and ends their sessions |
-| | `PUT /settings` | Sets the expected rate and the assay. The draws can't change while a job is out |
+| | `PUT /settings` | Sets the expected rate, the assay and, if it's given, `check_in`. The draws can't change while a job is out |
 | | `POST /jobs/:id/write-off` | Ends a claim whose result will never come, as `unclear` |
 | | `GET /inconsistencies` | Flagged pools, with their parts, animals and ranchers |
 | | `GET /summary` | Samples by status, tests run and tests saved |

@@ -29,6 +29,10 @@ pub fn is_own_sample(state: State, tx: Tx, tube: Tube) -> Bool {
     and own_animal(tx, row)?.sample == tube
 }
 
+pub fn is_expected(state: State, tube: Tube) -> Bool {
+  state.expected.get(tube.label)?.tube(tube.label) == tube
+}
+
 pub fn is_waiting(state: State, tube: Tube) -> Bool {
   state.waiting.find(it => it.label, tube.label) is some((_, found)) and found == tube
 }
@@ -44,7 +48,8 @@ pub fn is_rejected(state: State, tube: Tube) -> Bool {
 pub fn place_count(state: State, label: Str) -> Int {
   state.waiting.count_by(it => it.label, label)
     + state.batches.count_by(it => it.label, label)
-    + if state.rejected.has(label) { 1 } else { 0 }
+    + (if state.expected.has(label) { 1 } else { 0 })
+    + (if state.rejected.has(label) { 1 } else { 0 })
 }
 
 // Otherwise the waiting tubes couldn't be pooled, and would hold up all that came after them.

@@ -168,7 +168,7 @@ fn add_sample(edit state: State, edit tx: Tx, rancher: Rancher, new: NewSample) 
   // A pool may have missed this animal's trait once, so it doesn't go into another.
   must_be_alone =
     animal.earlier_samples.any(tube => status_of(state, tube) is :flagged | :inconclusive)
-  pooling.receive(edit state, edit tx, sample, must_be_alone)
+  pooling.register(edit state, edit tx, sample, must_be_alone)
   state.animals.put(rancher.key(new.tag), Private(rancher.id(), animal))
 
   // The new sample is the only one that's added, both to the lab and to the herd.

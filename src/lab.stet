@@ -21,7 +21,8 @@ pub fn Assay.has_same_draws(self, other: Assay) -> Bool {
   @pooled_draw_ul == other.pooled_draw_ul and @individual_draw_ul == other.individual_draw_ul
 }
 
-pub data Settings is Json { expected_rate: Rate, assay: Assay }
+// With `check_in`, a new sample is only pooled once the lab has checked its tube in.
+pub data Settings is Json { expected_rate: Rate, assay: Assay, check_in: Bool = false }
 
 // The pool size within the dilution limit that's expected to take the fewest tests for each animal.
 // It's 1 if the trait is too common for pooling to pay.

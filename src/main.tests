@@ -26,7 +26,7 @@ fn set_up_customer(name: Str) -> Customer {
     staff: [vet, technician],
     staff_only: [
       "/inconsistencies", "/jobs/*", "/people/*", "/pools", "PUT /settings", "/summary",
-      "/tubes/:label", "/tubes/:label/reject",
+      "/tubes", "/tubes/:label", "/tubes/:label/reject",
     ],
     leavers: [(spare, spare.new_request("POST", "/logout", ""))],
   }

@@ -90,6 +90,7 @@ fn identify(state: State, people: Members, vet: Staff<Text>, label: Str) -> Flag
 }
 
 data Counts is Json {
+  expected: Int = 0,
   waiting: Int = 0,
   testing: Int = 0,
   cleared: Int = 0,
@@ -109,7 +110,11 @@ data Summary is Json {
 fn summarize(_: Staff<Text>, request: Request) -> Summary {
   database.read(request, state => {
     var summary = Summary {
-      samples: Counts { waiting: state.waiting.size(), rejected: state.rejected.size() },
+      samples: Counts {
+        expected: state.expected.size(),
+        waiting: state.waiting.size(),
+        rejected: state.rejected.size(),
+      },
     }
 
     for row in state.batches.all() { summary.add(row.value()) }

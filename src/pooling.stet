@@ -4,7 +4,7 @@ import server/saved_state { Tx }
 import ./batch { Batch, Tube }
 import ./custody { gave_no_answer, has_enough_to_pool, is_in_lab }
 import ./lab { Settings }
-import ./state { Reason, Rejected, State }
+import ./state { Expected, Reason, Rejected, State }
 
 pub fn settings_of(state: State) -> Settings {
   state.settings
@@ -31,8 +31,24 @@ pub fn new_label(state: State) -> Text {
   }
 }
 
+// A new sample is expected if the lab checks tubes in, and is otherwise taken to be there already.
+pub fn register(edit state: State, edit tx: Tx, sample: Tube, must_be_alone: Bool) {
+  Settings { assay, check_in, .. } = settings_of(state)
+  if sample.volume_ul < assay.individual_draw_ul {
+    fail error.new(422, "a sample needs at least {assay.individual_draw_ul} µL", code: "too_little")
+  }
+
+  if not check_in { return receive(edit state, edit tx, sample, must_be_alone) }
+  state.expected.insert(sample.label, Expected {
+    volume_ul: sample.volume_ul,
+    must_be_alone,
+    registered_at: tx.now,
+    order: tx.new_id(),
+  })
+}
+
 // A tube waits for a pool, unless it has to be tested alone.
-pub fn receive(edit state: State, edit tx: Tx, take tube: Tube, must_be_alone: Bool) {
+fn receive(edit state: State, edit tx: Tx, take tube: Tube, must_be_alone: Bool) {
   claim if succeeds and has_enough_to_pool(old state) { has_enough_to_pool(state) }
   claim if succeeds {
     every other: Tube {
@@ -47,10 +63,6 @@ pub fn receive(edit state: State, edit tx: Tx, take tube: Tube, must_be_alone: B
   }
 
   assay = settings_of(state).assay
-  if tube.usable_ul() < assay.individual_draw_ul {
-    fail error.new(422, "a sample needs at least {assay.individual_draw_ul} µL", code: "too_little")
-  }
-
   if must_be_alone or not batch.can_be_pooled(assay, tube.usable_ul()) {
     state.batches.insert(tx.new_id(), Batch(assay, [tube]))
   } else {

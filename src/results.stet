@@ -5,6 +5,7 @@ import ./state { Reason, State }
 import ./verdicts { Verdict }
 
 pub table Status | needs_new_sample: Bool {
+  expected       | false
   waiting        | false
   testing        | false
   cleared        | false
@@ -28,6 +29,10 @@ pub fn standing_of(state: State, label: Str) -> Standing? {
 
     status = status_for(verdicts.verdict(batch, position))
     return Standing { tube: batch.tubes[position], status }
+  }
+
+  if state.expected.get(label) is some(expected) {
+    return Standing { tube: expected.tube(label), status: :expected }
   }
 
   if state.rejected.get(label) is some(rejected) {

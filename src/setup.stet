@@ -13,18 +13,16 @@ pub fn add_routes(edit router: http.Router<Text>) {
   router.read("GET /settings", show)
 
   // A lower limit may split every unfinished batch, in one change.
-  router.with(http.Options { cpu: 20s }, group => {
-    // allow(mass-assignment): The veterinarian is meant to set every field.
-    group.write("PUT /settings", change)
-  })
+  router.with(http.Options { cpu: 20s }, group => group.write("PUT /settings", change))
 }
 
-data SettingsView is Json { expected_rate: Rate, assay: Assay, pool_size: Int }
+data SettingsView is Json { expected_rate: Rate, assay: Assay, check_in: Bool, pool_size: Int }
 
 fn view(settings: Settings) -> SettingsView {
   SettingsView {
     expected_rate: settings.expected_rate,
     assay: settings.assay,
+    check_in: settings.check_in,
     pool_size: settings.pool_size(),
   }
 }
@@ -34,15 +32,19 @@ fn show(caller: SignedIn<Text>) -> SettingsView {
   view(pooling.settings_of(database.state()))
 }
 
-fn change(vet: Staff<Text>, request: Request, settings: Settings) -> Response {
+data NewSettings is Json { expected_rate: Rate, assay: Assay, check_in: Bool? }
+
+fn change(vet: Staff<Text>, request: Request, new: NewSettings) -> Response {
   database.write(request, vet, (state, tx) => {
     access.check_role(tx.role, :veterinarian)
     if state.settings?.assay is some(was) {
-      assay = settings.assay
+      assay = new.assay
       if not assay.has_same_draws(was) { check_draws_can_change(state, assay) }
       if assay.dilution_limit < was.dilution_limit { lower_limit(edit state, assay.dilution_limit) }
     }
 
+    check_in = new.check_in else state.settings?.check_in else false
+    settings = Settings { expected_rate: new.expected_rate, assay: new.assay, check_in }
     state.settings = settings
     pooling.fill_pools(edit state, edit tx)
     http.json_of(200, view(settings))

@@ -46,6 +46,22 @@ pub AnimalIndexes is store.Indexes<(Text, Text), Private<Animal>> {
   }
 }
 
+// A sample whose tube the lab hasn't checked in yet. `order` is an id that sorts by registration.
+pub data Expected {
+  volume_ul: Microliters,
+  must_be_alone: Bool,
+  registered_at: Moment,
+  order: Text,
+}
+
+pub fn Expected.tube(self, label: Str) -> Tube { Tube { label, volume_ul: @volume_ul } }
+
+pub data ExpectedIndexes { order: store.Index<Text> }
+
+pub ExpectedIndexes is store.Indexes<Text, Expected> {
+  fn add_keys(edit self, _label: Text, expected: Expected) { @order.add(expected.order) }
+}
+
 pub type Reason = too_little | lost | damaged | cancelled
 pub Reason is json.Json
 
@@ -84,7 +100,7 @@ pub BatchIndexes is store.Indexes<Text, Batch> {
   }
 }
 
-// A sample's tube is waiting, in a batch or rejected. Only `animals` says whose it is.
+// A sample's tube is expected, waiting, in a batch or rejected. Only `animals` says whose it is.
 pub type State {
   pub settings: Settings? = none,
 
@@ -96,7 +112,8 @@ pub type State {
   pub waiting: store.Table<Text, Tube, store.InMemory, WaitingIndexes> = store.Table(),
   pub batches: store.Table<Text, Batch, store.InMemory, BatchIndexes> = store.Table(),
 
-  // This is keyed by label.
+  // These two are keyed by label.
+  pub expected: store.Table<Text, Expected, store.InMemory, ExpectedIndexes> = store.Table(),
   pub rejected: store.Table<Text, Rejected> = store.Table(),
 }
 
@@ -111,7 +128,7 @@ pub State is saved_state.Stored {
   // Each `proved require` also shows that no route can break that rule.
   fn rules(before: State, after: State, edit tx: Tx) {
     // A new table won't compile until it's listed here.
-    State { settings, animals, waiting, batches, rejected } = after
+    State { settings, animals, waiting, batches, expected, rejected } = after
     role = access.role_at(tx.role)
 
     set_by_vet = settings == before.settings or role == :veterinarian
@@ -146,10 +163,23 @@ pub State is saved_state.Stored {
 
     reaches_lab = animals.all_changes(before.animals, (_, _, new_row) => {
       custody.own_animal(tx, new_row) is some(animal)
-        and (custody.is_waiting(after, animal.sample) or custody.is_batched(after, animal.sample))
+        and if settings?.check_in == true {
+          custody.is_expected(after, animal.sample)
+        } else {
+          custody.is_waiting(after, animal.sample) or custody.is_batched(after, animal.sample)
+        }
     })
 
-    tx.guard_rule("a new sample waits for a pool, or is in a batch", reaches_lab)
+    tx.guard_rule(
+      "a new sample is expected, or without check-in is waiting or in a batch",
+      reaches_lab,
+    )
+
+    none_forgotten = expected.all_changes(before.expected, (label, old_row, new_row) => {
+      old_row is not some(was) or (new_row is none and custody.is_rejected(after, was.tube(label)))
+    })
+
+    tx.guard_rule("a tube stays expected until it's checked in or rejected", none_forgotten)
 
     none_lost = waiting.all_old_rows(before.waiting, tube => {
       custody.is_batched(after, tube) or custody.is_rejected(after, tube)
@@ -182,6 +212,9 @@ pub State is saved_state.Stored {
           )
         },
       )
+      and expected.all_changes(before.expected, (label, _, new_row) => {
+        new_row is not some(row) or custody.is_own_sample(after, tx, row.tube(label))
+      })
 
     tx.guard_rule("a tube has the label and the volume that were registered", as_registered)
 
@@ -197,6 +230,9 @@ pub State is saved_state.Stored {
           tubes.all(tube => custody.place_count(after, tube.label) == 1)
         },
       )
+      and expected.all_changes(before.expected, (label, _, _) => {
+        custody.place_count(after, label) == 1
+      })
       and rejected.all_changes(before.rejected, (label, _, _) => {
         custody.place_count(after, label) == 1
       })
@@ -252,7 +288,7 @@ pub State is saved_state.Stored {
 fn may_reject(before: State, tube: Tube, reason: Reason, role: Role) -> Bool {
   role is :technician | :veterinarian
     and reason is :lost | :damaged
-    and custody.is_waiting(before, tube)
+    and (custody.is_expected(before, tube) or custody.is_waiting(before, tube))
 }
 
 // Once tubes are pooled, all that can change is the dilution limit, which can fall to the lab's.

@@ -103,8 +103,53 @@ test "a new tag can be looked up" {
     == "a new tag can be looked up"
 }
 
+const new_sample_rule = "a new sample is expected, or without check-in is waiting or in a batch"
+
+fn expect_tube(edit state: State, label: Str, volume_ul: Microliters = 500) {
+  state.expected.put(label, Expected {
+    volume_ul,
+    must_be_alone: false,
+    registered_at: Moment.epoch(),
+    order: label,
+  })
+}
+
+fn add_expected(edit state: State, tag: Tag, volume_ul: Microliters = 500) {
+  put_animal(edit state, tag, tube(tag))
+  expect_tube(edit state, tag, volume_ul)
+}
+
+// Ann's animal "0" is expected.
+fn one_expected() -> State {
+  var state = State { settings: Settings { ..settings, check_in: true } }
+  add_expected(edit state, "0")
+  state
+}
+
+test "a new sample is expected just when the lab checks tubes in" {
+  before = one_expected()
+  expect broken_by_ann(before, state => add_expected(edit state, "b")) is none
+  expect broken_by_ann(before, state => add_expected(edit state, "b", 900)) == new_sample_rule
+  expect broken_by_ann(before, state => add_animal(edit state, "ann", "ann", "b"))
+    == new_sample_rule
+  expect broken_by_ann(two_waiting(), state => add_expected(edit state, "b")) == new_sample_rule
+}
+
+const expected_rule = "a tube stays expected until it's checked in or rejected"
+
+test "an expected tube was registered, isn't dropped or edited, and is nowhere else" {
+  before = one_expected()
+  expect broken_by_ann(before, state => expect_tube(edit state, "b"))
+    == "a tube has the label and the volume that were registered"
+  expect broken_by_ann(before, state => state.expected.remove("0")) == expected_rule
+  expect broken_by_ann(before, state => expect_tube(edit state, "0", 900)) == expected_rule
+  expect broken_by_ann(before, state => state.waiting.put("0", tube("0"))) == one_place_rule
+  expect broken_by_ann(before, state => state.batches.put("1", batch_of([500]))) == one_place_rule
+  expect broken_by_ann(two_waiting(), state => expect_tube(edit state, "0")) == one_place_rule
+}
+
 test "a new sample waits for a pool, or is in a batch" {
-  (before, rule) = (two_waiting(), "a new sample waits for a pool, or is in a batch")
+  (before, rule) = (two_waiting(), new_sample_rule)
   expect broken_by_ann(before, state => put_animal(edit state, "b", tube("b"))) == rule
 
   (volume_ul, is_alone) = (each<lab.Microliters>(500, 900), each(false, true))

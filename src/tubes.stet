@@ -10,6 +10,7 @@ import ./results { Status }
 import ./state { Reason, State, database }
 
 pub fn add_routes(edit router: http.Router<Text>) {
+  router.read("GET /tubes", list_expected)
   router.read("GET /tubes/:label", show)
   router.write("POST /tubes/:label/reject", reject)
 }
@@ -41,6 +42,27 @@ fn show(caller: SignedIn<Text>, label: Str) -> TubeView {
   view(database.state(), pooling.read_label(label))
 }
 
+data Cursor is http.Query { from: Text = "" }
+data ExpectedView is Json { label: Text, status: Status, volume_ul: Int, registered_at: Moment }
+data ExpectedTubes is Json { tubes: List<ExpectedView>, next: Text? }
+
+// A page has up to 200 tubes, oldest first.
+fn list_expected(caller: SignedIn<Text>, request: Request, cursor: Cursor) -> ExpectedTubes {
+  access.check_lab_staff(caller.role)
+  database.read(request, state => {
+    page = state.expected.all_by(it => it.order).page(cursor.from, 200, (label, expected) => {
+      ExpectedView {
+        label,
+        status: :expected,
+        volume_ul: expected.volume_ul,
+        registered_at: expected.registered_at,
+      }
+    })
+
+    ExpectedTubes { tubes: page.items, next: page.next }
+  })
+}
+
 type Mishap = lost | damaged
 data Rejection is Json { reason: Mishap }
 
@@ -59,6 +81,11 @@ fn reject(
 }
 
 fn give_up(edit state: State, label: Str, reason: Reason) {
+  if state.expected.get(label) is some(expected) {
+    state.expected.remove(label)
+    return pooling.reject(edit state, expected.tube(label), reason)
+  }
+
   if state.waiting.find(it => it.label, label) is some((id, tube)) {
     state.waiting.remove(id)
     return pooling.reject(edit state, tube, reason)

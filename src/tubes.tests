@@ -1,7 +1,7 @@
-import server/scenarios { Reply, TestClient, anonymous }
+import server/scenarios { Reply, TestClient, anonymous, wait }
 import ./scenes {
-  admit, first_job, give_password, log_in, register, reject_tube, run_jobs, send_result, sign_up,
-  statuses, take_job, with_server,
+  admit, all_pages, first_job, give_password, log_in, register, reject_tube, run_jobs, send_result,
+  sign_up, statuses, take_job, with_server,
 }
 
 with scenarios
@@ -17,9 +17,11 @@ fn settings_with(pooled_draw_ul: Int = 20) -> json.Writer {
 }
 
 // A pool has four samples, and Ann has registered these.
-fn lab_with(tags: Str, volume_ul: Int = 500) -> Lab {
+fn lab_with(tags: Str, volume_ul: Int = 500, check_in: Bool = true) -> Lab {
   (vet, ann, tess) = (log_in("vet"), admit("ann", "rancher"), admit("tess", "technician"))
-  expect vet.put("/settings", settings_with().finish()).int_at("pool_size") == 4
+  expect vet.put("/settings", settings_with().put("check_in", check_in).finish())
+      .int_at("pool_size")
+    == 4
   expect register(ann, tags, volume_ul).status() == 201
   Lab { vet, ann, tess }
 }
@@ -37,7 +39,7 @@ fn handwritten(label: Str) -> Text { label.lower_ascii().replace("0", "o").repla
 
 test "staff see a tube's status and its unfinished job, and nothing about whose it is" {
   with_server(() => {
-    lab = lab_with("A1 A2 A3 A4 A5")
+    lab = lab_with("A1 A2 A3 A4 A5", check_in: false)
     label = lab.label("A5")
     expect each(lab.tess, lab.vet).get("/tubes/{label}").body
       == json.object().put("label", label).put("status", "waiting").put("volume_ul", 500).finish()
@@ -83,7 +85,7 @@ fn refusal(reply: Reply) -> Text { "{reply.status()} {reply.text_at("error")}" }
 
 test "staff can give up on a waiting tube, and it's then left out of the pool" {
   with_server(() => {
-    lab = lab_with("A1 A2 A3")
+    lab = lab_with("A1 A2 A3", check_in: false)
     (label, reason) = (lab.label("A1"), each("lost", "damaged"))
     for other in [lab.ann, sign_up("vi")] {
       expect reject_tube(other, label).status() == 403
@@ -113,7 +115,7 @@ test "staff can give up on a waiting tube, and it's then left out of the pool" {
 
 test "a rejected sample's successor is pooled like a first sample" {
   with_server(() => {
-    lab = lab_with("A1")
+    lab = lab_with("A1", check_in: false)
     for reason in ["lost", "damaged"] {
       expect reject_tube(lab.tess, lab.label("A1"), reason).status() == 200
       expect register(lab.ann, "A1").text_at("animals.0.status") == "waiting"
@@ -122,6 +124,54 @@ test "a rejected sample's successor is pooled like a first sample" {
     animal = lab.ann.get("/animals/A1")
     expect animal.text_at("earlier_samples.0.reason") == "lost"
     expect animal.text_at("earlier_samples.1.reason") == "damaged"
+  })
+}
+
+fn Lab.expected_labels(self) -> List<Text> { all_pages(@tess, "/tubes", "tubes", "label") }
+
+test "with check-in, a new sample is expected, and is refused as it was without" {
+  with_server(() => {
+    lab = lab_with("A1 A2 A3 A4")
+    expect statuses(lab.ann) == "A1:expected A2:expected A3:expected A4:expected"
+    expect lab.ann.get("/animals?status=expected").int_at("animals.size") == 4
+    expect lab.vet.get("/summary").int_at("samples.expected") == 4
+    expect refusal(register(lab.ann, "A5", volume_ul: 99)) == "422 too_little"
+    expect refusal(register(lab.ann, "A5 A1")) == "409 already_sampled"
+
+    expect lab.tess.post("/pools", "").int_at("samples") == 0
+    jobs = lab.tess.get("/jobs")
+    expect jobs.int_at("jobs.size") == 0 and jobs.int_at("waiting_samples") == 0
+
+    expect reject_tube(lab.tess, lab.label("A2")).text_at("reason") == "lost"
+    expect lab.expected_labels() == ["A1", "A3", "A4"].map(tag => lab.label(tag))
+  })
+}
+
+test "check-in starts off, and is kept by settings that don't mention it" {
+  with_server(() => {
+    (vet, unsaid) = (log_in("vet"), settings_with().finish())
+    expect vet.put("/settings", unsaid).json_at("check_in") == "false"
+    for check_in in [true, false] {
+      expect vet.put("/settings", settings_with().put("check_in", check_in).finish()).status()
+        == 200
+      expect vet.put("/settings", unsaid).json_at("check_in") == "{check_in}"
+    }
+  })
+}
+
+test "the expected tubes are listed for staff, oldest first, with when they were registered" {
+  with_server(() => {
+    lab = lab_with("first")
+    wait(2h)
+    added = register(admit("bo", "rancher"), List.filled_by(203, i => "B{i}").join(" "))
+    expect lab.expected_labels()
+      == [lab.label("first")] + List.filled_by(203, i => added.text_at("animals.{i}.label"))
+
+    page = lab.vet.get("/tubes")
+    expect page.int_at("tubes.size") == 200 and page.text_at("tubes.0.status") == "expected"
+    expect page.text_at("tubes.0.registered_at").starts_with("2027-03-01T09:0")
+    expect page.text_at("tubes.1.registered_at").starts_with("2027-03-01T11:0")
+    expect lab.ann.get("/tubes").status() == 403 and sign_up("vi").get("/tubes").status() == 403
   })
 }
 
@@ -136,6 +186,8 @@ test "samples that were saved before there was a check-in carry on as they are" 
     vet = log_in("vet")
     expect give_password(vet, earlier_ann, "ann password").status() == 200
     lab = Lab { vet, ann: log_in("ann"), tess: admit("tess", "technician") }
+    expect vet.get("/settings").json_at("check_in") == "false"
+    expect lab.tess.get("/tubes").int_at("tubes.size") == 0
     expect lab.tube("A1").text_at("status") == "testing"
     expect lab.tube("A1").text_at("job") == earlier_pool and first_job(lab.tess) == earlier_pool
     expect lab.tess.get("/jobs/{earlier_pool}").int_at("samples.size") == 4
