@@ -51,6 +51,7 @@ One start can do both, and the only veterinarian is never removed.
 | | `GET /animals?status=`, `GET /animals/:tag` | Their own animals' results |
 | Technician, vet | `GET /jobs?status=`, `GET /jobs/:id` | Jobs that are `open` (the default), `claimed` or `mine`, with the labels to test and how much to draw from each |
 | | `POST /pools` | Pools the samples that are waiting for a full pool |
+| | `POST /arrivals` | Checks in up to 1,000 `tubes`, each with its `label` and perhaps its `measured_ul` |
 | | `GET /tubes` | The `tubes` that are expected, oldest first, each with its `registered_at` |
 | | `GET /tubes/:label` | Any sample's status and volumes, and the `job` that it's in |
 | | `POST /tubes/:label/reject` | Gives up on a tube that's in no job yet, with a `reason` of `lost` or `damaged` |

@@ -8,6 +8,8 @@ import ./lab { Assay, Measured, Microliters, PoolSize }
 // registered, and `measured_ul` is what the lab found in it.
 pub data Tube { label: Text, volume_ul: Microliters, measured_ul: Measured? = none }
 
+pub fn Tube.as_registered(self) -> Tube { Tube { ..self, measured_ul: none } }
+
 // The volume that the lab goes by.
 pub fn Tube.usable_ul(self) -> Int {
   claim if @measured_ul is some(measured) { result == measured } else { result == @volume_ul }

@@ -52,6 +52,11 @@ pub fn place_count(state: State, label: Str) -> Int {
     + (if state.rejected.has(label) { 1 } else { 0 })
 }
 
+// The change has either checked the tube in or registered it.
+pub fn is_incoming(before: State, after: State, tx: Tx, tube: Tube) -> Bool {
+  is_expected(before, tube.as_registered()) or is_own_sample(after, tx, tube)
+}
+
 // Otherwise the waiting tubes couldn't be pooled, and would hold up all that came after them.
 pub fn waiting_fits_one_pool(state: State) -> Bool {
   claim result == can_pool_waiting(state)

@@ -25,8 +25,8 @@ fn set_up_customer(name: Str) -> Customer {
     people: [owner],
     staff: [vet, technician],
     staff_only: [
-      "/inconsistencies", "/jobs/*", "/people/*", "/pools", "PUT /settings", "/summary",
-      "/tubes", "/tubes/:label", "/tubes/:label/reject",
+      "/arrivals", "/inconsistencies", "/jobs/*", "/people/*", "/pools", "PUT /settings",
+      "/summary", "/tubes", "/tubes/:label", "/tubes/:label/reject",
     ],
     leavers: [(spare, spare.new_request("POST", "/logout", ""))],
   }

@@ -3,7 +3,8 @@ import error
 import server/saved_state { Tx }
 import ./batch { Batch, Tube }
 import ./custody { gave_no_answer, has_enough_to_pool, is_in_lab }
-import ./lab { Settings }
+import ./lab { Measured, Settings }
+import ./results
 import ./state { Expected, Reason, Rejected, State }
 
 pub fn settings_of(state: State) -> Settings {
@@ -33,18 +34,39 @@ pub fn new_label(state: State) -> Text {
 
 // A new sample is expected if the lab checks tubes in, and is otherwise taken to be there already.
 pub fn register(edit state: State, edit tx: Tx, sample: Tube, must_be_alone: Bool) {
-  Settings { assay, check_in, .. } = settings_of(state)
+  settings = settings_of(state)
+  assay = settings.assay
   if sample.volume_ul < assay.individual_draw_ul {
     fail error.new(422, "a sample needs at least {assay.individual_draw_ul} µL", code: "too_little")
   }
 
-  if not check_in { return receive(edit state, edit tx, sample, must_be_alone) }
+  if not settings.check_in { return receive(edit state, edit tx, sample, must_be_alone) }
   state.expected.insert(sample.label, Expected {
     volume_ul: sample.volume_ul,
     must_be_alone,
     registered_at: tx.now,
     order: tx.new_id(),
   })
+}
+
+pub fn check_in(edit state: State, edit tx: Tx, label: Str, measured_ul: Measured?) {
+  expected = take_expected(edit state, label)
+  tube = Tube { label, volume_ul: expected.volume_ul, measured_ul }
+  if tube.usable_ul() < settings_of(state).assay.individual_draw_ul {
+    reject(edit state, tube, :too_little)
+  } else {
+    receive(edit state, edit tx, tube, expected.must_be_alone)
+  }
+}
+
+fn take_expected(edit state: State, label: Str) -> Expected {
+  expected = state.expected.get(label) else {
+    if results.standing_of(state, label) is none { fail error.not_found() }
+    fail error.conflict("the tube isn't expected", code: "not_expected")
+  }
+
+  state.expected.remove(label)
+  expected
 }
 
 // A tube waits for a pool, unless it has to be tested alone.

@@ -88,6 +88,12 @@ pub fn all_pages(reader: TestClient, path: Str, list: Str, field: Str) -> List<T
   }
 }
 
+pub data Arrived is json.Json { label: Text, measured_ul: Int? = none }
+
+pub fn send_arrivals(staff: TestClient, tubes: [Arrived]) -> Reply {
+  staff.post("/arrivals", json.object().put("tubes", tubes).finish())
+}
+
 pub fn reject_tube(staff: TestClient, label: Str, reason: Str = "lost") -> Reply {
   staff.post("/tubes/{label}/reject", json.object().put("reason", reason).finish())
 }

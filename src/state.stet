@@ -176,10 +176,16 @@ pub State is saved_state.Stored {
     )
 
     none_forgotten = expected.all_changes(before.expected, (label, old_row, new_row) => {
-      old_row is not some(was) or (new_row is none and custody.is_rejected(after, was.tube(label)))
+      old_row is not some(was)
+        or (new_row is none and results.standing_of(after, label)?.tube.volume_ul == was.volume_ul)
     })
 
     tx.guard_rule("a tube stays expected until it's checked in or rejected", none_forgotten)
+
+    checked_in_by_staff =
+      expected.all_old_rows(before.expected, _ => role is :technician | :veterinarian)
+    kept_checked_in_by_staff = tx.keeps_rule("only staff check a tube in", checked_in_by_staff)
+    proved require kept_checked_in_by_staff
 
     none_lost = waiting.all_old_rows(before.waiting, tube => {
       custody.is_batched(after, tube) or custody.is_rejected(after, tube)
@@ -201,14 +207,14 @@ pub State is saved_state.Stored {
     )
 
     as_registered = waiting.all_changes(before.waiting, (_, _, new_row) => {
-      new_row is not some(tube) or custody.is_own_sample(after, tx, tube)
+      new_row is not some(tube) or custody.is_incoming(before, after, tx, tube)
     })
       and batches.all_new_values(
         before.batches,
         batch => batch.tubes,
         tubes => {
           tubes.all(
-            tube => custody.is_waiting(before, tube) or custody.is_own_sample(after, tx, tube)
+            tube => custody.is_waiting(before, tube) or custody.is_incoming(before, after, tx, tube)
           )
         },
       )
@@ -286,9 +292,14 @@ pub State is saved_state.Stored {
 }
 
 fn may_reject(before: State, tube: Tube, reason: Reason, role: Role) -> Bool {
-  role is :technician | :veterinarian
-    and reason is :lost | :damaged
-    and (custody.is_expected(before, tube) or custody.is_waiting(before, tube))
+  match (role, reason) {
+    (:technician | :veterinarian, :lost | :damaged) =>
+      custody.is_expected(before, tube) or custody.is_waiting(before, tube)
+    (:technician | :veterinarian, :too_little) => custody.is_expected(before, tube.as_registered())
+      and before.settings?.assay is some(assay)
+      and tube.usable_ul() < assay.individual_draw_ul
+    else => false
+  }
 }
 
 // Once tubes are pooled, all that can change is the dilution limit, which can fall to the lab's.

@@ -148,6 +148,31 @@ test "an expected tube was registered, isn't dropped or edited, and is nowhere e
   expect broken_by_ann(two_waiting(), state => expect_tube(edit state, "0")) == one_place_rule
 }
 
+fn check_in(edit state: State, arrived: Tube) {
+  state.expected.remove(arrived.label)
+  state.waiting.put(arrived.label, arrived)
+}
+
+test "only staff check a tube in, and it keeps its registered volume" {
+  (before, role) = (one_expected(), each(Role.all))
+  measured = Tube { ..tube("0"), measured_ul: 480 }
+  broken = rule_broken(before, "ann", role, state => check_in(edit state, measured))
+  is_staff = role is :technician | :veterinarian
+  expect if is_staff { broken is none } else { broken == "only staff check a tube in" }
+  expect rule_broken(before, "ann", role, state => check_in(edit state, tube("0", 480)))
+    == expected_rule
+}
+
+test "a tube is rejected as too little only if it couldn't be tested alone" {
+  measured_ul = each<Measured>(49, 50)
+  broken = rule_broken(one_expected(), "tess", :technician, state => {
+    state.expected.remove("0")
+    state.rejected.put("0", Rejected { volume_ul: 500, measured_ul, reason: :too_little })
+  })
+
+  expect if measured_ul == 49 { broken is none } else { broken == rejecting_rule }
+}
+
 test "a new sample waits for a pool, or is in a batch" {
   (before, rule) = (two_waiting(), new_sample_rule)
   expect broken_by_ann(before, state => put_animal(edit state, "b", tube("b"))) == rule

@@ -1,15 +1,18 @@
-// The routes about one sample's tube, which is found by the label that's written on it.
+// The routes by which tubes are checked in, looked up and given up on, each by its written label.
 import error
 import json { Json }
 import server/http { Request, Response, SignedIn }
+import server/saved_state { Tx }
 import server/verbs { Verbs }
 import ./access
 import ./jobs
+import ./lab { Measured }
 import ./pooling
 import ./results { Status }
 import ./state { Reason, State, database }
 
 pub fn add_routes(edit router: http.Router<Text>) {
+  router.with(http.Options { max_body: 1 << 20 }, group => group.write("POST /arrivals", check_in))
   router.read("GET /tubes", list_expected)
   router.read("GET /tubes/:label", show)
   router.write("POST /tubes/:label/reject", reject)
@@ -61,6 +64,44 @@ fn list_expected(caller: SignedIn<Text>, request: Request, cursor: Cursor) -> Ex
 
     ExpectedTubes { tubes: page.items, next: page.next }
   })
+}
+
+data Arrival is Json { label: Text, measured_ul: Measured? }
+type ArrivalList = List<Arrival> where 1 <= it.size <= 1_000
+data Arrivals is Json { tubes: ArrivalList }
+data Tubes is Json { tubes: List<TubeView> }
+
+// If one tube is refused, none is checked in.
+fn check_in(caller: SignedIn<Text>, request: Request, body: http.Later<Arrivals>) -> Response {
+  database.write(request, caller, (state, tx) => {
+    access.check_lab_staff(tx.role)
+    arrivals = with_true_labels(body.read().tubes)
+    check_in_all(edit state, edit tx, arrivals)
+    pooling.fill_pools(edit state, edit tx)
+    http.json_of(200, Tubes { tubes: arrivals.map(arrival => view(state, arrival.label)) })
+  })
+}
+
+fn with_true_labels(written: [Arrival]) -> List<Arrival> {
+  arrivals = written.map(arrival => Arrival { ..arrival, label: pooling.read_label(arrival.label) })
+  var seen = Set<Text>()
+  for index, arrival in arrivals {
+    if seen.has(arrival.label) {
+      fail error.with_field(error.bad_request("the label is given twice"), "tubes[{index}]")
+    }
+
+    seen.add(arrival.label)
+  }
+
+  arrivals
+}
+
+fn check_in_all(edit state: State, edit tx: Tx, arrivals: [Arrival]) {
+  for index, arrival in arrivals {
+    pooling.check_in(edit state, edit tx, arrival.label, arrival.measured_ul) catch e {
+      fail error.with_field(e, "tubes[{index}]")
+    }
+  }
 }
 
 type Mishap = lost | damaged

@@ -1,7 +1,7 @@
-import server/scenarios { Reply, TestClient, anonymous, wait }
+import server/scenarios { Reply, TestClient, anonymous, kill, start, wait }
 import ./scenes {
-  admit, all_pages, first_job, give_password, log_in, register, reject_tube, run_jobs, send_result,
-  sign_up, statuses, take_job, with_server,
+  Arrived, admit, all_pages, first_job, give_password, log_in, register, reject_tube, run_jobs,
+  send_arrivals, send_result, settings_body, sign_up, statuses, take_job, with_server,
 }
 
 with scenarios
@@ -172,6 +172,165 @@ test "the expected tubes are listed for staff, oldest first, with when they were
     expect page.text_at("tubes.0.registered_at").starts_with("2027-03-01T09:0")
     expect page.text_at("tubes.1.registered_at").starts_with("2027-03-01T11:0")
     expect lab.ann.get("/tubes").status() == 403 and sign_up("vi").get("/tubes").status() == 403
+  })
+}
+
+// Checks in Ann's samples, whose tags are separated by spaces.
+fn Lab.arrive(self, tags: Str, measured_ul: Int? = none) -> Reply {
+  send_arrivals(@tess, tags.words().map(tag => Arrived { label: @label(tag), measured_ul }))
+}
+
+data ListedJob is Json { samples: List<Text>, draw_ul: Int }
+data ListedJobs is Json { jobs: List<ListedJob> }
+
+fn Lab.open_jobs(self) -> List<ListedJob> { json.decode<ListedJobs>(@tess.get("/jobs").body).jobs }
+
+fn Lab.job_of(self, tags: Str, draw_ul: Int) -> ListedJob {
+  ListedJob { samples: tags.words().map(tag => @label(tag)), draw_ul }
+}
+
+test "pools fill in the order that tubes arrive" {
+  with_server(() => {
+    (lab, bo) = (lab_with("A1 A2 A3 A4"), admit("bo", "rancher"))
+    _ = register(bo, "B1 B2")
+    labels = [
+      lab.label("A1"),
+      label_of(bo, "B1"),
+      lab.label("A2"),
+      label_of(bo, "B2"),
+      lab.label("A3"),
+    ]
+    tubes = labels.map(label => Arrived { label })
+    first = send_arrivals(lab.tess, tubes[..3])
+    for i in 0..3 { expect first.text_at("tubes.{i}.status") == "waiting" }
+
+    second = send_arrivals(lab.tess, tubes[3..])
+    expect second.status() == 200 and second.text_at("tubes.0.job") == first_job(lab.tess)
+    expect lab.open_jobs() == [ListedJob { samples: labels[..4], draw_ul: 20 }]
+    run_jobs(lab.tess, "negative")
+
+    kill()
+    start([])
+    summary = lab.vet.get("/summary")
+    expect ["cleared", "waiting", "expected"].map(status => summary.int_at("samples.{status}"))
+      == [4, 1, 1]
+    expect summary.int_at("tests_saved") == 3
+  })
+}
+
+test "a tube waits, is tested alone or is rejected, by what's measured in it" {
+  with_server(() => {
+    lab = lab_with("A1 A2 A3 A4 A5")
+    measured = [("A1", 120), ("A2", 119), ("A3", 100), ("A4", 99), ("A5", 0)]
+    tubes = measured.map(((tag, ul)) => Arrived { label: lab.label(tag), measured_ul: ul })
+    expect send_arrivals(lab.vet, tubes).text_at("tubes.3.reason") == "too_little"
+    expect statuses(lab.ann) == "A1:waiting A2:testing A3:testing A4:rejected A5:rejected"
+    expect lab.open_jobs() == [lab.job_of("A2", 100), lab.job_of("A3", 100)]
+    expect lab.ann.get("/animals/A4").json_at("needs_new_sample") == "true"
+
+    expect reject_tube(lab.tess, lab.label("A1")).int_at("measured_ul") == 120
+    for (tag, ul) in measured {
+      for shown in [lab.tube(tag), lab.ann.get("/animals/{tag}")] {
+        expect shown.int_at("volume_ul") == 500 and shown.int_at("measured_ul") == ul
+      }
+    }
+
+    expect lab.ann.get("/animals/A4").text_at("reason") == "too_little"
+    again = register(lab.ann, "A4")
+    expect again.int_at("animals.0.earlier_samples.0.measured_ul") == 99
+    expect not has_field(lab.tube("A4"), "measured_ul")
+  })
+}
+
+test "a positive pool is split by its measured volumes" {
+  (volume_ul, measured_ul, parts, draw_ul) =
+    each((500, 120, "A1,A2,A3,A4", 100), (120, 500, "A1 A2,A3 A4", 20))
+  with_server(() => {
+    lab = lab_with("A1 A2 A3 A4", volume_ul)
+    expect lab.arrive("A1 A2 A3 A4", measured_ul).status() == 200
+    run_jobs(lab.tess, "positive")
+    expect lab.open_jobs() == parts.split(',').map(tags => lab.job_of(tags, draw_ul))
+  })
+}
+
+test "if one tube is refused, the refusal says which, and none is checked in" {
+  with_server(() => {
+    lab = lab_with("A1 A2 A3 A4")
+    a1 = Arrived { label: lab.label("A1") }
+    for (label, status) in [
+      ("ZZZZZZZZZZ", 404),
+      ("", 404),
+      ("\u{0}", 404),
+      ("Z".repeat(100_000), 404),
+      (a1.label, 400),
+      (handwritten(a1.label), 400),
+    ] {
+      refused = send_arrivals(lab.tess, [a1, Arrived { label }])
+      expect refused.status() == status and refused.text_at("field") == "tubes[1]"
+    }
+
+    too_many = List.filled_by(1_001, i => Arrived { label: "{i}" })
+    for tubes in [[], too_many] { expect send_arrivals(lab.tess, tubes).status() == 400 }
+    for measured_ul in [-1, 1_000_001] { expect lab.arrive("A1", measured_ul).status() == 400 }
+    for other in [lab.ann, sign_up("vi")] {
+      expect send_arrivals(other, [a1]).status() == 403 and send_arrivals(other, []).status() == 403
+    }
+
+    expect lab.tube("A1").text_at("status") == "expected"
+    arrived = send_arrivals(lab.tess, [Arrived { label: handwritten(a1.label) }])
+    expect arrived.status() == 200 and arrived.text_at("tubes.0.label") == a1.label
+
+    late = lab.arrive("A2 A1")
+    expect refusal(late) == "409 not_expected" and late.text_at("field") == "tubes[1]"
+    expect statuses(lab.ann) == "A1:waiting A2:expected A3:expected A4:expected"
+  })
+}
+
+test "a tube that's damaged or never comes holds up nobody" {
+  with_server(() => {
+    lab = lab_with("A1 A2 A3 A4 A5")
+    _ = lab.arrive("A1 A2")
+    damaged = lab.label("A1")
+    expect reject_tube(lab.tess, damaged, "damaged").status() == 200
+    expect reject_tube(lab.tess, lab.label("A5"), "lost").status() == 200
+    _ = lab.arrive("A3 A4")
+    expect lab.tess.post("/pools", "").status() == 200
+    expect lab.open_jobs() == [lab.job_of("A2 A3 A4", 20)]
+    expect refusal(reject_tube(lab.tess, damaged)) == "409 too_late"
+    expect refusal(lab.arrive("A5")) == "409 not_expected"
+
+    run_jobs(lab.tess, "negative")
+    summary = lab.vet.get("/summary")
+    expect summary.int_at("samples.cleared") == 3 and summary.int_at("samples.rejected") == 2
+    expect summary.int_at("tests_run") == 1 and summary.int_at("tests_saved") == 2
+
+    again = register(lab.ann, "A1")
+    expect again.text_at("animals.0.status") == "expected"
+    expect again.text_at("animals.0.earlier_samples.0.label") == damaged
+    expect lab.arrive("A1").text_at("tubes.0.status") == "waiting"
+  })
+}
+
+test "an expected tube holds up no change of settings, and goes by those in force when it arrives" {
+  with_server(() => {
+    lab = lab_with("A1", volume_ul: 130)
+    expect lab.vet.put("/settings", settings_with(pooled_draw_ul: 50).finish()).json_at("check_in")
+      == "true"
+    turned_off = settings_with(pooled_draw_ul: 50).put("check_in", false).finish()
+    expect lab.vet.put("/settings", turned_off).json_at("check_in") == "false"
+    _ = register(lab.ann, "A2")
+    expect statuses(lab.ann) == "A1:expected A2:waiting"
+    expect lab.arrive("A1").status() == 200 and lab.open_jobs() == [lab.job_of("A1", 100)]
+  })
+}
+
+test "a tube that isn't measured is rejected if the draw has outgrown its registered volume" {
+  with_server(() => {
+    lab = lab_with("A1", volume_ul: 130)
+    expect lab.vet.put("/settings", settings_body(4, individual_ul: 131)).status() == 200
+    arrived = lab.arrive("A1")
+    expect arrived.text_at("tubes.0.reason") == "too_little"
+      and not has_field(arrived, "measured_ul")
   })
 }
 
