@@ -49,6 +49,7 @@ One start can do both, and the only veterinarian is never removed.
 | All but visitors | `GET /settings` | The rate, the assay, `check_in` and the pool size. Volumes are in microliters |
 | Rancher | `POST /samples` | Registers up to 1,000 samples, and returns the `label` to write on each tube |
 | | `GET /animals?status=`, `GET /animals/:tag` | Their own animals' results |
+| | `POST /tubes/:label/cancel` | Gives up on a sample of their own that's still expected |
 | Technician, vet | `GET /jobs?status=`, `GET /jobs/:id` | Jobs that are `open` (the default), `claimed` or `mine`, with the labels to test and how much to draw from each |
 | | `POST /pools` | Pools the samples that are waiting for a full pool |
 | | `POST /arrivals` | Checks in up to 1,000 `tubes`, each with its `label` and perhaps its `measured_ul` |

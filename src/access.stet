@@ -68,6 +68,12 @@ pub fn Rancher.animal(self, state: State, tag: Str) -> Animal? {
   @read(try state.animals.get(@key(tag)))
 }
 
+// Another rancher's label gets the same refusal as one that was never given out.
+pub fn Rancher.check_has_label(self, state: State, label: Str) {
+  is_own = state.animals.find(it => it.label, label) is some((_, stored)) and stored.owner == @id()
+  if not is_own { fail error.not_found() }
+}
+
 pub fn read_as_vet(vet: Staff<Text>, stored: Private<Animal>) -> Animal {
   claim if succeeds { vet.role == Role.veterinarian.rank }
 

@@ -4,20 +4,29 @@ import server/access_test { Customer }
 import server/request_search
 import server/scenarios { anonymous, as_user }
 import ./scenes {
-  admit, first_job, give_password, id_of, sign_up, log_in, open_lab, register, run_jobs,
-  send_result, settings_body, statuses, take_job, with_server,
+  Arrived, admit, cancel_tube, reject_tube, send_arrivals, first_job, give_password, id_of, sign_up,
+  log_in, open_lab, register, run_jobs, send_result, settings_body, statuses, take_job, with_server,
 }
 
 fn set_up_customer(name: Str) -> Customer {
   (joined, vet) = (admit(name, "rancher"), log_in("vet"))
   passwords = "password={name}+password&new_password={name}+new+password"
   owner = joined.with_login(joined.put("/me/password", passwords, :form))
-  expect vet.put("/settings", settings_body(2)).status() == 200
+  expect vet.put("/settings", settings_body(2, check_in: false)).status() == 200
   spare = as_user(name)
     .with_login(anonymous().post("/login", "name={name}&password={name}+new+password", :form))
   expect register(owner, "{name}-1 {name}-2 {name}-3 {name}-4 {name}-5").status() == 201
   technician = admit("lab-{name}", "technician")
   run_jobs(technician, "positive negative negative")
+
+  // The limit rises so that the check-in fills no pool. The tests would take a job in its reply for
+  // this customer's own, though every technician may see it.
+  expect vet.put("/settings", settings_body(3, check_in: true)).status() == 200
+  added = register(owner, "{name}-6 {name}-7 {name}-8 {name}-9")
+  labels = List.filled_by(3, i => added.text_at("animals.{i}.label"))
+  expect send_arrivals(technician, [Arrived { label: labels[0], measured_ul: 60 }]).status() == 200
+  expect reject_tube(technician, labels[1]).status() == 200
+  expect cancel_tube(owner, labels[2]).status() == 200
 
   // The tests copy this request, and it ends sessions, so it's for someone who has no other part.
   expect give_password(vet, id_of(sign_up("lost-{name}")), "{name} given password").status() == 200

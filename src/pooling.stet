@@ -1,4 +1,4 @@
-// How a sample gets from its rancher into a batch.
+// How a sample gets from its rancher into a batch, or is rejected on the way.
 import error
 import server/saved_state { Tx }
 import ./batch { Batch, Tube }
@@ -59,6 +59,26 @@ pub fn check_in(edit state: State, edit tx: Tx, label: Str, measured_ul: Measure
   }
 }
 
+pub fn cancel(edit state: State, label: Str) {
+  expected = take_expected(edit state, label)
+  reject(edit state, expected.tube(label), :cancelled)
+}
+
+pub fn give_up(edit state: State, label: Str, reason: Reason) {
+  if state.expected.get(label) is some(expected) {
+    state.expected.remove(label)
+    return reject(edit state, expected.tube(label), reason)
+  }
+
+  if state.waiting.find(it => it.label, label) is some((id, tube)) {
+    state.waiting.remove(id)
+    return reject(edit state, tube, reason)
+  }
+
+  if results.standing_of(state, label) is none { fail error.not_found() }
+  fail error.conflict("the tube is already in a job or rejected", code: "too_late")
+}
+
 fn take_expected(edit state: State, label: Str) -> Expected {
   expected = state.expected.get(label) else {
     if results.standing_of(state, label) is none { fail error.not_found() }
@@ -93,7 +113,7 @@ fn receive(edit state: State, edit tx: Tx, take tube: Tube, must_be_alone: Bool)
 }
 
 // The caller has taken the tube from where it was.
-pub fn reject(edit state: State, tube: Tube, reason: Reason) {
+fn reject(edit state: State, tube: Tube, reason: Reason) {
   state.rejected.insert(tube.label, Rejected {
     volume_ul: tube.volume_ul,
     measured_ul: tube.measured_ul,

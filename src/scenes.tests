@@ -42,18 +42,24 @@ pub fn admit(name: Str, role: Str) -> TestClient {
   person
 }
 
-pub fn settings_body(dilution_limit: Int, rate: F64 = 0.01, individual_ul: Int = 50) -> Text {
+pub fn settings_body(
+  dilution_limit: Int,
+  rate: F64 = 0.01,
+  individual_ul: Int = 50,
+  check_in: Bool? = none,
+) -> Text {
   assay = json.object()
     .put("dilution_limit", dilution_limit)
     .put("pooled_draw_ul", 10)
     .put("individual_draw_ul", individual_ul)
-  json.object().put("expected_rate", rate).object("assay", assay).finish()
+  settings = json.object().put("expected_rate", rate).object("assay", assay)
+  if check_in is some(is_on) { settings.put("check_in", is_on).finish() } else { settings.finish() }
 }
 
 // Sets up a lab whose pools are as large as its dilution limit, and returns the veterinarian.
-pub fn open_lab(dilution_limit: Int) -> TestClient {
+pub fn open_lab(dilution_limit: Int, check_in: Bool? = none) -> TestClient {
   vet = log_in("vet")
-  expect vet.put("/settings", settings_body(dilution_limit)).status() == 200
+  expect vet.put("/settings", settings_body(dilution_limit, check_in: check_in)).status() == 200
   vet
 }
 
@@ -96,6 +102,10 @@ pub fn send_arrivals(staff: TestClient, tubes: [Arrived]) -> Reply {
 
 pub fn reject_tube(staff: TestClient, label: Str, reason: Str = "lost") -> Reply {
   staff.post("/tubes/{label}/reject", json.object().put("reason", reason).finish())
+}
+
+pub fn cancel_tube(rancher: TestClient, label: Str) -> Reply {
+  rancher.post("/tubes/{label}/cancel", "")
 }
 
 pub fn first_job(technician: TestClient) -> Text { technician.get("/jobs").text_at("jobs.0.id") }

@@ -182,8 +182,12 @@ pub State is saved_state.Stored {
 
     tx.guard_rule("a tube stays expected until it's checked in or rejected", none_forgotten)
 
-    checked_in_by_staff =
-      expected.all_old_rows(before.expected, _ => role is :technician | :veterinarian)
+    checked_in_by_staff = expected.all_changes(before.expected, (label, old_row, _) => {
+      old_row is none
+        or role is :technician | :veterinarian
+        or rejected.get(label)?.reason == :cancelled
+    })
+
     kept_checked_in_by_staff = tx.keeps_rule("only staff check a tube in", checked_in_by_staff)
     proved require kept_checked_in_by_staff
 
@@ -198,7 +202,7 @@ pub State is saved_state.Stored {
     proved require kept_rejections_final
 
     rightly_rejected = rejected.all_changes(before.rejected, (label, _, new_row) => {
-      new_row is some(row) and may_reject(before, row.tube(label), row.reason, role)
+      new_row is some(row) and may_reject(before, row.tube(label), row.reason, tx)
     })
 
     tx.guard_rule(
@@ -291,13 +295,16 @@ pub State is saved_state.Stored {
   }
 }
 
-fn may_reject(before: State, tube: Tube, reason: Reason, role: Role) -> Bool {
-  match (role, reason) {
+fn may_reject(before: State, tube: Tube, reason: Reason, tx: Tx) -> Bool {
+  match (access.role_at(tx.role), reason) {
     (:technician | :veterinarian, :lost | :damaged) =>
       custody.is_expected(before, tube) or custody.is_waiting(before, tube)
     (:technician | :veterinarian, :too_little) => custody.is_expected(before, tube.as_registered())
       and before.settings?.assay is some(assay)
       and tube.usable_ul() < assay.individual_draw_ul
+    (:rancher, :cancelled) => custody.is_expected(before, tube)
+      and before.animals.find(it => it.label, tube.label) is some((_, row))
+      and row.owner == tx.user_id
     else => false
   }
 }

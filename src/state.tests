@@ -173,6 +173,16 @@ test "a tube is rejected as too little only if it couldn't be tested alone" {
   expect if measured_ul == 49 { broken is none } else { broken == rejecting_rule }
 }
 
+test "only its rancher cancels an expected tube" {
+  (user_id, role) = (each("ann", "bo"), each(Role.all))
+  allowed = is_allowed(one_expected(), user_id, role, state => {
+    state.expected.remove("0")
+    reject(edit state, "0", :cancelled)
+  })
+
+  expect allowed == (user_id == "ann" and role == :rancher)
+}
+
 test "a new sample waits for a pool, or is in a batch" {
   (before, rule) = (two_waiting(), new_sample_rule)
   expect broken_by_ann(before, state => put_animal(edit state, "b", tube("b"))) == rule

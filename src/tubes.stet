@@ -16,6 +16,7 @@ pub fn add_routes(edit router: http.Router<Text>) {
   router.read("GET /tubes", list_expected)
   router.read("GET /tubes/:label", show)
   router.write("POST /tubes/:label/reject", reject)
+  router.write("POST /tubes/:label/cancel", cancel)
 }
 
 // It has nothing about the tube's animal or rancher.
@@ -116,22 +117,20 @@ fn reject(
   database.write(request, caller, (state, tx) => {
     access.check_lab_staff(tx.role)
     true_label = pooling.read_label(label)
-    give_up(edit state, true_label, if body.read().reason == :lost { :lost } else { :damaged })
+    pooling.give_up(
+      edit state,
+      true_label,
+      if body.read().reason == :lost { :lost } else { :damaged },
+    )
     http.json_of(200, view(state, true_label))
   })
 }
 
-fn give_up(edit state: State, label: Str, reason: Reason) {
-  if state.expected.get(label) is some(expected) {
-    state.expected.remove(label)
-    return pooling.reject(edit state, expected.tube(label), reason)
-  }
-
-  if state.waiting.find(it => it.label, label) is some((id, tube)) {
-    state.waiting.remove(id)
-    return pooling.reject(edit state, tube, reason)
-  }
-
-  _ = error.found(results.standing_of(state, label))
-  fail error.conflict("the tube is already in a job or rejected", code: "too_late")
+fn cancel(caller: SignedIn<Text>, request: Request, label: Str) -> Response {
+  database.write(request, caller, (state, tx) => {
+    true_label = pooling.read_label(label)
+    access.rancher_of_change(tx).check_has_label(state, true_label)
+    pooling.cancel(edit state, true_label)
+    http.json_of(200, view(state, true_label))
+  })
 }

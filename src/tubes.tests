@@ -1,7 +1,7 @@
 import server/scenarios { Reply, TestClient, anonymous, kill, start, wait }
 import ./scenes {
-  Arrived, admit, all_pages, first_job, give_password, log_in, register, reject_tube, run_jobs,
-  send_arrivals, send_result, settings_body, sign_up, statuses, take_job, with_server,
+  Arrived, admit, all_pages, cancel_tube, first_job, give_password, log_in, register, reject_tube,
+  run_jobs, send_arrivals, send_result, settings_body, sign_up, statuses, take_job, with_server,
 }
 
 with scenarios
@@ -331,6 +331,50 @@ test "a tube that isn't measured is rejected if the draw has outgrown its regist
     arrived = lab.arrive("A1")
     expect arrived.text_at("tubes.0.reason") == "too_little"
       and not has_field(arrived, "measured_ul")
+  })
+}
+
+test "a flagged animal's next sample is tested alone, though one was cancelled in between" {
+  with_server(() => {
+    (lab, bo) = (lab_with("A1 A2 A3 A4"), admit("bo", "rancher"))
+    _ = lab.arrive("A1 A2 A3 A4")
+    run_jobs(lab.tess, "positive negative negative")
+    expect statuses(lab.ann) == "A1:flagged A2:flagged A3:flagged A4:flagged"
+    expect register(lab.ann, "A1").text_at("animals.0.status") == "expected"
+    expect refusal(register(lab.ann, "A1")) == "409 already_sampled"
+
+    second = lab.label("A1")
+    expect cancel_tube(bo, second).status() == 404
+    cancelled = cancel_tube(lab.ann, second)
+    expect cancelled.status() == 200 and cancelled.text_at("status") == "rejected"
+    expect cancelled.text_at("reason") == "cancelled"
+
+    expect register(lab.ann, "A1").status() == 201
+    expect lab.arrive("A1").status() == 200 and lab.open_jobs() == [lab.job_of("A1", 100)]
+    for label in [second, lab.label("A1")] {
+      expect refusal(cancel_tube(lab.ann, label)) == "409 not_expected"
+    }
+  })
+}
+
+test "only its rancher can cancel a sample, and another can't tell its label from an unknown one" {
+  with_server(() => {
+    (lab, bo) = (lab_with("A1 A2 A3 A4"), admit("bo", "rancher"))
+    _ = (lab.arrive("A2"), lab.arrive("A3", 100), lab.arrive("A4", 0))
+    unknown = cancel_tube(bo, "ZZZZZZZZZZ")
+    for tag in ["A1", "A2", "A3", "A4"] {
+      refused = cancel_tube(bo, lab.label(tag))
+      expect refused.status() == 404 and refused.body == unknown.body
+    }
+
+    for other in [lab.tess, lab.vet, sign_up("vi")] {
+      expect cancel_tube(other, lab.label("A1")).status() == 403
+    }
+
+    expect refusal(cancel_tube(lab.ann, lab.label("A2"))) == "409 not_expected"
+    expect cancel_tube(lab.ann, handwritten(lab.label("A1"))).text_at("label") == lab.label("A1")
+    expect refusal(lab.arrive("A1")) == "409 not_expected"
+    expect statuses(lab.ann) == "A1:rejected A2:waiting A3:testing A4:rejected"
   })
 }
 
