@@ -3,7 +3,10 @@
 // server's code.
 import json { Json }
 import server/scenarios { TestClient, kill, start }
-import ./scenes { admit, open_lab, register, send_result, settings_body, take_job, with_server }
+import ./scenes {
+  Arrived, admit, all_pages, cancel_tube, open_lab, register, reject_tube, send_arrivals,
+  send_result, settings_body, take_job, with_server,
+}
 
 with scenarios
 
@@ -16,7 +19,16 @@ type Outcome = positive | negative | unclear
 
 data Entry { samples: List<Text>, outcome: Outcome }
 
+data Sample { label: Text, animal: Int, volume_ul: Int, must_be_alone: Bool }
+
 data Notebook {
+  check_in: Bool = false,
+  samples: List<Sample> = [],
+  expected: List<Text> = [],
+  waiting: List<Text> = [],
+  measured_ul: Map<Text, Int> = Map(),
+  rejected: Map<Text, Text> = Map(),   // each with its reason
+  new_batches: List<List<Text>> = [],  // since the jobs were last checked
   limit: Int = first_limit,
   lowest_limit: Map<Text, Int> = Map(),  // for each sample, since it was pooled
   left_ul: Map<Text, Int> = Map(),
@@ -25,8 +37,16 @@ data Notebook {
 
 data ListedJob is Json { id: Text, samples: List<Text>, draw_ul: Int, status: Text }
 data ListedJobs is Json { jobs: List<ListedJob> }
-data ListedSample is Json { label: Text, status: Text }
-data ListedAnimal is Json { label: Text, status: Text, earlier_samples: List<ListedSample> }
+data ListedSample is Json { label: Text, status: Text, measured_ul: Int?, reason: Text? }
+
+data ListedAnimal is Json {
+  label: Text,
+  status: Text,
+  measured_ul: Int?,
+  reason: Text?,
+  earlier_samples: List<ListedSample>,
+}
+
 data ListedAnimals is Json { animals: List<ListedAnimal> }
 
 fn Notebook.is_too_large(self, job: ListedJob) -> Bool {
@@ -57,11 +77,42 @@ fn Notebook.record(edit self, job: ListedJob, outcome: Outcome) {
   @entries.push(Entry { samples: job.samples, outcome })
 }
 
+fn Notebook.receive(edit self, sample: Sample) {
+  usable_ul = @measured_ul.get(sample.label) else sample.volume_ul
+  if usable_ul < individual_ul { return @reject(sample.label, "too_little") }
+  @expected.retain(label => label != sample.label)
+  @left_ul[sample.label] = usable_ul
+  if sample.must_be_alone or usable_ul < pooled_ul + individual_ul {
+    @new_batches.push([sample.label])
+  } else {
+    @waiting.push(sample.label)
+  }
+}
+
+fn Notebook.reject(edit self, label: Str, reason: Str) {
+  @expected.retain(other => other != label)
+  @waiting.retain(other => other != label)
+  @rejected[label] = reason
+}
+
+// At this rate, a full pool is as large as the limit.
+fn Notebook.fill_pools(edit self, size: Size) {
+  while 0 < size <= @waiting.size {
+    @new_batches.push(copy @waiting[..size])
+    @waiting.remove_range(0, size)
+  }
+}
+
 // A sample's status, where `pending` has the labels in the jobs that are left.
 fn Notebook.status(self, label: Str, pending: Set<Text>) -> Text {
   own = @entries.filter(entry => entry.samples.has(label))
+  if @expected.has(label) or @rejected.has(label) or @waiting.has(label) {
+    expect own.is_empty() and not pending.has(label)
+    if @rejected.has(label) { return "rejected" }
+    return if @expected.has(label) { "expected" } else { "waiting" }
+  }
+
   if pending.has(label) { return "testing" }
-  if own.is_empty() { return "waiting" }
   if own.any(entry => entry.samples.size == 1 and entry.outcome == :positive) { return "carrier" }
 
   for pool in own.filter(entry => entry.outcome == :positive) {
@@ -92,18 +143,34 @@ fn Notebook.check_against(edit self, ranchers: [TestClient], technician: TestCli
   pending = Set.of(jobs.flat_map(job => job.samples))
   expect pending.size == jobs.sum(job => job.samples.size)
 
+  @fill_pools(Size(@limit))
+  for labels in @new_batches {
+    expect jobs.any(job => job.samples.sorted() == labels.sorted())
+  }
+
+  @new_batches.clear()
+  expect all_pages(technician, "/tubes", "tubes", "label") == @expected
+
   var seen = 0
   for rancher in ranchers {
     for animal in json.decode<ListedAnimals>(rancher.get("/animals").body).animals {
-      latest = ListedSample { label: animal.label, status: animal.status }
+      latest = ListedSample {
+        label: animal.label,
+        status: animal.status,
+        measured_ul: animal.measured_ul,
+        reason: animal.reason,
+      }
+
       for sample in animal.earlier_samples + [latest] {
         expect sample.status == @status(sample.label, pending)
+        expect sample.measured_ul == @measured_ul.get(sample.label)
+        expect sample.reason == @rejected.get(sample.label)
         seen += 1
       }
     }
   }
 
-  expect seen == @left_ul.size
+  expect seen == @samples.size
 }
 
 type Small = Int where 0 <= it <= 7
@@ -115,6 +182,10 @@ type Step =
   | write_off(Small)
   | release(Small)
   | set_limit(Small)
+  | set_check_in(Bool)
+  | arrive(Small, Small?)
+  | reject(Small)
+  | cancel(Small)
   | pool
   | crash
 
@@ -127,24 +198,34 @@ test "whatever happens in a season, the server agrees with the notebook" (
   last: Outcome,
 ) {
   set_time_limit(5m)
+  var opening = List.filled_by<Step>(6, i => :send(Small(i), Small(7 - i)))
+  if is_first_held { opening.push(:hold(0)) }
+  play(opening + [:set_limit(first_change)] + steps, last)
+}
+
+test "whatever happens in a season that starts with check-in, the server agrees with the notebook" (
+  measures: [Small?; 6],
+  steps: Steps,
+  last: Outcome,
+) {
+  set_time_limit(5m)
+  var opening: List<Step> = [:set_check_in(true)]
+  for i in 0..8 { opening.push(:send(Small(i), Small(7 - i))) }
+  for i, measure in measures { opening.push(:arrive(Small(i), measure)) }
+  play(opening + steps, last)
+}
+
+fn play(steps: List<Step>, last: Outcome) {
   with_server(() => {
     (vet, tess) = (open_lab(first_limit), admit("tess", "technician"))
     ranchers = [admit("ann", "rancher"), admit("bo", "rancher")]
     var notebook = Notebook {}
 
-    var opening = List.filled_by<Step>(6, i => :send(Small(i), Small(7 - i)))
-    if is_first_held { opening.push(:hold(0)) }
-    for step in opening + [:set_limit(first_change)] + steps + [:pool] {
+    for step in steps + [:pool] {
       jobs = unfinished_jobs(tess)
       match step {
-        :send(animal, size) => {
-          volume_ul = 50 + 10 * size
-          reply = register(ranchers[animal % 2], "{animal}", volume_ul)
-          expect reply.status() is 201 | 409
-          if reply.status() == 201 {
-            notebook.left_ul[reply.text_at("animals.0.label")] = volume_ul
-          }
-        }
+        :send(animal, size) =>
+          send(edit notebook, ranchers[animal % 2], animal, 50 + 10 * size, jobs)
         :hold(n) => if not jobs.is_empty() { hold(tess, jobs[n % jobs.size]) }
         :run(n, outcome) => if not jobs.is_empty() {
           run(edit notebook, tess, jobs[n % jobs.size], outcome)
@@ -171,7 +252,31 @@ test "whatever happens in a season, the server agrees with the notebook" (
             expect left.has(job) == (job.status == "claimed" or job.samples.size <= notebook.limit)
           }
         }
-        :pool => expect tess.post("/pools", "").status() == 200
+        :set_check_in(check_in) => {
+          notebook.check_in = check_in
+          expect vet.put("/settings", settings_body(notebook.limit, check_in: check_in)).status()
+            == 200
+        }
+        :arrive(n, size) =>
+          arrive(edit notebook, tess, notebook.pick(n), size.map(tens => 40 + 10 * tens))
+        :reject(n) => {
+          label = notebook.pick(n).label
+          is_in_time = notebook.expected.has(label) or notebook.waiting.has(label)
+          expect reject_tube(tess, label).status() == if is_in_time { 200 } else { 409 }
+          if is_in_time { notebook.reject(label, "lost") }
+        }
+        :cancel(n) => {
+          Sample { label, animal, .. } = notebook.pick(n)
+          is_in_time = notebook.expected.has(label)
+          expect cancel_tube(ranchers[1 - animal % 2], label).status() == 404
+          expect cancel_tube(ranchers[animal % 2], label).status()
+            == if is_in_time { 200 } else { 409 }
+          if is_in_time { notebook.reject(label, "cancelled") }
+        }
+        :pool => {
+          expect tess.post("/pools", "").status() == 200
+          notebook.fill_pools(notebook.waiting.size)
+        }
         :crash => {
           kill()
           start([])
@@ -191,8 +296,48 @@ test "whatever happens in a season, the server agrees with the notebook" (
     answers =
       notebook.left_ul.count((label, _) => notebook.status(label, Set()) is "cleared" | "carrier")
     expect summary.int_at("samples.waiting") == 0 and summary.int_at("samples.testing") == 0
+    expect summary.int_at("samples.expected") == notebook.expected.size
+    expect summary.int_at("samples.rejected") == notebook.rejected.size
     expect summary.int_at("tests_saved") == answers - notebook.entries.size
   })
+}
+
+// Chooses one of the latest eight samples.
+fn Notebook.pick(self, n: Small) -> Sample {
+  latest = @samples.last_items(8)
+  latest[n % latest.size]
+}
+
+fn send(
+  edit notebook: Notebook,
+  rancher: TestClient,
+  animal: Int,
+  volume_ul: Int,
+  jobs: [ListedJob],
+) {
+  pending = Set.of(jobs.flat_map(job => job.samples))
+  earlier = notebook.samples
+    .filter(sample => sample.animal == animal)
+    .map(sample => notebook.status(sample.label, pending))
+  is_needed = earlier.all(status => status is "flagged" | "inconclusive" | "rejected")
+  reply = register(rancher, "{animal}", volume_ul)
+  expect reply.status() == if is_needed { 201 } else { 409 }
+  if not is_needed { return }
+
+  must_be_alone = earlier.any(status => status != "rejected")
+  sample = Sample { label: reply.text_at("animals.0.label"), animal, volume_ul, must_be_alone }
+  notebook.samples.push(sample)
+  if notebook.check_in { notebook.expected.push(sample.label) } else { notebook.receive(sample) }
+}
+
+fn arrive(edit notebook: Notebook, technician: TestClient, sample: Sample, measured_ul: Int?) {
+  is_expected = notebook.expected.has(sample.label)
+  reply = send_arrivals(technician, [Arrived { label: sample.label, measured_ul }])
+  expect reply.status() == if is_expected { 200 } else { 409 }
+  if not is_expected { return }
+
+  if measured_ul is some(measured) { notebook.measured_ul[sample.label] = measured }
+  notebook.receive(sample)
 }
 
 fn hold(technician: TestClient, job: ListedJob) {
