@@ -1,3 +1,4 @@
+import tasks
 import server/scenarios { Reply, TestClient, anonymous, kill, start, wait }
 import ./scenes {
   Arrived, admit, all_pages, cancel_tube, first_job, give_password, log_in, register, reject_tube,
@@ -375,6 +376,72 @@ test "only its rancher can cancel a sample, and another can't tell its label fro
     expect cancel_tube(lab.ann, handwritten(lab.label("A1"))).text_at("label") == lab.label("A1")
     expect refusal(lab.arrive("A1")) == "409 not_expected"
     expect statuses(lab.ann) == "A1:rejected A2:waiting A3:testing A4:rejected"
+  })
+}
+
+test "when a check-in, a cancellation and a rejection cross, just one of them happens" {
+  with_server(() => {
+    lab = lab_with("A1 A2 A3 A4")
+    _ = lab.arrive("A1 A2 A3")
+    label = lab.label("A4")
+    replies = simulate(only: [], () => {
+      tasks.all(
+        () => send_arrivals(lab.tess, [Arrived { label }]).status(),
+        () => cancel_tube(lab.ann, label).status(),
+        () => reject_tube(lab.vet, label).status(),
+      )
+    })
+
+    if replies is (200, 409, 409) {
+      expect lab.open_jobs() == [lab.job_of("A1 A2 A3 A4", 20)]
+    } else {
+      expect replies is (409, 200, 409) | (409, 409, 200) and lab.open_jobs().is_empty()
+      expect lab.tube("A4").text_at("reason") == if replies.1 == 200 { "cancelled" } else { "lost" }
+    }
+  })
+}
+
+test "when a waiting tube is rejected as its pool fills, it's either rejected or pooled" {
+  with_server(() => {
+    lab = lab_with("A1 A2 A3 A4")
+    _ = lab.arrive("A1 A2 A3")
+    (first, last) = (lab.label("A1"), Arrived { label: lab.label("A4") })
+    replies = simulate(only: [], () => {
+      tasks.all(
+        () => reject_tube(lab.vet, first).status(),
+        () => send_arrivals(lab.tess, [last]).status(),
+      )
+    })
+
+    expect replies is (200 | 409, 200)
+    expect statuses(lab.ann)
+      == if replies.0 == 200 {
+        "A1:rejected A2:waiting A3:waiting A4:waiting"
+      } else {
+        "A1:testing A2:testing A3:testing A4:testing"
+      }
+  })
+}
+
+test "whatever fails, tubes are checked in together, and a retry doesn't do it twice" {
+  set_time_limit(5m)
+  with_server(() => {
+    lab = lab_with("A1 A2 A3")
+    keyed = lab.tess.with_header("idempotency-key", "k")
+    tubes = [("A1", 120), ("A2", 100), ("A3", 0)].map(((tag, ul)) => Arrived {
+      label: lab.label(tag),
+      measured_ul: ul,
+    })
+
+    reply = simulate(() => send_arrivals(keyed, tubes))
+    checked_in = "A1:waiting A2:testing A3:rejected"
+    if statuses(lab.ann) != checked_in {
+      expect reply.end is not :status(200)
+      expect statuses(lab.ann) == "A1:expected A2:expected A3:expected"
+    }
+
+    expect send_arrivals(keyed, tubes).status() == 200 and statuses(lab.ann) == checked_in
+    expect lab.open_jobs() == [lab.job_of("A2", 100)]
   })
 }
 

@@ -1,6 +1,6 @@
 // Screens a herd through the built server, with real sockets and files. It sends the largest
 // registration that's allowed into the largest pools, and kills the server partway through.
-// Then it lowers the limit under as many samples again.
+// Then it lowers the limit under as many samples again, and checks in the most tubes it may.
 import exec
 import json { Json }
 import settings
@@ -17,6 +17,10 @@ data Job is Json { id: Text, samples: List<Text> }
 data Jobs is Json { jobs: List<Job> }
 data Counts is Json { cleared: Int, carrier: Int }
 data Summary is Json { samples: Counts, tests_run: Int, tests_saved: Int }
+data Arrival is Json { label: Text, measured_ul: Int }
+data Arrivals is Json { tubes: List<Arrival> }
+data Tube is Json { label: Text, status: Text }
+data Tubes is Json { tubes: List<Tube> }
 data Ignored is Json {}
 
 const password = "a long password"
@@ -69,6 +73,17 @@ fn work(lab: web.Client, carriers: [Animal]) -> Int {
   jobs.size
 }
 
+fn check_in_herd(rancher: web.Client, lab: web.Client, samples: List<Sample>) {
+  herd = rancher.post_json<Animals>("/samples", json.encode(Samples { samples })).animals
+  tubes = herd.map(animal => Arrival { label: animal.label.lower_ascii(), measured_ul: 1_000_000 })
+  arrived = lab.post_json<Tubes>("/arrivals", json.pretty(json.encode(Arrivals { tubes }))).tubes
+  for i, animal in herd {
+    status = if i < 7 * 128 { "testing" } else { "waiting" }
+    expected = Tube { label: animal.label, status }
+    if arrived[i] != expected { panic("the tubes didn't fill seven pools in order") }
+  }
+}
+
 fn main() {
   var server = start()
   (vet, ann, tess) = (enter("/login", "vet"), enter("/join", "ann"), enter("/join", "tess"))
@@ -118,6 +133,10 @@ fn main() {
       or offered.any(job => job.samples.size > 1) {
     panic("the seven full pools weren't split into single samples")
   }
+
+  put(vet.api, "/settings", `{"check_in":true,"expected_rate":0.003,"assay":` + assay + "}")
+  late = samples.map(sample => Sample { ..sample, tag: sample.tag.replace("🐄", "🐃") })
+  check_in_herd(ann.api, tess.api, late)
 
   // On Windows, :term is a kill.
   stopped = exec.stop(server, :term, 10s)
