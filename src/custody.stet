@@ -70,9 +70,9 @@ pub fn waiting_fits_one_pool(state: State) -> Bool {
 
 // ## What's proved of every change
 
-// The lab has just the tubes that were registered, each with its own label and volume.
+// The lab knows of just the tubes that were registered, each with its own label and volume.
 pub spec fn is_in_order(state: State) -> Bool {
-  (every tube: Tube { is_in_lab(state, tube) == is_registered(state, tube) })
+  (every tube: Tube { is_accounted_for(state, tube) == is_registered(state, tube) })
     and every key: (Text, Text) {
       if state.animals.row(key) is some(row) { row.owner == key.0 }
     }
@@ -96,8 +96,8 @@ pub proof fn a_new_server_is_in_order() {
   claim is_in_order(State {}) and can_pool_waiting(State {})
 }
 
-// No animal or sample is dropped, and only one that's flagged or inconclusive is followed by
-// another.
+// No animal or sample is dropped, and only one that's flagged, inconclusive or rejected is followed
+// by another.
 pub spec fn keeps_animals(before: State, after: State) -> Bool {
   every key: (Text, Text) {
     if animal_at(before, key) is some(was) {
@@ -110,11 +110,12 @@ pub spec fn keeps_animals(before: State, after: State) -> Bool {
 }
 
 pub spec fn gave_no_answer(state: State, label: Text) -> Bool {
-  any id: Text {
-    state.batches.row(id) is some(batch) and any position, tube in batch.tubes {
-      tube.label == label and verdicts.verdict(batch, position) is :flagged | :inconclusive
+  (state.rejected.row(label) is not none and not results.is_in_a_batch(state, label))
+    or any id: Text {
+      state.batches.row(id) is some(batch) and any position, tube in batch.tubes {
+        tube.label == label and verdicts.verdict(batch, position) is :flagged | :inconclusive
+      }
     }
-  }
 }
 
 // Once an animal is cleared or named a carrier, no change can show its rancher anything else.
@@ -135,6 +136,16 @@ pub proof fn an_answer_is_final(
   if animal_at(before, key) is some(was) and results.is_status_of(now, after, was.sample.label) {
     results.a_result_is_final(given, before, now, after, was.sample.label)
   }
+}
+
+// `sample` is a tube as it was registered, which the lab may have measured since.
+pub spec fn is_accounted_for(state: State, sample: Tube) -> Bool {
+  sample.measured_ul is none
+    and (state.expected.row(sample.label)?.volume_ul == sample.volume_ul
+      or state.rejected.row(sample.label)?.volume_ul == sample.volume_ul
+      or any tube: Tube {
+        is_in_lab(state, tube) and tube.label == sample.label and tube.volume_ul == sample.volume_ul
+      })
 }
 
 pub spec fn is_in_lab(state: State, tube: Tube) -> Bool {

@@ -2,7 +2,7 @@
 import error
 import server/saved_state { Tx }
 import ./batch { Batch, Tube }
-import ./custody { gave_no_answer, has_enough_to_pool, is_in_lab }
+import ./custody { gave_no_answer, has_enough_to_pool, is_accounted_for, is_in_lab }
 import ./lab { Measured, Settings }
 import ./results
 import ./state { Expected, Reason, Rejected, State }
@@ -34,6 +34,21 @@ pub fn new_label(state: State) -> Text {
 
 // A new sample is expected if the lab checks tubes in, and is otherwise taken to be there already.
 pub fn register(edit state: State, edit tx: Tx, sample: Tube, must_be_alone: Bool) {
+  claim if succeeds { only_adds_batches(state, old state) }
+  claim if succeeds and has_enough_to_pool(old state) { has_enough_to_pool(state) }
+  claim if succeeds {
+    every other: Tube {
+      is_accounted_for(state, other)
+        == (other == sample.as_registered() or is_accounted_for(old state, other))
+    }
+  }
+
+  claim if succeeds {
+    every label: Text {
+      if gave_no_answer(state, label) { gave_no_answer(old state, label) }
+    }
+  }
+
   settings = settings_of(state)
   assay = settings.assay
   if sample.volume_ul < assay.individual_draw_ul {
@@ -50,6 +65,10 @@ pub fn register(edit state: State, edit tx: Tx, sample: Tube, must_be_alone: Boo
 }
 
 pub fn check_in(edit state: State, edit tx: Tx, label: Str, measured_ul: Measured?) {
+  claim if succeeds and has_enough_to_pool(old state) { has_enough_to_pool(state) }
+  claim if succeeds { accounts_for_same(state, old state) }
+  claim if succeeds { only_adds_batches(state, old state) }
+
   expected = take_expected(edit state, label)
   tube = Tube { label, volume_ul: expected.volume_ul, measured_ul }
   if tube.usable_ul() < settings_of(state).assay.individual_draw_ul {
@@ -190,7 +209,13 @@ spec fn has_same_tubes(state: State, earlier: State) -> Bool {
   every tube: Tube { is_in_lab(state, tube) == is_in_lab(earlier, tube) }
 }
 
-spec fn only_adds_batches(state: State, earlier: State) -> Bool {
+pub spec fn accounts_for_same(state: State, earlier: State) -> Bool {
+  every sample: Tube {
+    is_accounted_for(state, sample) == is_accounted_for(earlier, sample)
+  }
+}
+
+pub spec fn only_adds_batches(state: State, earlier: State) -> Bool {
   every id: Text {
     state.batches.row(id) == earlier.batches.row(id)
       or (earlier.batches.row(id) is none

@@ -61,18 +61,25 @@ pub fn status_of(state: State, sample: Tube) -> Status {
   standing_of_sample(state, sample).status
 }
 
-// A sample's status is the verdict on the tube that has its label, or `waiting` if no batch has it.
+// A sample's status is the verdict on the tube that has its label. If no batch has that, it says
+// where the tube is.
 pub spec fn is_status_of(status: Status, state: State, label: Text) -> Bool {
-  (status == :waiting) == not is_in_a_batch(state, label) and every id: Text {
-    if state.batches.row(id) is some(batch) {
-      every position, tube in batch.tubes {
-        if tube.label == label { reports(status, verdicts.verdict(batch, position)) }
+  (is_in_a_batch(state, label) or status == status_outside_batches(state, label))
+    and every id: Text {
+      if state.batches.row(id) is some(batch) {
+        every position, tube in batch.tubes {
+          if tube.label == label { reports(status, verdicts.verdict(batch, position)) }
+        }
       }
     }
-  }
 }
 
-spec fn is_in_a_batch(state: State, label: Text) -> Bool {
+spec fn status_outside_batches(state: State, label: Text) -> Status {
+  if state.expected.row(label) is not none { return :expected }
+  if state.rejected.row(label) is not none { :rejected } else { :waiting }
+}
+
+pub spec fn is_in_a_batch(state: State, label: Text) -> Bool {
   any id: Text {
     state.batches.row(id) is some(batch) and any tube in batch.tubes { tube.label == label }
   }
@@ -132,7 +139,7 @@ pub proof fn a_result_is_final(
   label: Text,
 ) {
   require is_status_of(given, before, label) and is_status_of(now, after, label)
-  require keeps_results(before, after) and given is not :waiting | :testing
+  require keeps_results(before, after) and given is not :expected | :waiting | :testing | :rejected
   claim now == given
 
   prove every id: Text {

@@ -5,6 +5,7 @@ import server/http { Request, Response, SignedIn }
 import server/saved_state { Tx }
 import server/verbs { Verbs }
 import ./access
+import ./custody { has_enough_to_pool }
 import ./jobs
 import ./lab { Measured }
 import ./pooling
@@ -98,6 +99,10 @@ fn with_true_labels(written: [Arrival]) -> List<Arrival> {
 }
 
 fn check_in_all(edit state: State, edit tx: Tx, arrivals: [Arrival]) {
+  claim if succeeds and has_enough_to_pool(old state) { has_enough_to_pool(state) }
+  claim if succeeds { pooling.accounts_for_same(state, old state) }
+  claim if succeeds { pooling.only_adds_batches(state, old state) }
+
   for index, arrival in arrivals {
     pooling.check_in(edit state, edit tx, arrival.label, arrival.measured_ul) catch e {
       fail error.with_field(e, "tubes[{index}]")
