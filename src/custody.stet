@@ -161,6 +161,11 @@ pub spec fn is_registered(state: State, tube: Tube) -> Bool {
   }
 }
 
+pub spec fn has_label(row: Private<Animal>, label: Text) -> Bool {
+  row.read(private_rows.read_as(row.owner)) is some(animal)
+    and (animal.sample.label == label or any tube in animal.earlier_samples { tube.label == label })
+}
+
 pub spec fn animal_at(state: State, key: (Text, Text)) -> Animal? {
   row = try state.animals.row(key)
   row.read(private_rows.read_as(row.owner))

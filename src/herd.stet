@@ -12,6 +12,7 @@ import ./access { Rancher, Role }
 import ./batch { Tube }
 import ./custody { gave_no_answer, has_enough_to_pool, is_in_order, keeps_animals }
 import ./lab { Microliters }
+import ./places { has_one_place_each }
 import ./pooling
 import ./results { Status, status_of }
 import ./state { Animal, Reason, State, Tag, can_look_up, database }
@@ -102,6 +103,10 @@ fn add_samples(caller: SignedIn<Text>, request: Request, new: NewSamples) -> Res
 }
 
 fn add_all(edit state: State, edit tx: Tx, samples: [NewSample]) -> List<Animal> {
+  claim if succeeds and is_in_order(old state) and has_one_place_each(old state) {
+    has_one_place_each(state)
+  }
+
   claim if succeeds {
     result.size == samples.size and every i, animal in result { is_as_sent(animal, samples[i]) }
   }
@@ -118,6 +123,10 @@ fn add_all(edit state: State, edit tx: Tx, samples: [NewSample]) -> List<Animal>
     invariant animals.size == index
       and every i, animal in animals { is_as_sent(animal, samples[i]) }
     invariant if is_in_order(old state) { is_in_order(state) and keeps_animals(old state, state) }
+    invariant if is_in_order(old state) and has_one_place_each(old state) {
+      has_one_place_each(state)
+    }
+
     invariant every label: Text {
       if gave_no_answer(state, label) { gave_no_answer(old state, label) }
     }
@@ -143,6 +152,10 @@ fn check_tag(state: State, rancher: Rancher, tag: Tag) {
 }
 
 fn add_sample(edit state: State, edit tx: Tx, rancher: Rancher, new: NewSample) -> Animal {
+  claim if succeeds and is_in_order(old state) and has_one_place_each(old state) {
+    has_one_place_each(state)
+  }
+
   claim if succeeds {
     is_as_sent(result, new) and custody.animal_at(state, rancher.key(new.tag)) == result
   }

@@ -4,6 +4,7 @@ import server/saved_state { Tx }
 import ./batch { Batch, Tube }
 import ./custody { gave_no_answer, has_enough_to_pool, is_accounted_for, is_in_lab }
 import ./lab { Measured, Settings }
+import ./places { has_one_place_each, is_nowhere }
 import ./results
 import ./state { Expected, Reason, Rejected, State }
 
@@ -25,15 +26,27 @@ expect read_label(label_characters) == label_characters
 
 // It's random so that no label is given out again after a restore from a backup.
 pub fn new_label(state: State) -> Text {
+  claim if custody.is_in_order(state) { is_nowhere(state, result) }
+
   loop {
     var label = ""
     for _ in 0..10 { label.push(label_characters[Random.below(32)]) }
-    if state.animals.count_by(it => it.label, label) == 0 { return label }
+    if state.animals.count_by(it => it.label, label) == 0 {
+      prove if custody.is_in_order(state) { is_nowhere(state, label) } by {
+        places.an_unused_label_is_nowhere(state, label)
+      }
+
+      return label
+    }
   }
 }
 
 // A new sample is expected if the lab checks tubes in, and is otherwise taken to be there already.
 pub fn register(edit state: State, edit tx: Tx, sample: Tube, must_be_alone: Bool) {
+  claim if succeeds and has_one_place_each(old state) and is_nowhere(old state, sample.label) {
+    has_one_place_each(state)
+  }
+
   claim if succeeds { only_adds_batches(state, old state) }
   claim if succeeds and has_enough_to_pool(old state) { has_enough_to_pool(state) }
   claim if succeeds {
@@ -65,6 +78,7 @@ pub fn register(edit state: State, edit tx: Tx, sample: Tube, must_be_alone: Boo
 }
 
 pub fn check_in(edit state: State, edit tx: Tx, label: Str, measured_ul: Measured?) {
+  claim if succeeds and has_one_place_each(old state) { has_one_place_each(state) }
   claim if succeeds and has_enough_to_pool(old state) { has_enough_to_pool(state) }
   claim if succeeds { accounts_for_same(state, old state) }
   claim if succeeds { only_adds_batches(state, old state) }
@@ -110,6 +124,10 @@ fn take_expected(edit state: State, label: Str) -> Expected {
 
 // A tube waits for a pool, unless it has to be tested alone.
 fn receive(edit state: State, edit tx: Tx, take tube: Tube, must_be_alone: Bool) {
+  claim if succeeds and has_one_place_each(old state) and is_nowhere(old state, tube.label) {
+    has_one_place_each(state)
+  }
+
   claim if succeeds and has_enough_to_pool(old state) { has_enough_to_pool(state) }
   claim if succeeds {
     every other: Tube {
@@ -142,6 +160,7 @@ fn reject(edit state: State, tube: Tube, reason: Reason) {
 
 // Makes as many full pools as it can, oldest samples first.
 pub fn fill_pools(edit state: State, edit tx: Tx) {
+  claim if succeeds and has_one_place_each(old state) { has_one_place_each(state) }
   claim if succeeds and has_enough_to_pool(old state) { custody.can_pool_waiting(state) }
   claim if succeeds { has_same_tubes(state, old state) }
   claim if succeeds { only_adds_batches(state, old state) }
@@ -152,6 +171,7 @@ pub fn fill_pools(edit state: State, edit tx: Tx) {
 
 // Pools all that's waiting, though it doesn't fill a pool, and returns how many tubes that was.
 pub fn pool_the_rest(edit state: State, edit tx: Tx) -> Size {
+  claim if succeeds and has_one_place_each(old state) { has_one_place_each(state) }
   claim if succeeds {
     state.waiting.size() == 0 and has_same_tubes(state, old state)
   }
@@ -162,6 +182,7 @@ pub fn pool_the_rest(edit state: State, edit tx: Tx) -> Size {
 }
 
 fn pool_oldest(edit state: State, edit tx: Tx, count: Size) {
+  claim if succeeds and has_one_place_each(old state) { has_one_place_each(state) }
   claim if succeeds and has_enough_to_pool(old state) { has_enough_to_pool(state) }
   claim if succeeds {
     state.waiting.size() == max((old state).waiting.size() - count, 0)

@@ -9,6 +9,7 @@ import ./batch { Batch, Stage, Tube }
 import ./custody
 import ./dilution
 import ./lab { Assay, Measured, Microliters, Settings }
+import ./places
 import ./results
 import ./verdicts
 
@@ -40,6 +41,10 @@ pub data AnimalIndexes { label: store.Index<Text> }
 
 pub AnimalIndexes is store.Indexes<(Text, Text), Private<Animal>> {
   fn add_keys(edit self, _key: (Text, Text), stored: Private<Animal>) {
+    claim every label: Text {
+      @label.has(label) == ((old self).label.has(label) or custody.has_label(stored, label))
+    }
+
     animal = stored.read_for_index(@label)
     @label.add_unique(animal.sample.label)
     for tube in animal.earlier_samples { @label.add_unique(tube.label) }
@@ -279,6 +284,10 @@ pub State is saved_state.Stored {
       proved require results.keeps_results(before, after)
       proved require if custody.is_in_order(before) { custody.is_in_order(after) }
       proved require if custody.is_in_order(before) { custody.keeps_animals(before, after) }
+      proved require if custody.is_in_order(before) and places.has_one_place_each(before) {
+        places.has_one_place_each(after)
+      }
+
       proved require if custody.can_pool_waiting(before) { custody.can_pool_waiting(after) }
       proved require if dilution.batches_heed_limit(before) { dilution.batches_heed_limit(after) }
       proved require if dilution.batches_heed_limit(before) {

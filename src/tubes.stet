@@ -8,6 +8,7 @@ import ./access
 import ./custody { has_enough_to_pool }
 import ./jobs
 import ./lab { Measured }
+import ./places { has_one_place_each }
 import ./pooling
 import ./results { Status }
 import ./state { Reason, State, database }
@@ -99,6 +100,7 @@ fn with_true_labels(written: [Arrival]) -> List<Arrival> {
 }
 
 fn check_in_all(edit state: State, edit tx: Tx, arrivals: [Arrival]) {
+  claim if succeeds and has_one_place_each(old state) { has_one_place_each(state) }
   claim if succeeds and has_enough_to_pool(old state) { has_enough_to_pool(state) }
   claim if succeeds { pooling.accounts_for_same(state, old state) }
   claim if succeeds { pooling.only_adds_batches(state, old state) }
