@@ -14,6 +14,11 @@ pub fn own_animal(tx: Tx, row: Private<Animal>?) -> Animal? {
   rancher.read(try row)
 }
 
+pub fn owner_of(state: State, label: Str) -> Text? {
+  (_, row) = try state.animals.find(it => it.label, label)
+  row.owner
+}
+
 // A new sample takes the place of the last, so it mustn't hide a result or a test that's under way.
 pub fn keeps_samples(before: State, known: Animal?, animal: Animal) -> Bool {
   was = known else return animal.earlier_samples.is_empty()
@@ -94,6 +99,15 @@ pub spec fn has_enough_to_pool(state: State) -> Bool {
 
 pub proof fn a_new_server_is_in_order() {
   claim is_in_order(State {}) and can_pool_waiting(State {})
+}
+
+// Once a tube is in the lab, it keeps its measured volume, or its lack of one.
+pub spec fn keeps_volumes(before: State, after: State) -> Bool {
+  every tube: Tube {
+    if is_in_lab(before, tube) {
+      is_in_lab(after, tube) or after.rejected.row(tube.label)?.tube(tube.label) == tube
+    }
+  }
 }
 
 // No animal or sample is dropped, and only one that's flagged, inconclusive or rejected is followed

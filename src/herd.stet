@@ -113,6 +113,7 @@ fn add_all(edit state: State, edit tx: Tx, samples: [NewSample]) -> List<Animal>
 
   claim if succeeds and has_enough_to_pool(old state) { has_enough_to_pool(state) }
   claim if succeeds { pooling.only_adds_batches(state, old state) }
+  claim if succeeds { pooling.keeps_tubes(state, old state) }
   claim if succeeds and is_in_order(old state) {
     is_in_order(state) and keeps_animals(old state, state)
   }
@@ -162,6 +163,7 @@ fn add_sample(edit state: State, edit tx: Tx, rancher: Rancher, new: NewSample) 
 
   claim if succeeds and has_enough_to_pool(old state) { has_enough_to_pool(state) }
   claim if succeeds { pooling.only_adds_batches(state, old state) }
+  claim if succeeds { pooling.keeps_tubes(state, old state) }
   claim if succeeds and is_in_order(old state) { is_in_order(state) }
   claim if succeeds and is_in_order(old state) { keeps_animals(old state, state) }
   claim if succeeds {

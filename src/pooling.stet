@@ -43,6 +43,11 @@ pub fn new_label(state: State) -> Text {
 
 // A new sample is expected if the lab checks tubes in, and is otherwise taken to be there already.
 pub fn register(edit state: State, edit tx: Tx, sample: Tube, must_be_alone: Bool) {
+  claim if succeeds and state.settings?.check_in == true {
+    state.expected.row(sample.label) is not none
+  }
+
+  claim if succeeds { keeps_tubes(state, old state) }
   claim if succeeds and has_one_place_each(old state) and is_nowhere(old state, sample.label) {
     has_one_place_each(state)
   }
@@ -78,6 +83,12 @@ pub fn register(edit state: State, edit tx: Tx, sample: Tube, must_be_alone: Boo
 }
 
 pub fn check_in(edit state: State, edit tx: Tx, label: Str, measured_ul: Measured?) {
+  claim if succeeds {
+    (old state).expected.row(label) is some(was)
+      and has_arrived(state, Tube { label, volume_ul: was.volume_ul, measured_ul })
+  }
+
+  claim if succeeds { keeps_tubes(state, old state) }
   claim if succeeds and has_one_place_each(old state) { has_one_place_each(state) }
   claim if succeeds and has_enough_to_pool(old state) { has_enough_to_pool(state) }
   claim if succeeds { accounts_for_same(state, old state) }
@@ -223,6 +234,27 @@ fn pool_oldest(edit state: State, edit tx: Tx, count: Size) {
 
   prove every tube: Tube {
     if is_in_lab(old state, tube) { is_in_lab(state, tube) }
+  }
+}
+
+// The tube is in the lab, unless it has too little for an individual test.
+spec fn has_arrived(state: State, tube: Tube) -> Bool {
+  state.expected.row(tube.label) is none
+    and state.settings?.assay is some(assay)
+    and if (tube.measured_ul else tube.volume_ul) >= assay.individual_draw_ul {
+      is_in_lab(state, tube)
+    } else {
+      state.rejected.row(tube.label) == Rejected {
+        volume_ul: tube.volume_ul,
+        measured_ul: tube.measured_ul,
+        reason: :too_little,
+      }
+    }
+}
+
+pub spec fn keeps_tubes(state: State, earlier: State) -> Bool {
+  every tube: Tube {
+    if is_in_lab(earlier, tube) { is_in_lab(state, tube) }
   }
 }
 

@@ -207,13 +207,20 @@ pub State is saved_state.Stored {
     proved require kept_rejections_final
 
     rightly_rejected = rejected.all_changes(before.rejected, (label, _, new_row) => {
-      new_row is some(row) and may_reject(before, row.tube(label), row.reason, tx)
+      new_row is some(row) and may_reject(before, row.tube(label), row.reason, role)
     })
 
     tx.guard_rule(
       "a tube is only rejected before it's pooled, by someone who may",
       rightly_rejected,
     )
+
+    cancelled_by_owner = rejected.all_changes(before.rejected, (label, _, new_row) => {
+      new_row?.reason != :cancelled or custody.owner_of(before, label) == tx.user_id
+    })
+
+    kept_cancelled_by_owner = tx.keeps_rule("only its rancher cancels a sample", cancelled_by_owner)
+    proved require kept_cancelled_by_owner
 
     as_registered = waiting.all_changes(before.waiting, (_, _, new_row) => {
       new_row is not some(tube) or custody.is_incoming(before, after, tx, tube)
@@ -288,6 +295,7 @@ pub State is saved_state.Stored {
         places.has_one_place_each(after)
       }
 
+      proved require custody.keeps_volumes(before, after)
       proved require if custody.can_pool_waiting(before) { custody.can_pool_waiting(after) }
       proved require if dilution.batches_heed_limit(before) { dilution.batches_heed_limit(after) }
       proved require if dilution.batches_heed_limit(before) {
@@ -304,16 +312,14 @@ pub State is saved_state.Stored {
   }
 }
 
-fn may_reject(before: State, tube: Tube, reason: Reason, tx: Tx) -> Bool {
-  match (access.role_at(tx.role), reason) {
+fn may_reject(before: State, tube: Tube, reason: Reason, role: Role) -> Bool {
+  match (role, reason) {
     (:technician | :veterinarian, :lost | :damaged) =>
       custody.is_expected(before, tube) or custody.is_waiting(before, tube)
     (:technician | :veterinarian, :too_little) => custody.is_expected(before, tube.as_registered())
       and before.settings?.assay is some(assay)
       and tube.usable_ul() < assay.individual_draw_ul
     (:rancher, :cancelled) => custody.is_expected(before, tube)
-      and before.animals.find(it => it.label, tube.label) is some((_, row))
-      and row.owner == tx.user_id
     else => false
   }
 }
