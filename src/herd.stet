@@ -103,6 +103,10 @@ fn add_samples(caller: SignedIn<Text>, request: Request, new: NewSamples) -> Res
 }
 
 fn add_all(edit state: State, edit tx: Tx, samples: [NewSample]) -> List<Animal> {
+  claim if succeeds {
+    tx.role == Role.rancher.rank and only_saves_for(tx.user_id, state, old state)
+  }
+
   claim if succeeds and is_in_order(old state) and has_one_place_each(old state) {
     has_one_place_each(state)
   }
@@ -128,6 +132,7 @@ fn add_all(edit state: State, edit tx: Tx, samples: [NewSample]) -> List<Animal>
       has_one_place_each(state)
     }
 
+    invariant only_saves_for(rancher.id(), state, old state)
     invariant every label: Text {
       if gave_no_answer(state, label) { gave_no_answer(old state, label) }
     }
@@ -153,6 +158,7 @@ fn check_tag(state: State, rancher: Rancher, tag: Tag) {
 }
 
 fn add_sample(edit state: State, edit tx: Tx, rancher: Rancher, new: NewSample) -> Animal {
+  claim if succeeds { only_saves_for(rancher.id(), state, old state) }
   claim if succeeds and is_in_order(old state) and has_one_place_each(old state) {
     has_one_place_each(state)
   }
@@ -199,6 +205,13 @@ fn add_sample(edit state: State, edit tx: Tx, rancher: Rancher, new: NewSample) 
   }
 
   animal
+}
+
+spec fn only_saves_for(owner: Text, state: State, earlier: State) -> Bool {
+  every key: (Text, Text) {
+    state.animals.row(key) == earlier.animals.row(key)
+      or (key.0 == owner and state.animals.row(key)?.owner == owner)
+  }
 }
 
 spec fn is_as_sent(animal: Animal, sent: NewSample) -> Bool {

@@ -125,11 +125,8 @@ fn reject(
   database.write(request, caller, (state, tx) => {
     access.check_lab_staff(tx.role)
     true_label = pooling.read_label(label)
-    pooling.give_up(
-      edit state,
-      true_label,
-      if body.read().reason == :lost { :lost } else { :damaged },
-    )
+    reason: Reason = if body.read().reason == :lost { :lost } else { :damaged }
+    pooling.give_up(edit state, true_label, reason)
     http.json_of(200, view(state, true_label))
   })
 }
