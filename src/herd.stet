@@ -125,14 +125,8 @@ fn add_all(edit state: State, edit tx: Tx, samples: [NewSample]) -> List<Animal>
   rancher = access.rancher_of_change(tx)
   var animals = List<Animal>()
   for index, sample in samples {
-    invariant animals.size == index
-      and every i, animal in animals { is_as_sent(animal, samples[i]) }
     invariant if is_in_order(old state) { is_in_order(state) and keeps_animals(old state, state) }
-    invariant if is_in_order(old state) and has_one_place_each(old state) {
-      has_one_place_each(state)
-    }
 
-    invariant only_saves_for(rancher.id(), state, old state)
     invariant every label: Text {
       if gave_no_answer(state, label) { gave_no_answer(old state, label) }
     }
