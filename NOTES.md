@@ -18,8 +18,8 @@
 5. No other rancher is told my name, or my animals' tags or results. They may only infer what comes
    of sharing a pool, as described below.
 6. A job is with one technician at a time, and only that technician can report its result.
-7. Every sample that's checked in or needn't be reaches a result, unless it's rejected first. A result
-   or a rejection that I've been given doesn't change or get lost.
+7. Every sample that reaches the lab gets a result or is rejected. A result or a rejection that I've
+   been given doesn't change or get lost.
 8. My sample is never left out, whether it's waiting or its pool is split, and the lab goes by the
    volume that I registered, unless it measured another at check-in.
 9. If my tag is accepted, I can look my animal up by it, and it has no character that I can't see.

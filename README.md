@@ -67,14 +67,35 @@ One start can do both, and the only veterinarian is never removed.
 | | `GET /summary` | Samples by status, tests run and tests saved |
 
 An animal is `waiting` for a pool, then `testing`, and then `cleared`, a `carrier`, `flagged` (it was
-in a positive pool that no part explained) or `inconclusive` (its own test stayed unclear). The last
-two need a new sample.
+in a positive pool that no part explained) or `inconclusive` (its own test stayed unclear). With
+check-in it starts as `expected`, and before it's in a job it can be `rejected`. A flagged,
+inconclusive or rejected animal needs a new sample.
 
 **The veterinarian can sign in as anyone whom they give a password,** and so can see a rancher's animals
 or report a technician's jobs. Whoever gets one should change it, by `PUT /me/password`.
 
 If a list has a `next`, pass it as `?from=` for the following page. To retry a write safely, send an
 `idempotency-key` header. Errors look like `{"error":"already_claimed","message":"…"}`.
+
+## Checking tubes in
+
+With `"check_in":true` in the settings, a new sample is `expected`, and is in no pool until staff check
+its tube in. Changing the setting doesn't affect samples that are already registered.
+
+```sh
+api $tess POST /arrivals '{"tubes":[{"label":"7TKN3AYQ4Y","measured_ul":480}]}'
+```
+
+The lab goes by `measured_ul` from then on, if it's given. The tube waits for a pool, is tested alone
+or is rejected as `too_little`, by the settings in force then. If one tube is refused, none is checked
+in, and the refusal's `field` says which it was.
+
+Staff can reject an expected or waiting tube as `lost` or `damaged`, and its rancher can cancel an
+expected one. That's final. The animal's next sample is pooled like a first one, unless an earlier one
+was flagged or inconclusive. Ranchers see `measured_ul` and `reason` on their samples.
+
+Labels are read in either case, with O as 0, and I or L as 1. Data from before check-in opens as it is,
+but going back to that release may take a backup.
 
 ## Correcting the dilution limit
 
@@ -98,7 +119,8 @@ parts of their pool.
 
 - A sample is a carrier exactly when it has tested positive alone.
 - If technicians draw what each job shows, from the labels that it shows, pooling leaves enough of
-  each sample for one individual test, and no tube runs dry.
+  each sample for one individual test, and no tube runs dry. That goes by the measured volume, if
+  there is one.
 - Every sample of a positive pool goes into a smaller job. A sample is only inconclusive after an
   unclear test of its own, and a write-off counts as one.
 - A positive pool whose parts are all negative or unclear is flagged, and none of its samples is
@@ -114,9 +136,9 @@ parts of their pool.
 
 **Proved of what's shown** (src/results.stet, herd.stet, hiding.stet and jobs.stet):
 
-- An animal is shown the verdict on the tube that has its label, or `waiting` if no batch has it. So
-  are its earlier samples. The rules above are about each sample, so a flagged animal can be cleared
-  by a new one.
+- An animal is shown the verdict on the tube that has its label. If no batch has it, it's shown as
+  `expected`, `rejected` or `waiting`, by where the tube is. So are its earlier samples. The rules
+  above are about each sample, so a flagged animal can be cleared by a new one.
 - Once a lookup reaches its handler, it gives a rancher their own animal, whenever they have one. The
   answer or refusal is the same whatever other ranchers' animal rows hold. It does depend on the
   pools that they share, which can give away another sample's result (NOTES.md).
@@ -125,13 +147,19 @@ parts of their pool.
   them.
 - A job's id leads back to that job.
 
-**Proved of every route,** including any that's added later (src/state.stet, custody.stet and
-dilution.stet):
+**Proved of every route,** including any that's added later (src/state.stet, custody.stet,
+places.stet and dilution.stet):
 
-- The tubes that are waiting or in a batch are just those that were registered, with the same labels
-  and volumes. Registering saves the tag and the volume that were sent.
+- The tubes that are expected, waiting, rejected or in a batch are just those that were registered,
+  with the same labels and registered volumes. Registering saves the tag and the volume that were sent.
+- Each tube is in just one of those four places. So one that's expected or rejected is in no job, and
+  is never shown a verdict.
+- A tube only stops being expected by a technician's or a veterinarian's request, or by being
+  cancelled, which only its rancher can do. A rejection is final.
+- A tube that's waiting or in a batch keeps its measured volume, or its lack of one.
 - The waiting tubes always fit in one pool under the lab's assay. `POST /pools` leaves none waiting.
-- No animal or sample is dropped, and only a flagged or inconclusive sample is followed by another.
+- No animal or sample is dropped, and only a flagged, inconclusive or rejected sample is followed by
+  another.
 - A sample's verdict never changes, and an animal that's cleared or a carrier stays so.
 - Only a veterinarian changes the settings, and only its rancher saves an animal. A new batch
   follows the lab's assay. It keeps its draws, and its limit can only fall, to the lab's.
@@ -140,27 +168,35 @@ dilution.stet):
   end it is a veterinarian's write-off, as `unclear`. A job is only withdrawn if it's over its batch's
   limit, and a claimed one only by its holder.
 
-**Where the proofs stop.** They trust the store, sign-in and JSON libraries, that each tube has
-the label and the volume that were registered, and that nothing was drawn for a job that's released.
-They're about calls that return, so that a valid request is accepted is mostly tested. The rules on
-tubes, samples and the limit hold of a new server and are kept by every change, but rows that were saved before
-those rules aren't scanned.
+**Proved of one tube** (src/pooling.stet): with `check_in` on, registering makes it expected. Only an
+expected tube can be checked in. It then enters the lab with the volume that was measured, or is
+rejected as `too_little`, exactly when it hasn't enough for an individual test.
+
+**Where the proofs stop.** They trust the store, sign-in and JSON libraries, that each tube has the
+label that was registered and the volume that the lab goes by, and that nothing was drawn for a job
+that's released. They're about calls that return, so that a valid request is accepted is mostly
+tested. The rules on tubes, samples and the limit hold of a new server and are kept by every change,
+but rows that were saved before those rules aren't scanned.
 
 **Checked on every write,** which is refused otherwise: `State.rules` also tests each change to a
 tube, an animal, a job or the settings as the server runs. These are checked and not proved: that no
-label belongs to two animals, is in two batches, or is both waiting and in a batch; that an animal
-is kept under its own tag; that a new tag has nothing that NOTES.md rules out; and the limit on a
-herd's size.
+label belongs to two animals or is in two batches; that no route skips check-in while it's on; that
+a tube is only rejected for a reason that fits it and the caller's role; that an animal is kept
+under its own tag; that a new tag has nothing that NOTES.md rules out; and the limit on a herd's
+size.
 
 **Checked by the compiler:** no route can use the permissions that reach a veterinarian's account,
 apart from changing one's own password (package.stet).
 
-**Only tested:** that each handler passes on the caller, id and outcome that it was sent; that a tag
-that's accepted can be looked up; the lists' filters and pages; the best pool size, where pools are
-cut, and when tests are repeated; that a second sample is tested alone; that a new limit is accepted
-while a job is out, and new draws aren't; who may read the jobs and reports; the veterinarian's lists
-and totals; giving a password, and that it's refused for a veterinarian; `REMOVE_VET`, and that it
-always leaves one; and that acknowledged work survives crashes, races and retries. src/season.tests
-compares whole seasons, with changes of limit, with a separate lab notebook. src/privacy.tests checks
+**Only tested:** that each handler passes on the caller, id, label, volume and outcome that it was
+sent; how a written label is read; the measured volume, reason and job that are shown, and a tube's
+lookup; that pools fill in order of arrival; that another rancher's cancel gets the same 404 as an
+unknown label; that a tag that's accepted can be looked up; the lists' filters and pages; the best
+pool size, where pools are cut, and when tests are repeated; that a new sample is tested alone just
+when an earlier one was flagged or inconclusive; that a new limit is accepted while a job is out,
+and new draws aren't; who may read the jobs and reports; the veterinarian's lists and totals; giving
+a password, and that it's refused for a veterinarian; `REMOVE_VET`, and that it always leaves one;
+and that acknowledged work survives crashes, races and retries. src/season.tests compares whole
+seasons, with check-ins and changes of limit, with a separate lab notebook. src/privacy.tests checks
 that no other reply gives away an animal, its result or whose it is, beyond what NOTES.md allows. It
 doesn't cover the two routes that set a password.
