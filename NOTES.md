@@ -2,9 +2,9 @@
 
 ## Open questions
 
-- **Should an animal have a limit on its samples?** None was asked for, so there's none. But with
-  `check_in` on, a rancher can register and cancel without the lab doing anything, and each round adds
-  to `earlier_samples` for good. So the limit on a herd no longer bounds what one rancher can store.
+- **Should a positive pool be flagged if a rejected tube could explain it?** It is, when no other part
+  tests positive, since rule 3 outranks the wish that one broken tube holds up nobody. So the tube's
+  neighbors then need new samples, even those that tested negative alone.
 
 ## Rules that must always hold
 
@@ -27,10 +27,12 @@
     account.
 11. Changing the dilution limit loses no sample, changes no result that was given, and leaves enough
     of each sample for one individual test.
-12. A sample that was expected is in no job until it's checked in, and a rejected one never is. So no
-    animal is cleared by a tube that didn't come.
+12. A sample that was expected is in no job until it's checked in, and a rejected one is in no
+    unfinished job from the time that it's rejected. So no animal is cleared by a tube that didn't come.
 13. Every registered sample is in just one place: expected, waiting, rejected or in the lab's tests.
     Only staff can check it in, and no other rancher can cancel it or learn of it, beyond rule 5.
+14. Once a tube is rejected, no technician is asked to draw from it, and its sample stays `rejected`.
+15. When someone else's tube is rejected, my sample isn't left out, and still gets a result.
 
 ## Other rules
 
@@ -49,7 +51,9 @@
   registered, and otherwise at once. An expected sample never expires.
 - A tube that's checked in with no `measured_ul` goes by its registered volume, so it's rejected as
   `too_little` if the individual draw has since been raised above that.
-- A check-in is final, even if its volume was typed wrongly. While the tube waits, it can be rejected.
+- A check-in is final, even if its volume was typed wrongly. The tube can still be rejected.
+- When a tube in an open job is rejected, the samples before it in that job go into one new job, and
+  those after it into another. So a neighbor may be tested alone.
 - Two spellings of one label count as giving it twice. A check-in is refused for that first, and then
   for its first entry that's unknown or isn't expected. The refusal's `field` is like `tubes[1]`.
 - An unclear test is repeated once, if the samples allow. After that a pool is split, and a single
@@ -58,6 +62,9 @@
   flagged.
 - A positive pool with no positive part is flagged even if some parts stay unclear. The flag doesn't
   spread to a larger pool that it came from, whose negative parts are cleared.
+- The same goes if some or all of its tubes were rejected, and its kind is then `some_parts_unclear`.
+  Those samples stay `rejected`, and the veterinarian sees them among the pool's animals, each with its
+  tube's `reason`. They don't count as flagged, so their animals' next samples can be pooled.
 - A reported result is final, even if it was typed wrongly. So is a write-off, and a result that
   comes after it is refused, even a positive one.
 - A claim doesn't expire, even if its technician loses their role. The veterinarian writes it off.
@@ -71,6 +78,8 @@
 - An animal gets another sample only if its last was flagged, inconclusive or rejected. It's tested
   alone if any earlier one was flagged or inconclusive. Its result stands, so it may clear a flagged
   animal.
+- The owner has settled that an animal can have any number of samples, since the veterinarian admits
+  each rancher and can make them a visitor again.
 - If one sample in a registration is refused, none is registered. A rancher has at most 100,000
   animals.
 - The expected rate can change at any time, and affects the samples that aren't pooled yet. The draws
@@ -81,7 +90,7 @@
 - Tests saved counts finished batches, where a batch is a first pool and all that came from it. It's
   their cleared and carrier samples less their tests, so it can be negative. A write-off is a test.
 - Technicians see labels, and never tags or ranchers. The veterinarian sees those only for animals
-  that were flagged.
+  that were in a flagged pool.
 - Nothing is deleted.
 - The veterinarian can give a new password to anyone but a veterinarian. That ends their sessions,
   and their role, animals and claims stay theirs. It has to be one that joining would accept, so it
