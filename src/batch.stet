@@ -32,7 +32,8 @@ pub Outcome is json.Json
 // Who did something, and when.
 pub data Stamp { by: Text, at: Moment }
 
-// A job is withdrawn, with nothing drawn for it, if the dilution limit falls below its size.
+// A job is withdrawn, with nothing drawn for it, if the dilution limit falls below its size or one
+// of its tubes is rejected.
 pub type Stage = open | claimed(Stamp) | reported(Outcome, Stamp) | withdrawn
 
 // One test, of a pool or of a single sample.
@@ -54,6 +55,11 @@ pub fn Job.draw_ul(self, assay: Assay) -> Int {
   if @span.is_pool() { assay.pooled_draw_ul } else { assay.individual_draw_ul }
 }
 
+pub type Mishap = lost | damaged
+
+// A tube that was given up on after it was pooled. It keeps its position, for the jobs it was in.
+pub data Rejection { position: Size, mishap: Mishap }
+
 pub fn can_be_pooled(assay: Assay, left_ul: Int) -> Bool {
   left_ul >= assay.pooled_draw_ul + assay.individual_draw_ul
 }
@@ -64,6 +70,7 @@ pub type Batch {
   pub readonly assay: Assay,
   pub readonly tubes: List<Tube>,
   pub readonly jobs: List<Job>,
+  pub readonly rejections: List<Rejection> = [],
 }
   claim every job in @jobs { job.span.to <= @tubes.size }
 
@@ -99,10 +106,18 @@ pub type Batch {
     every earlier in 0..later { may_follow(@jobs[earlier], @jobs[later].span) }
   }
 
-  // No sample is dropped. Each has a job still to come, a negative test, or a test of its own.
+  // No sample is dropped. Unless it's rejected, each has a job still to come, a negative test, or a
+  // test of its own.
   // allow(slow-guard): A batch has at most 128 tubes, and four jobs for each.
   claim every position in 0..@tubes.size {
-    any job in @jobs { accounts_for(job, position) }
+    (any job in @jobs { accounts_for(job, position) })
+      or any rejection in @rejections { rejection.position == position }
+  }
+
+  // Nobody is asked to draw from a rejected tube, and no test has given its animal an answer.
+  // allow(slow-guard): A batch has at most 128 tubes, and four jobs for each.
+  claim every rejection in @rejections {
+    every job in @jobs { leaves_unanswered(job, rejection.position) }
   }
 
   // This is what makes a verdict final.
@@ -111,7 +126,8 @@ pub type Batch {
   // The tests can't go on for ever, since each result uses up one of those that were allowed for.
   claim every method { @most_tests() <= (old self).most_tests() }
 
-// No result has changed since `earlier`, and new jobs have only come from unfinished ones.
+// No result or rejection has changed since `earlier`. New jobs have only come from unfinished ones,
+// and new rejections from open ones.
 pub spec fn Batch.continues(self, earlier: Batch) -> Bool {
   @assay.pooled_draw_ul == earlier.assay.pooled_draw_ul
     and @assay.individual_draw_ul == earlier.assay.individual_draw_ul
@@ -131,6 +147,20 @@ pub spec fn Batch.continues(self, earlier: Batch) -> Bool {
         }
       }
     }
+    and earlier.rejections.is_prefix_of(@rejections)
+    and every rejection in @rejections[earlier.rejections.size..] {
+      earlier.is_on_offer(rejection.position)
+    }
+}
+
+pub spec fn Batch.is_on_offer(self, position: Int) -> Bool {
+  any job in @jobs {
+    job.stage is :open and job.span.from <= position < job.span.to
+  }
+}
+
+pub spec fn Batch.is_rejected(self, position: Int) -> Bool {
+  any rejection in @rejections { rejection.position == position }
 }
 
 // The most results that a batch can ever have, counting those that it has already.
@@ -146,7 +176,7 @@ spec fn most_tests_from(job: Job) -> Int {
   4 * (job.span.to - job.span.from) - if job.is_repeat { 3 } else { 2 }
 }
 
-// Only claims call these four, so that a slip in the code can't change them too.
+// Only claims call these five, so that a slip in the code can't change them too.
 pub fn pool_count(jobs: [Job], position: Int) -> Int {
   jobs.count(job => {
     job.stage is not :withdrawn
@@ -177,6 +207,12 @@ fn accounts_for(job: Job, position: Int) -> Bool {
     and (job.span.to - job.span.from == 1 or job.stage is not :reported(:positive | :unclear, _))
 }
 
+fn leaves_unanswered(job: Job, position: Int) -> Bool {
+  not (job.span.from <= position < job.span.to)
+    or job.stage is :withdrawn | :reported(:unclear, _)
+    or (job.stage is :reported(:positive, _) and job.span.to - job.span.from > 1)
+}
+
 pub Batch is store.Row
 pub Batch is Equal
 
@@ -199,6 +235,15 @@ pub fn Batch.new(assay: Assay, take tubes: List<Tube>) -> Batch {
 }
 
 pub fn Batch.is_finished(self) -> Bool { not @jobs.any(job => job.is_unfinished()) }
+
+pub fn Batch.mishap_at(self, position: Int) -> Mishap? {
+  @rejections.first_where(rejection => rejection.position == position)?.mishap
+}
+
+// A tube is in at most one unfinished job, and this is its number.
+pub fn Batch.unfinished_at(self, position: Int) -> Size? {
+  @jobs.find_where(job => job.is_unfinished() and job.span.has(position))
+}
 
 fn Batch.is_too_large(self, job: Job) -> Bool { job.span.size() > @assay.dilution_limit }
 
@@ -335,6 +380,32 @@ fn Batch.withdraw(edit self, number: Size, limit: PoolSize) {
       and individual_count(@jobs, position)
         == individual_count(old @jobs, position) + individual_count(parts, position)
   }
+}
+
+pub type RejectionRefusal = already_claimed | too_late
+
+// The tubes on either side of this one carry on without it, and take over their shares of its job.
+pub fn Batch.reject(edit self, position: Size, mishap: Mishap) {
+  number = @unfinished_at(position) else fail RejectionRefusal.too_late
+  if @jobs[number].stage is not :open { fail RejectionRefusal.already_claimed }
+
+  parts = either_side(@jobs[number].span, position)
+  @jobs[number].stage = :withdrawn
+  @jobs.extend(parts)
+  @rejections.push(Rejection { position, mishap })
+}
+
+fn either_side(span: Span, position: Size) -> List<Job> {
+  var parts = List<Job>()
+  if span.from < position {
+    parts.push(Job { span: Span { from: span.from, to: position } })
+  }
+
+  if position + 1 < span.to {
+    parts.push(Job { span: Span { from: position + 1, to: span.to } })
+  }
+
+  parts
 }
 
 // For a claim whose result will never come. Its share may have been drawn, so the job can't just be

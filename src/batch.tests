@@ -30,6 +30,17 @@ test jobs_after {
   [70, 69], "?"               => "0 1"
   [70, 70, 70, 70], "?+"      => "0 1 2 3"
   [99], "?"                   => ""
+
+  // A rejected tube's neighbors carry on, and keep the share that wasn't drawn.
+  [500, 500, 500, 500], "0"   => "123"
+  [500, 500, 500, 500], "1"   => "0 23"
+  [500, 500, 500, 500], "3"   => "012"
+  [500, 500, 500, 500], "+2"  => "01 3"
+  [500, 500, 500, 500], "?0?" => "123"
+  [500], "0"                  => ""
+  [500], "?0"                 => ""
+  [60, 60, 60, 60], "01"      => "23"
+  [70, 70, 70, 70], "0+"      => "1 23"
 }
 
 test "a batch goes by the measured volumes, whether they're more or less than were registered" {
@@ -71,4 +82,18 @@ test "a job is claimed once, and reported once, by whoever claimed it" {
   batch.report(0, :positive, stamp("tess"))
   expect batch.report(0, :negative, stamp("tess")) fails :already_reported
   expect batch.hand_out(0, stamp("tom")) fails :already_reported
+}
+
+test "a tube can only be rejected while its job is open" {
+  var batch = after([500, 500, 500, 500], "+-")
+  batch.hand_out(2, stamp("tess"))
+  before = copy batch
+  expect batch.reject(0, :lost) fails :too_late
+  expect batch.reject(3, :lost) fails :already_claimed
+  expect batch == before
+
+  batch.release(2, "tess")
+  batch.reject(3, :damaged)
+  expect batch.reject(3, :lost) fails :too_late
+  expect batch.mishap_at(3) == :damaged and batch.mishap_at(2) is none
 }

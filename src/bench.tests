@@ -17,10 +17,17 @@ pub fn run_job(edit batch: Batch, number: Size, outcome: Outcome) {
   batch.report(number, outcome, stamp("tess"))
 }
 
-// Reports a batch's jobs in order, one for each of "+", "-" and "?".
+// Reports the first open job for each of "+", "-" and "?". A digit rejects the tube at that
+// position.
 pub fn after(volumes: [Microliters], outcomes: Str) -> Batch {
   var batch = batch_of(volumes)
-  for number, sign in outcomes.bytes {
+  for sign in outcomes.bytes {
+    if sign.to_digit(10) is some(position) {
+      batch.reject(Size(position), :lost)
+      continue
+    }
+
+    number = batch.jobs.find_where(job => job.stage is :open) else panic("no job is open")
     run_job(edit batch, number, match sign {
       '+' => :positive
       '-' => :negative

@@ -50,8 +50,7 @@ fn find(state: State, id: Str) -> (JobId, Batch)? {
 pub fn unfinished_for(state: State, label: Str) -> JobId? {
   (id, batch) = try state.batches.find(it => it.label, label)
   position = try batch.tubes.find_where(tube => tube.label == label)
-  number = try batch.jobs.find_where(job => job.is_unfinished() and job.span.has(position))
-  JobId { batch: id, number }
+  JobId { batch: id, number: try batch.unfinished_at(position) }
 }
 
 pub type Progress = open | claimed | reported | withdrawn

@@ -133,6 +133,7 @@ fn Summary.add(edit self, batch: Batch) {
       :carrier => @samples.carrier += 1
       :flagged => @samples.flagged += 1
       :inconclusive => @samples.inconclusive += 1
+      :rejected => @samples.rejected += 1
     }
   }
 

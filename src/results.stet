@@ -49,6 +49,7 @@ table status_for(verdict: Verdict) -> Status {
   :carrier      => :carrier
   :flagged      => :flagged
   :inconclusive => :inconclusive
+  :rejected     => :rejected
 }
 
 pub fn standing_of_sample(state: State, sample: Tube) -> Standing {

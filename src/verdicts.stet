@@ -3,7 +3,7 @@
 import json
 import ./batch { Batch, Job, Span }
 
-pub type Verdict = testing | cleared | carrier | flagged | inconclusive
+pub type Verdict = testing | cleared | carrier | flagged | inconclusive | rejected
 pub Verdict is json.Json
 
 pub fn is_part(part: Span, whole: Span) -> Bool {
@@ -57,6 +57,7 @@ pub fn verdict(batch: Batch, position: Size) -> Verdict {
     any job in batch.jobs { job.stage is :open | :claimed(_) }
   }
 
+  if batch.mishap_at(position) is not none { return :rejected }
   tests = batch.jobs.filter(job => job.span.has(position))
   if tests.any(job => not job.span.is_pool() and job.outcome() == :positive) { return :carrier }
   if tests.any(job => is_flagged(batch, job)) { return :flagged }

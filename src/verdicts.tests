@@ -37,6 +37,17 @@ test verdicts_after {
   4, "+-+"     => "cleared cleared testing testing"
   4, "+-+--"   => "cleared cleared flagged flagged"
   4, "+++-+--" => "cleared carrier flagged flagged"
+
+  // A rejected tube explains nothing, and stays rejected whatever comes of its pool.
+  1, "?0"      => "rejected"
+  2, "0-"      => "rejected cleared"
+  2, "0+"      => "rejected carrier"
+  2, "+0"      => "rejected testing"
+  2, "+0+"     => "rejected carrier"
+  2, "+0-"     => "rejected flagged"
+  2, "+-1"     => "flagged rejected"
+  2, "+01"     => "rejected rejected"
+  4, "+-+23"   => "cleared cleared rejected rejected"
 }
 
 // These run out at different steps.
@@ -64,26 +75,40 @@ test "a lab that makes no mistakes finds just the carriers" (volumes: Volumes, c
     == is_carrier.map<Verdict>(is_one => if is_one { :carrier } else { :cleared })
 }
 
-// Tries every outcome of every job, in every order, from here on.
+// Tries every outcome of every job, and every rejection, in every order, from here on.
 // allow(may-not-terminate): It's a test that a batch's jobs run out.
 fn explore(batch: Batch) {
   before = all_verdicts(batch)
   numbers = unfinished(batch)
   expect before.has(:testing) == not numbers.is_empty()
 
+  var steps = List<Batch>()
   for number in numbers {
     for outcome in Outcome.all {
       var next = copy batch
       run_job(edit next, number, outcome)
-      for position, given in before {
-        if given != :testing { expect verdict(next, position) == given }
-      }
-
-      explore(next)
+      steps.push(next)
     }
+
+    for position in batch.jobs[number].span.from..batch.jobs[number].span.to {
+      var next = copy batch
+      next.reject(position, :lost)
+      expect verdict(next, position) == :rejected
+      expect all_verdicts(next).count(each => each == :rejected)
+        == before.count(each => each == :rejected) + 1
+      steps.push(next)
+    }
+  }
+
+  for next in steps {
+    for position, given in before {
+      if given != :testing { expect verdict(next, position) == given }
+    }
+
+    explore(next)
   }
 }
 
-test "whatever the lab reports, every sample gets a verdict, and keeps it" {
+test "whatever the lab reports or rejects, every sample gets a verdict, and keeps it" {
   explore(batch_of([each(60, 500), each(70, 500), 500]))
 }
