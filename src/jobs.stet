@@ -205,6 +205,6 @@ fn explain(refusal: Refusal) -> error.Error {
     :not_claimed => error.conflict("nobody has claimed the job", code: "not_claimed")
     :not_yours => error.forbidden("another technician has the job", code: "not_yours")
     :already_reported => error.conflict("the job has a result", code: "already_reported")
-    :withdrawn => error.conflict("the job was over the dilution limit", code: "withdrawn")
+    :withdrawn => error.conflict("the job was withdrawn", code: "withdrawn")
   }
 }

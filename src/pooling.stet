@@ -1,12 +1,12 @@
-// How a sample gets from its rancher into a batch, or is rejected on the way.
+// How a sample gets from its rancher into a batch, or is rejected on the way or after.
 import error
 import server/saved_state { Tx }
-import ./batch { Batch, Tube }
+import ./batch { Batch, Mishap, RejectionRefusal, Tube }
 import ./custody { gave_no_answer, has_enough_to_pool, is_accounted_for, is_in_lab }
 import ./lab { Measured, Settings }
 import ./places { has_one_place_each, is_nowhere }
 import ./results
-import ./state { Expected, Reason, Rejected, State }
+import ./state { Expected, Reason, Rejected, State, reason_for }
 
 pub fn settings_of(state: State) -> Settings {
   state.settings
@@ -108,19 +108,32 @@ pub fn cancel(edit state: State, label: Str) {
   reject(edit state, expected.tube(label), :cancelled)
 }
 
-pub fn give_up(edit state: State, label: Str, reason: Reason) {
+pub fn give_up(edit state: State, label: Str, mishap: Mishap) {
   if state.expected.get(label) is some(expected) {
     state.expected.remove(label)
-    return reject(edit state, expected.tube(label), reason)
+    return reject(edit state, expected.tube(label), reason_for(mishap))
   }
 
   if state.waiting.find(it => it.label, label) is some((id, tube)) {
     state.waiting.remove(id)
-    return reject(edit state, tube, reason)
+    return reject(edit state, tube, reason_for(mishap))
   }
 
-  if results.standing_of(state, label) is none { fail error.not_found() }
-  fail error.conflict("the tube is already in a job or rejected", code: "too_late")
+  if state.rejected.has(label) { fail explain(:too_late) }
+  (id, found) = error.found(state.batches.find(it => it.label, label))
+  var batch = found
+  position = batch.tubes.find_where(tube => tube.label == label)
+    else panic("the index found the batch by this label")
+
+  batch.reject(position, mishap) catch refusal { fail explain(refusal) }
+  state.batches.put(id, batch)
+}
+
+fn explain(refusal: RejectionRefusal) -> error.Error {
+  match refusal {
+    :already_claimed => error.conflict("the tube's job is claimed", code: "already_claimed")
+    :too_late => error.conflict("the tube is rejected, or has no test left", code: "too_late")
+  }
 }
 
 fn take_expected(edit state: State, label: Str) -> Expected {

@@ -1,7 +1,7 @@
 // What a rancher or the lab is told about a sample, which is found by the label on its tube.
 import json { Json }
 import ./batch { Batch, Job, Tube }
-import ./state { Reason, State }
+import ./state { Reason, State, reason_for }
 import ./verdicts { Verdict }
 
 pub table Status | needs_new_sample: Bool {
@@ -28,7 +28,8 @@ pub fn standing_of(state: State, label: Str) -> Standing? {
       else panic("the index found the batch by this label")
 
     status = status_for(verdicts.verdict(batch, position))
-    return Standing { tube: batch.tubes[position], status }
+    reason = batch.mishap_at(position).map(mishap => reason_for(mishap))
+    return Standing { tube: batch.tubes[position], status, reason }
   }
 
   if state.expected.get(label) is some(expected) {

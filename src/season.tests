@@ -35,7 +35,14 @@ data Notebook {
   entries: List<Entry> = [],
 }
 
-data ListedJob is Json { id: Text, samples: List<Text>, draw_ul: Int, status: Text }
+data ListedJob is Json {
+  id: Text,
+  samples: List<Text>,
+  draw_ul: Int,
+  is_repeat: Bool,
+  status: Text,
+}
+
 data ListedJobs is Json { jobs: List<ListedJob> }
 data ListedSample is Json { label: Text, status: Text, measured_ul: Int?, reason: Text? }
 
@@ -69,6 +76,7 @@ fn Notebook.record(edit self, job: ListedJob, outcome: Outcome) {
   is_pool = job.samples.size > 1
   expect job.draw_ul == if is_pool { pooled_ul } else { individual_ul }
   for label in job.samples {
+    expect not @rejected.has(label)
     edit left = @left_ul.get(label) else panic("nobody registered this sample")
     left -= job.draw_ul
     expect left >= if is_pool { individual_ul } else { 0 }
@@ -106,9 +114,13 @@ fn Notebook.fill_pools(edit self, size: Size) {
 // A sample's status, where `pending` has the labels in the jobs that are left.
 fn Notebook.status(self, label: Str, pending: Set<Text>) -> Text {
   own = @entries.filter(entry => entry.samples.has(label))
-  if @expected.has(label) or @rejected.has(label) or @waiting.has(label) {
+  if @rejected.has(label) {
+    expect not pending.has(label)
+    return "rejected"
+  }
+
+  if @expected.has(label) or @waiting.has(label) {
     expect own.is_empty() and not pending.has(label)
-    if @rejected.has(label) { return "rejected" }
     return if @expected.has(label) { "expected" } else { "waiting" }
   }
 
@@ -259,12 +271,7 @@ fn play(steps: List<Step>, last: Outcome) {
         }
         :arrive(n, size) =>
           arrive(edit notebook, tess, notebook.pick(n), size.map(tens => 40 + 10 * tens))
-        :reject(n) => {
-          label = notebook.pick(n).label
-          is_in_time = notebook.expected.has(label) or notebook.waiting.has(label)
-          expect reject_tube(tess, label).status() == if is_in_time { 200 } else { 409 }
-          if is_in_time { notebook.reject(label, "lost") }
-        }
+        :reject(n) => reject(edit notebook, tess, notebook.pick(n).label, jobs)
         :cancel(n) => {
           Sample { label, animal, .. } = notebook.pick(n)
           is_in_time = notebook.expected.has(label)
@@ -338,6 +345,34 @@ fn arrive(edit notebook: Notebook, technician: TestClient, sample: Sample, measu
 
   if measured_ul is some(measured) { notebook.measured_ul[sample.label] = measured }
   notebook.receive(sample)
+}
+
+fn reject(edit notebook: Notebook, technician: TestClient, label: Text, jobs: [ListedJob]) {
+  own = jobs.first_where(job => job.samples.has(label))
+  reply = reject_tube(technician, label)
+  left = unfinished_jobs(technician)
+  if own?.status != "open"
+      and not notebook.expected.has(label)
+      and not notebook.waiting.has(label) {
+    expect reply.status() == 409 and left == jobs
+    expect reply.text_at("error") == if own is none { "too_late" } else { "already_claimed" }
+    return
+  }
+
+  expect reply.status() == 200
+  notebook.reject(label, "lost")
+  withdrawn = own else {
+    expect left == jobs
+    return
+  }
+
+  // Just that job goes, and its other samples are in one or two new ones.
+  expect technician.get("/jobs/{withdrawn.id}").text_at("status") == "withdrawn"
+  expect jobs.filter(job => not left.has(job)) == [withdrawn]
+  added = left.filter(job => not jobs.has(job))
+  expect added.size <= 2 and added.all(job => job.status == "open" and not job.is_repeat)
+  expect added.flat_map(job => job.samples).sorted()
+    == withdrawn.samples.filter(other => other != label).sorted()
 }
 
 fn hold(technician: TestClient, job: ListedJob) {

@@ -5,7 +5,7 @@ import server/private_rows { Private }
 import server/saved_state { Tx }
 import server/store
 import ./access { Role }
-import ./batch { Batch, Stage, Tube }
+import ./batch { Batch, Job, Mishap, Stage, Tube }
 import ./custody
 import ./dilution
 import ./lab { Assay, Measured, Microliters, Settings }
@@ -70,7 +70,12 @@ pub ExpectedIndexes is store.Indexes<Text, Expected> {
 pub type Reason = too_little | lost | damaged | cancelled
 pub Reason is json.Json
 
-// A sample that will never be tested.
+pub table reason_for(mishap: Mishap) -> Reason {
+  :lost    => :lost
+  :damaged => :damaged
+}
+
+// A sample that was rejected before it was pooled. A batch keeps its own rejections.
 pub data Rejected { volume_ul: Microliters, measured_ul: Measured?, reason: Reason }
 
 pub fn Rejected.tube(self, label: Str) -> Tube {
@@ -211,7 +216,7 @@ pub State is saved_state.Stored {
     })
 
     tx.guard_rule(
-      "a tube is only rejected before it's pooled, by someone who may",
+      "a tube is only put with the rejected ones before it's pooled, by someone who may",
       rightly_rejected,
     )
 
@@ -274,6 +279,20 @@ pub State is saved_state.Stored {
     kept_labs_assay = tx.keeps_rule("a batch follows the lab's assay", labs_assay)
     proved require kept_labs_assay
 
+    rightly_given_up = batches.all_changes(before.batches, (_, old_batch, new_batch) => {
+      match (old_batch, new_batch) {
+        (some(earlier), some(later)) => may_reject_pooled(earlier, later, role)
+        (none, some(added)) => added.rejections.is_empty()
+        (_, none) => true
+      }
+    })
+
+    kept_rightly_given_up = tx.keeps_rule(
+      "only staff reject a pooled tube, while its job is open, and that's final",
+      rightly_given_up,
+    )
+    proved require kept_rightly_given_up
+
     only_in_order = batches.all_changes(before.batches, (_, old_batch, new_batch) => {
       match (old_batch, new_batch) {
         (some(earlier), some(later)) => is_next_state(earlier, later, tx.user_id, role)
@@ -324,6 +343,15 @@ fn may_reject(before: State, tube: Tube, reason: Reason, role: Role) -> Bool {
   }
 }
 
+fn may_reject_pooled(earlier: Batch, later: Batch, role: Role) -> Bool {
+  known = earlier.rejections.size
+  if later.rejections.first_items(known) != earlier.rejections { return false }
+  later.rejections[known..].all(rejection => {
+    role is :technician | :veterinarian
+      and earlier.jobs.any(job => job.stage is :open and job.span.has(rejection.position))
+  })
+}
+
 // Once tubes are pooled, all that can change is the dilution limit, which can fall to the lab's.
 fn is_corrected(was: Assay, now: Assay, settings: Settings?) -> Bool {
   now.has_same_draws(was)
@@ -337,7 +365,7 @@ fn is_next_state(earlier: Batch, later: Batch, user_id: Str, role: Role) -> Bool
   for number, job in earlier.jobs {
     now = later.jobs[number]
     if now.span != job.span { return false }
-    if now.stage == job.stage { continue }
+    if now.stage == job.stage or is_withdrawn_by_rejection(job, now, later) { continue }
     if not may_move(job.stage, now.stage, user_id, role) { return false }
     fits = now.span.size() <= later.assay.dilution_limit
     if now.stage is :withdrawn and fits { return false }
@@ -345,6 +373,12 @@ fn is_next_state(earlier: Batch, later: Batch, user_id: Str, role: Role) -> Bool
   }
 
   later.jobs[earlier.jobs.size..].all(job => job.stage is :open)
+}
+
+fn is_withdrawn_by_rejection(was: Job, now: Job, batch: Batch) -> Bool {
+  was.stage is :open
+    and now.stage is :withdrawn
+    and batch.rejections.any(rejection => now.span.has(rejection.position))
 }
 
 fn may_move(from: Stage, to: Stage, user_id: Str, role: Role) -> Bool {

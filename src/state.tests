@@ -217,9 +217,10 @@ fn reject(edit state: State, label: Str, reason: Reason, volume_ul: Microliters 
   state.rejected.put(label, Rejected { volume_ul, measured_ul: none, reason })
 }
 
-const rejecting_rule = "a tube is only rejected before it's pooled, by someone who may"
+const rejecting_rule =
+  "a tube is only put with the rejected ones before it's pooled, by someone who may"
 
-test "only staff reject a waiting tube, as lost or damaged, and nobody rejects a pooled one" {
+test "only staff reject a waiting tube, as lost or damaged, and a pooled one stays in its batch" {
   (role, reason) = (each(Role.all), each(Reason.all))
   var before = two_waiting()
   broken = rule_broken(before, "ann", role, state => reject(edit state, "0", reason))
@@ -375,6 +376,28 @@ test "a job is claimed, then reported by its holder, and then kept" {
   expect not is_allowed(state, "tess", :technician, edited => pool_both(edit edited, reported))
   pool_both(edit state, reported)
   expect not is_allowed(state, "vet", :veterinarian, edited => edited.batches.remove("1"))
+}
+
+const pooled_rule = "only staff reject a pooled tube, while its job is open, and that's final"
+
+test "only staff reject a pooled tube, while its job is open, and that's final" {
+  (open, rejected) = (batch_of([500, 500]), after([500, 500], "0"))
+  for role in Role.all {
+    expect may_replace(open, rejected, "ann", role) == (role is :technician | :veterinarian)
+  }
+
+  var claimed = copy open, damaged = copy open
+  claimed.hand_out(0, stamp("tess"))
+  damaged.reject(0, :damaged)
+  for (earlier, later) in [(claimed, rejected), (rejected, damaged), (rejected, open)] {
+    var before = State { settings }
+    before.batches.put("1", earlier)
+    expect rule_broken(before, "tess", :technician, state => state.batches.put("1", later))
+      == pooled_rule
+  }
+
+  expect rule_broken(two_waiting(), "tess", :technician, state => pool_both(edit state, rejected))
+    == pooled_rule
 }
 
 test "a rancher has at most 100,000 animals" {

@@ -5,6 +5,7 @@ import server/http { Request, Response, SignedIn }
 import server/saved_state { Tx }
 import server/verbs { Verbs }
 import ./access
+import ./batch { Mishap }
 import ./custody { has_enough_to_pool }
 import ./jobs
 import ./lab { Measured }
@@ -113,7 +114,6 @@ fn check_in_all(edit state: State, edit tx: Tx, arrivals: [Arrival]) {
   }
 }
 
-type Mishap = lost | damaged
 data Rejection is Json { reason: Mishap }
 
 fn reject(
@@ -125,8 +125,7 @@ fn reject(
   database.write(request, caller, (state, tx) => {
     access.check_lab_staff(tx.role)
     true_label = pooling.read_label(label)
-    reason: Reason = if body.read().reason == :lost { :lost } else { :damaged }
-    pooling.give_up(edit state, true_label, reason)
+    pooling.give_up(edit state, true_label, body.read().reason)
     http.json_of(200, view(state, true_label))
   })
 }

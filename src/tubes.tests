@@ -106,7 +106,6 @@ test "staff can give up on a waiting tube, and it's then left out of the pool" {
     expect lab.ann.get("/animals?status=rejected").text_at("animals.0.reason") == reason
 
     expect lab.tess.post("/pools", "").int_at("samples") == 2
-    expect refusal(reject_tube(lab.tess, lab.label("A2"))) == "409 too_late"
     run_jobs(lab.tess, "negative")
     expect refusal(reject_tube(lab.tess, lab.label("A2"))) == "409 too_late"
     expect statuses(lab.ann) == "A1:rejected A2:cleared A3:cleared"
@@ -379,7 +378,7 @@ test "only its rancher can cancel a sample, and another can't tell its label fro
   })
 }
 
-test "when a check-in, a cancellation and a rejection cross, just one of them happens" {
+test "when a check-in, a cancellation and a rejection cross, the tube is rejected just once" {
   with_server(() => {
     lab = lab_with("A1 A2 A3 A4")
     _ = lab.arrive("A1 A2 A3")
@@ -392,16 +391,17 @@ test "when a check-in, a cancellation and a rejection cross, just one of them ha
       )
     })
 
-    if replies is (200, 409, 409) {
-      expect lab.open_jobs() == [lab.job_of("A1 A2 A3 A4", 20)]
+    if replies is (200, 409, 200) {
+      expect lab.open_jobs() == [lab.job_of("A1 A2 A3", 20)]
     } else {
       expect replies is (409, 200, 409) | (409, 409, 200) and lab.open_jobs().is_empty()
-      expect lab.tube("A4").text_at("reason") == if replies.1 == 200 { "cancelled" } else { "lost" }
     }
+
+    expect lab.tube("A4").text_at("reason") == if replies.1 == 200 { "cancelled" } else { "lost" }
   })
 }
 
-test "when a waiting tube is rejected as its pool fills, it's either rejected or pooled" {
+test "when a waiting tube is rejected as its pool fills, it's in no open job either way" {
   with_server(() => {
     lab = lab_with("A1 A2 A3 A4")
     _ = lab.arrive("A1 A2 A3")
@@ -413,13 +413,13 @@ test "when a waiting tube is rejected as its pool fills, it's either rejected or
       )
     })
 
-    expect replies is (200 | 409, 200)
-    expect statuses(lab.ann)
-      == if replies.0 == 200 {
-        "A1:rejected A2:waiting A3:waiting A4:waiting"
-      } else {
-        "A1:testing A2:testing A3:testing A4:testing"
-      }
+    expect replies == (200, 200)
+    if lab.open_jobs().is_empty() {
+      expect statuses(lab.ann) == "A1:rejected A2:waiting A3:waiting A4:waiting"
+    } else {
+      expect statuses(lab.ann) == "A1:rejected A2:testing A3:testing A4:testing"
+      expect lab.open_jobs() == [lab.job_of("A2 A3 A4", 20)]
+    }
   })
 }
 
