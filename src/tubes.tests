@@ -180,7 +180,7 @@ fn Lab.arrive(self, tags: Str, measured_ul: Int? = none) -> Reply {
   send_arrivals(@tess, tags.words().map(tag => Arrived { label: @label(tag), measured_ul }))
 }
 
-data ListedJob is Json { samples: List<Text>, draw_ul: Int }
+data ListedJob is Json { samples: List<Text>, draw_ul: Int, is_repeat: Bool = false }
 data ListedJobs is Json { jobs: List<ListedJob> }
 
 fn Lab.open_jobs(self) -> List<ListedJob> { json.decode<ListedJobs>(@tess.get("/jobs").body).jobs }
@@ -445,6 +445,13 @@ test "whatever fails, tubes are checked in together, and a retry doesn't do it t
   })
 }
 
+fn saved_lab(ann_id: Str) -> Lab {
+  // A scene can't check a password that was hashed outside it.
+  vet = log_in("vet")
+  expect give_password(vet, ann_id, "ann password").status() == 200
+  Lab { vet, ann: log_in("ann"), tess: admit("tess", "technician") }
+}
+
 // The release before check-in wrote this, with the same settings and Ann's A1 to A5.
 const earlier_journal: [u8] = embed "fixtures/five_samples.journal"
 const earlier_ann = "m06647f771528d582e1af24968121a21a"
@@ -452,11 +459,8 @@ const earlier_pool = "06647f7715e6252d69be3c891cbbdd72-0"
 
 test "samples that were saved before there was a check-in carry on as they are" {
   with_server(files: [("data/state.1", earlier_journal)], () => {
-    // A scene can't check a password that was hashed outside it.
-    vet = log_in("vet")
-    expect give_password(vet, earlier_ann, "ann password").status() == 200
-    lab = Lab { vet, ann: log_in("ann"), tess: admit("tess", "technician") }
-    expect vet.get("/settings").json_at("check_in") == "false"
+    lab = saved_lab(earlier_ann)
+    expect lab.vet.get("/settings").json_at("check_in") == "false"
     expect lab.tess.get("/tubes").int_at("tubes.size") == 0
     expect lab.tube("A1").text_at("status") == "testing"
     expect lab.tube("A1").text_at("job") == earlier_pool and first_job(lab.tess) == earlier_pool
@@ -466,5 +470,142 @@ test "samples that were saved before there was a check-in carry on as they are" 
     expect lab.tess.get("/jobs").int_at("waiting_samples") == 0
     run_jobs(lab.tess, "negative")
     expect statuses(lab.ann) == "A1:cleared A2:cleared A3:cleared A4:cleared A5:rejected"
+  })
+}
+
+// ## Tubes that are rejected after they're pooled
+
+fn pool_of_four() -> Lab { lab_with("A1 A2 A3 A4", check_in: false) }
+
+fn Lab.reject(self, tag: Str, reason: Str = "damaged") -> Reply {
+  reject_tube(@tess, @label(tag), reason)
+}
+
+// Lists the summary's counts that aren't 0, and then the tests that were run and saved.
+fn Lab.totals(self) -> Text {
+  summary = @vet.get("/summary")
+  counts = Status.all
+    .map(status => "{summary.int_at("samples.{status.name}")} {status.name}")
+    .filter(count => not count.starts_with("0"))
+  "{counts.join(", ")}; {summary.int_at("tests_run")} run, {summary.int_at("tests_saved")} saved"
+}
+
+fn Lab.check_that_three_carry_on(self) {
+  pool = first_job(@tess)
+  rejected = @reject("A2")
+  expect rejected.status() == 200 and rejected.body == @tube("A2").body
+  expect rejected.text_at("status") == "rejected" and rejected.text_at("reason") == "damaged"
+  expect not has_field(rejected, "job")
+
+  withdrawn = @tess.get("/jobs/{pool}")
+  expect withdrawn.text_at("status") == "withdrawn" and withdrawn.int_at("draw_ul") == 0
+  expect withdrawn.int_at("samples.size") == 4
+  expect refusal(take_job(@tess, pool)) == "409 withdrawn"
+  expect @open_jobs() == [@job_of("A1", 100), @job_of("A3 A4", 20)]
+  run_jobs(@tess, "negative negative")
+
+  kill()
+  start([])
+  expect statuses(@ann) == "A1:cleared A2:rejected A3:cleared A4:cleared"
+  expect @totals() == "3 cleared, 1 rejected; 2 run, 1 saved"
+}
+
+test "a broken tube's job is withdrawn, and its other samples carry on" {
+  with_server(() => pool_of_four().check_that_three_carry_on())
+}
+
+// The release before this could be done wrote this, with Ann's A1 to A4 in one open job.
+const job_of_four: [u8] = embed "fixtures/job_of_four.journal"
+
+test "a tube can be rejected from a job that an earlier release saved" {
+  with_server(files: [("data/state.1", job_of_four)], () => {
+    saved_lab("m0664806f5cecbd84053988f985b0ab33").check_that_three_carry_on()
+  })
+}
+
+test "a tube can't be rejected while its job is claimed, or by its rancher, or twice" {
+  with_server(() => {
+    lab = pool_of_four()
+    (pool, label) = (first_job(lab.tess), lab.label("A1"))
+    expect take_job(lab.tess, pool).status() == 200
+    held = lab.tess.get("/jobs?status=mine")
+    expect held.int_at("jobs.0.samples.size") == 4
+    for staff in [lab.tess, lab.vet] {
+      expect refusal(reject_tube(staff, label)) == "409 already_claimed"
+    }
+
+    expect lab.tess.get("/jobs?status=mine").body == held.body
+    expect lab.tess.post("/jobs/{pool}/release", "").status() == 200
+    expect reject_tube(lab.ann, label).status() == 403
+    expect refusal(cancel_tube(lab.ann, label)) == "409 not_expected"
+    expect reject_tube(lab.vet, label, "lost").status() == 200
+    expect refusal(reject_tube(lab.vet, label, each("lost", "damaged"))) == "409 too_late"
+    expect refusal(cancel_tube(lab.ann, label)) == "409 not_expected"
+    expect lab.tube("A1").text_at("reason") == "lost"
+  })
+}
+
+test "a repeat's other sample gets a job that isn't one, and the first test still counts" {
+  with_server(() => {
+    lab = lab_with("A1 A2", check_in: false)
+    expect lab.tess.post("/pools", "").status() == 200
+    first = first_job(lab.tess)
+    run_jobs(lab.tess, "unclear")
+    expect lab.open_jobs() == [ListedJob { ..lab.job_of("A1 A2", 20), is_repeat: true }]
+
+    expect lab.reject("A1").status() == 200
+    expect lab.open_jobs() == [ListedJob { ..lab.job_of("A2", 100), is_repeat: false }]
+    expect json.decode<ListedJob>(lab.tess.get("/jobs/{first}").body) == lab.job_of("A1 A2", 20)
+    run_jobs(lab.tess, "negative")
+    expect lab.totals() == "1 cleared, 1 rejected; 2 run, -1 saved"
+  })
+}
+
+test "a tube that's lost from a job of one leaves no job, and its animal's next sample is pooled" {
+  with_server(() => {
+    lab = lab_with("A1", volume_ul: 110, check_in: false)
+    lost = lab.label("A1")
+    expect lab.reject("A1", "lost").status() == 200 and lab.open_jobs().is_empty()
+    expect lab.totals() == "1 rejected; 0 run, 0 saved"
+    expect lab.ann.get("/animals/A1").json_at("needs_new_sample") == "true"
+
+    again = register(lab.ann, "A1")
+    expect again.text_at("animals.0.status") == "waiting"
+    expect ["label", "status", "reason"].map(
+      field => again.text_at("animals.0.earlier_samples.0.{field}")
+    ) == [lost, "rejected", "lost"]
+  })
+}
+
+test "a tube can be rejected in any round, but not once it has no test left" {
+  with_server(() => {
+    lab = pool_of_four()
+    run_jobs(lab.tess, "positive negative")
+    expect lab.tube("A1").text_at("status") == "testing" and not has_field(lab.tube("A1"), "job")
+    expect refusal(lab.reject("A1")) == "409 too_late"
+
+    run_jobs(lab.tess, "positive positive")
+    expect lab.reject("A4").status() == 200 and lab.open_jobs().is_empty()
+    expect lab.totals() == "2 cleared, 1 carrier, 1 rejected; 4 run, -1 saved"
+  })
+}
+
+test "tubes that are rejected from a pool keep their measured volumes, and can't come again" {
+  with_server(() => {
+    lab = lab_with("A1 A2 A3 A4")
+    expect lab.arrive("A1 A2 A3 A4", 480).status() == 200
+    for tag in ["A4", "A1"] { expect lab.reject(tag).status() == 200 }
+    expect lab.open_jobs() == [lab.job_of("A2 A3", 20)]
+
+    listed = lab.ann.get("/animals?status=rejected")
+    expect listed.int_at("animals.size") == 2
+    for i, tag in ["A1", "A4"] {
+      expect listed.text_at("animals.{i}.tag") == tag
+      expect listed.int_at("animals.{i}.volume_ul") == 500
+      expect listed.int_at("animals.{i}.measured_ul") == 480
+      expect listed.text_at("animals.{i}.reason") == "damaged"
+    }
+
+    expect lab.expected_labels().is_empty() and refusal(lab.arrive("A1")) == "409 not_expected"
   })
 }
