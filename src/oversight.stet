@@ -4,10 +4,10 @@ import server/http { Request, Staff }
 import server/members { Members }
 import server/verbs { Verbs }
 import ./access
-import ./batch { Batch, Span }
+import ./batch { Batch, Span, Tube }
 import ./jobs { JobId, JobView }
 import ./results { Status }
-import ./state { State, database }
+import ./state { Reason, State, database }
 import ./verdicts
 
 pub fn add_routes(edit router: http.Router<Text>) {
@@ -18,7 +18,14 @@ pub fn add_routes(edit router: http.Router<Text>) {
 type Kind = all_parts_negative | some_parts_unclear
 
 // `status` is the animal's, so it moves on from "flagged" once a new sample is registered.
-data FlaggedAnimal is Json { label: Text, rancher: Text, tag: Text, status: Status }
+// `reason` is this tube's, if it was rejected.
+data FlaggedAnimal is Json {
+  label: Text,
+  rancher: Text,
+  tag: Text,
+  status: Status,
+  reason: Reason?,
+}
 
 data Inconsistency is Json {
   kind: Kind,
@@ -44,7 +51,7 @@ fn list_inconsistencies(vet: Staff<Text>, request: Request, cursor: Cursor) -> I
           pool: jobs.view(JobId { batch: id, number }, batch),
           parts: parts_of(id, batch, job.span),
           animals: batch.tubes[job.span.from..job.span.to].map(
-            tube => identify(state, people, vet, tube.label)
+            tube => identify(state, people, vet, tube)
           ),
         })
       }
@@ -77,15 +84,16 @@ fn parts_of(id: Str, batch: Batch, pool: Span) -> List<JobView> {
   parts
 }
 
-fn identify(state: State, people: Members, vet: Staff<Text>, label: Str) -> FlaggedAnimal {
-  (_, stored) = state.animals.find(it => it.label, label) else panic("no animal is removed")
+fn identify(state: State, people: Members, vet: Staff<Text>, tube: Tube) -> FlaggedAnimal {
+  (_, stored) = state.animals.find(it => it.label, tube.label) else panic("no animal is removed")
   animal = access.read_as_vet(vet, stored)
   rancher = people.get(stored.owner) else panic("no account is removed")
   FlaggedAnimal {
-    label,
+    label: tube.label,
     rancher: rancher.name,
     tag: animal.tag,
     status: results.status_of(state, animal.sample),
+    reason: results.standing_of_sample(state, tube).reason,
   }
 }
 

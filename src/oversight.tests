@@ -1,5 +1,5 @@
 import server/scenarios { TestClient }
-import ./scenes { admit, all_pages, open_lab, register, run_jobs, with_server }
+import ./scenes { admit, all_pages, open_lab, register, reject_tube, run_jobs, with_server }
 
 with scenarios
 
@@ -33,6 +33,32 @@ test "the veterinarian sees a flagged pool, its parts, and whose animals are in 
     for other in [ann, tess] {
       expect other.get("/inconsistencies").status() == 403 and other.get("/summary").status() == 403
     }
+  })
+}
+
+test "a positive pool is flagged if only a rejected tube could explain it" {
+  with_server(() => {
+    (vet, tess) = (open_lab(dilution_limit: 2), admit("tess", "technician"))
+    ann = admit("ann", "rancher")
+    broken = register(ann, "a b").text_at("animals.1.label")
+    run_jobs(tess, "positive negative")
+    expect reject_tube(tess, broken, "damaged").text_at("status") == "rejected"
+
+    listed = vet.get("/inconsistencies")
+    expect listed.text_at("inconsistencies.0.kind") == "some_parts_unclear"
+    expect listed.int_at("inconsistencies.0.parts.size") == 1
+    animals = json.decode<List<FlaggedAnimal>>(listed.json_at("inconsistencies.0.animals"))
+    expect animals.map(animal => (animal.status, animal.reason))
+      == [(:flagged, none), (:rejected, :damaged)]
+
+    summary = vet.get("/summary")
+    expect summary.json_at("samples") == json.encode(Counts { flagged: 1, rejected: 1 })
+    expect summary.int_at("flagged_pools") == 1
+
+    // Just the flagged animal's next sample is tested alone.
+    expect register(ann, "a").text_at("animals.0.status") == "testing"
+    expect register(ann, "b").text_at("animals.0.status") == "waiting"
+    expect vet.get("/inconsistencies").text_at("inconsistencies.0.animals.1.reason") == "damaged"
   })
 }
 
