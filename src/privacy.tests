@@ -117,6 +117,24 @@ test "Bo can't tell what became of Ann's tube, even with its label" {
   })
 }
 
+test "Bo can't tell that Ann's tube was rejected from the pool that they share" {
+  two_worlds.run(with_server, worlds => {
+    _ = open_lab(dilution_limit: 2)
+    (ann, bo, tess) = (admit("ann", "rancher"), admit("bo", "rancher"), admit("tess", "technician"))
+    label = register(ann, "daisy").text_at("animals.0.label")
+    expect register(bo, "bess").text_at("animals.0.status") == "testing"
+    _ = worlds.secretly(
+      owner: ann,
+      outsiders: [bo, sign_up("vi"), anonymous()],
+      () => reject_tube(tess, label),
+    )
+
+    expect cancel_tube(bo, label).status() == 404
+    run_jobs(tess, "negative")
+    worlds.also_get(["/tubes/{label}"])
+  })
+}
+
 test "staff can't tell whose an expected, checked-in or rejected tube is, or its tag" {
   set_time_limit(5m)
   is_other_rancher = each(false, true)

@@ -609,3 +609,51 @@ test "tubes that are rejected from a pool keep their measured volumes, and can't
     expect lab.expected_labels().is_empty() and refusal(lab.arrive("A1")) == "409 not_expected"
   })
 }
+
+test "when a rejection and a claim cross, nobody holds a job with a rejected tube" {
+  with_server(() => {
+    lab = pool_of_four()
+    (pool, label) = (first_job(lab.tess), lab.label("A1"))
+    (rejected, claimed) = simulate(only: [], () => {
+      tasks.all(() => reject_tube(lab.vet, label), () => take_job(lab.tess, pool))
+    })
+
+    if rejected.status() == 200 {
+      expect refusal(claimed) == "409 withdrawn" and lab.open_jobs() == [lab.job_of("A2 A3 A4", 20)]
+    } else {
+      expect refusal(rejected) == "409 already_claimed" and claimed.status() == 200
+      expect lab.open_jobs().is_empty() and lab.totals() == "4 testing; 0 run, 0 saved"
+    }
+  })
+}
+
+test "when several tubes of a pool are rejected at once, each is rejected once, and no other" {
+  with_server(() => {
+    lab = pool_of_four()
+    labels = ["A1", "A2", "A2"].map(tag => lab.label(tag))
+    replies = simulate(only: [], () => {
+      tasks.map_index(3, i => reject_tube(lab.tess, labels[i]).status())
+    })
+
+    expect replies[0] == 200 and replies[1..].sorted() == [200, 409]
+    expect lab.open_jobs() == [lab.job_of("A3 A4", 20)]
+    expect lab.totals() == "2 testing, 2 rejected; 0 run, 0 saved"
+  })
+}
+
+test "whatever fails, a tube and its job change together, and a retry gets the same answer" {
+  set_time_limit(5m)
+  with_server(() => {
+    lab = pool_of_four()
+    (keyed, label) = (lab.tess.with_header("idempotency-key", "k"), lab.label("A1"))
+    carrying_on = [lab.job_of("A2 A3 A4", 20)]
+    reply = simulate(() => reject_tube(keyed, label))
+    if lab.tube("A1").text_at("status") == "rejected" {
+      expect lab.open_jobs() == carrying_on
+    } else {
+      expect reply.end is not :status(200) and lab.open_jobs() == [lab.job_of("A1 A2 A3 A4", 20)]
+    }
+
+    expect reject_tube(keyed, label).status() == 200 and lab.open_jobs() == carrying_on
+  })
+}

@@ -1,6 +1,7 @@
 // Screens a herd through the built server, with real sockets and files. It sends the largest
 // registration that's allowed into the largest pools, and kills the server partway through.
-// Then it lowers the limit under as many samples again, and checks in the most tubes it may.
+// Then it lowers the limit under as many samples again, checks in the most tubes it may, and
+// rejects all but one of a full pool.
 import exec
 import json { Json }
 import settings
@@ -21,6 +22,7 @@ data Arrival is Json { label: Text, measured_ul: Int }
 data Arrivals is Json { tubes: List<Arrival> }
 data Tube is Json { label: Text, status: Text }
 data Tubes is Json { tubes: List<Tube> }
+data Placed is Json { job: Text }
 data Ignored is Json {}
 
 const password = "a long password"
@@ -73,7 +75,7 @@ fn work(lab: web.Client, carriers: [Animal]) -> Int {
   jobs.size
 }
 
-fn check_in_herd(rancher: web.Client, lab: web.Client, samples: List<Sample>) {
+fn check_in_herd(rancher: web.Client, lab: web.Client, samples: List<Sample>) -> List<Tube> {
   herd = rancher.post_json<Animals>("/samples", json.encode(Samples { samples })).animals
   tubes = herd.map(animal => Arrival { label: animal.label.lower_ascii(), measured_ul: 1_000_000 })
   arrived = lab.post_json<Tubes>("/arrivals", json.pretty(json.encode(Arrivals { tubes }))).tubes
@@ -81,6 +83,23 @@ fn check_in_herd(rancher: web.Client, lab: web.Client, samples: List<Sample>) {
     status = if i < 7 * 128 { "testing" } else { "waiting" }
     expected = Tube { label: animal.label, status }
     if arrived[i] != expected { panic("the tubes didn't fill seven pools in order") }
+  }
+
+  arrived
+}
+
+// Each rejection splits what's left of the pool, or shortens a part of it.
+fn break_all_but_first(lab: web.Client, pool: [Tube]) {
+  for start in [1, 2] {
+    for i in start..pool.size by 2 {
+      tube = lab.post_json<Tube>("/tubes/{pool[i].label}/reject", `{"reason":"damaged"}`)
+      if tube.status != "rejected" { panic("a pooled tube wasn't rejected") }
+    }
+  }
+
+  id = lab.get_json<Placed>("/tubes/{pool[0].label}").job
+  if lab.get_json<Job>("/jobs/{id}").samples != [pool[0].label] {
+    panic("the last tube of the pool isn't in a job of its own")
   }
 }
 
@@ -136,7 +155,8 @@ fn main() {
 
   put(vet.api, "/settings", `{"check_in":true,"expected_rate":0.003,"assay":` + assay + "}")
   late = samples.map(sample => Sample { ..sample, tag: sample.tag.replace("🐄", "🐃") })
-  check_in_herd(ann.api, tess.api, late)
+  arrived = check_in_herd(ann.api, tess.api, late)
+  break_all_but_first(tess.api, arrived[..128])
 
   // On Windows, :term is a kill.
   stopped = exec.stop(server, :term, 10s)
