@@ -127,7 +127,8 @@ pub spec fn gave_no_answer(state: State, label: Text) -> Bool {
   (state.rejected.row(label) is not none and not results.is_in_a_batch(state, label))
     or any id: Text {
       state.batches.row(id) is some(batch) and any position, tube in batch.tubes {
-        tube.label == label and verdicts.verdict(batch, position) is :flagged | :inconclusive
+        tube.label == label
+          and verdicts.verdict(batch, position) is :flagged | :inconclusive | :rejected
       }
     }
 }

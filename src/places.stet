@@ -59,10 +59,14 @@ pub proof fn an_unused_label_is_nowhere(state: State, label: Text) {
   }
 }
 
-// A tube that hasn't come, or was rejected, is in no job, and so is never shown a verdict.
+// A tube that hasn't come, or was rejected before it was pooled, is in no job, and so is never
+// shown a verdict.
 pub proof fn an_absent_tube_clears_nobody(status: Status, state: State, label: Text) {
   require has_one_place_each(state) and results.is_status_of(status, state, label)
   claim (status == :expected) == (state.expected.row(label) is not none)
-  claim (status == :rejected) == (state.rejected.row(label) is not none)
-  claim if status is :expected | :rejected { not results.is_in_a_batch(state, label) }
+  claim (status == :rejected)
+    == (state.rejected.row(label) is not none or results.is_rejected_from_a_batch(state, label))
+  claim if status == :expected or state.rejected.row(label) is not none {
+    not results.is_in_a_batch(state, label)
+  }
 }

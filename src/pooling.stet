@@ -287,6 +287,7 @@ pub spec fn only_adds_batches(state: State, earlier: State) -> Bool {
       or (earlier.batches.row(id) is none
         and state.batches.row(id) is some(added)
         and state.settings?.assay == added.assay
+        and added.rejections.is_empty()
         and every job in added.jobs { job.stage is :open })
   }
 }

@@ -87,12 +87,20 @@ pub spec fn is_in_a_batch(state: State, label: Text) -> Bool {
   }
 }
 
+pub spec fn is_rejected_from_a_batch(state: State, label: Text) -> Bool {
+  any id: Text {
+    state.batches.row(id) is some(batch)
+      and any position, tube in batch.tubes { tube.label == label and batch.is_rejected(position) }
+  }
+}
+
 spec fn reports(status: Status, verdict: Verdict) -> Bool {
   (status, verdict) is (:testing, :testing)
     | (:cleared, :cleared)
     | (:carrier, :carrier)
     | (:flagged, :flagged)
     | (:inconclusive, :inconclusive)
+    | (:rejected, :rejected)
 }
 
 // ## The spec's rules, for a label
@@ -108,9 +116,13 @@ pub proof fn a_carrier_has_tested_positive_alone(status: Status, state: State, l
 
 pub proof fn a_flagged_pool_clears_nobody(status: Status, state: State, label: Text) {
   require is_status_of(status, state, label)
-  claim (status == :flagged) == any id: Text {
-    state.batches.row(id) is some(batch) and any pool in batch.jobs {
-      is_in(batch, pool, label) and verdicts.is_contradicted(batch, pool)
+  claim if is_rejected_from_a_batch(state, label) {
+    status == :rejected
+  } else {
+    (status == :flagged) == any id: Text {
+      state.batches.row(id) is some(batch) and any pool in batch.jobs {
+        is_in(batch, pool, label) and verdicts.is_contradicted(batch, pool)
+      }
     }
   }
 }
@@ -141,7 +153,8 @@ pub proof fn a_result_is_final(
   label: Text,
 ) {
   require is_status_of(given, before, label) and is_status_of(now, after, label)
-  require keeps_results(before, after) and given is not :expected | :waiting | :testing | :rejected
+  require keeps_results(before, after) and given is not :expected | :waiting | :testing
+  require given != :rejected or is_in_a_batch(before, label)
   claim now == given
 
   prove every id: Text {

@@ -33,9 +33,13 @@ pub fn verdict(batch: Batch, position: Size) -> Verdict {
     job.span.from == position and job.span.to == position + 1 and is_positive(job)
   }
 
+  // A sample is rejected just when its own tube was, whatever comes of its pools.
+  claim (result == :rejected) == batch.is_rejected(position)
+
   // A positive pool whose parts all test negative is flagged.
-  claim (result == :flagged)
-    == any pool in batch.jobs { includes(pool, position) and is_contradicted(batch, pool) }
+  claim (result is :flagged | :rejected)
+    == (batch.is_rejected(position)
+      or any pool in batch.jobs { includes(pool, position) and is_contradicted(batch, pool) })
 
   // An animal is cleared by a negative test, once each positive test of it is put down to others.
   claim (result == :cleared) == is_ruled_out(batch, position)
@@ -50,7 +54,7 @@ pub fn verdict(batch: Batch, position: Size) -> Verdict {
   }
 
   // No verdict is given while a test that could change it is still out.
-  claim (result != :testing) == is_settled(batch, position)
+  claim (result != :testing) == (batch.is_rejected(position) or is_settled(batch, position))
 
   // A sample is only said to be in testing while the lab has a job to do.
   claim if result == :testing {
@@ -67,11 +71,11 @@ pub fn verdict(batch: Batch, position: Size) -> Verdict {
   if tests.any(job => job.outcome() == :negative) { :cleared } else { :inconclusive }
 }
 
-// So a pool is never flagged for want of parts, or while one of its samples has been left out.
+// So a pool is never flagged while a sample that it could still test has been left out.
 pub proof fn a_positive_pool_is_split(batch: Batch, number: Size, position: Size) {
   require number < batch.jobs.size and includes(batch.jobs[number], position)
   require is_positive(batch.jobs[number]) and batch.jobs[number].span.size() > 1
-  claim any part in batch.jobs {
+  claim batch.is_rejected(position) or any part in batch.jobs {
     is_inside(part, batch.jobs[number])
       and includes(part, position)
       and part.stage is not :withdrawn
