@@ -387,6 +387,30 @@ pub type RejectionRefusal = already_claimed | too_late
 
 // The tubes on either side of this one carry on without it, and take over their shares of its job.
 pub fn Batch.reject(edit self, position: Size, mishap: Mishap) {
+  claim succeeds == (old self).is_on_offer(position)
+  claim if fails { self == old self }
+  claim if succeeds {
+    @rejections == old @rejections + [Rejection { position, mishap }]
+  }
+
+  // Just that job is withdrawn, and at most two take its place.
+  claim if succeeds {
+    @jobs.size <= (old @jobs).size + 2 and every number, job in @jobs {
+      if number >= (old @jobs).size {
+        job.stage is :open and not job.is_repeat
+      } else if (old @jobs)[number].stage is :open and job.span.from <= position < job.span.to {
+        job == Job { ..(old @jobs)[number], stage: :withdrawn }
+      } else {
+        job == (old @jobs)[number]
+      }
+    }
+  }
+
+  // Nobody else's sample loses its turn, or is given another.
+  claim every other in 0..@tubes.size {
+    other == position or @is_on_offer(other) == (old self).is_on_offer(other)
+  }
+
   number = @unfinished_at(position) else fail RejectionRefusal.too_late
   if @jobs[number].stage is not :open { fail RejectionRefusal.already_claimed }
 

@@ -39,3 +39,15 @@ proof fn shown_draws_are_counted(batch: Batch, shown: [JobView], position: Size,
 spec fn draw_from(job: JobView, label: Text) -> Int {
   if job.samples.has(label) { job.draw_ul } else { 0 }
 }
+
+// No job that a technician can take or is holding lists a rejected tube.
+pub proof fn a_rejected_tube_is_not_drawn(
+  batch: Batch,
+  shown: JobView,
+  number: Size,
+  position: Size,
+) {
+  require position < batch.tubes.size and batch.is_rejected(position)
+  require number < batch.jobs.size and describes(shown, batch, batch.jobs[number])
+  claim if shown.status is :open | :claimed { not shown.samples.has(batch.tubes[position].label) }
+}

@@ -70,3 +70,15 @@ pub proof fn an_absent_tube_clears_nobody(status: Status, state: State, label: T
     not results.is_in_a_batch(state, label)
   }
 }
+
+// However it was rejected, a sample that's shown as that is in no unfinished job.
+pub proof fn a_rejected_sample_has_no_job(state: State, label: Text) {
+  require has_one_place_each(state) and results.is_status_of(:rejected, state, label)
+  claim every id: Text {
+    if state.batches.row(id) is some(batch) {
+      every job in batch.jobs {
+        if job.stage is :open | :claimed(_) { not results.is_in(batch, job, label) }
+      }
+    }
+  }
+}

@@ -109,6 +109,13 @@ pub fn cancel(edit state: State, label: Str) {
 }
 
 pub fn give_up(edit state: State, label: Str, mishap: Mishap) {
+  // It rejects the tube that has this label, and no other.
+  claim if succeeds {
+    every other: Text {
+      is_given_up(state, other) == (other == label or is_given_up(old state, other))
+    }
+  }
+
   if state.expected.get(label) is some(expected) {
     state.expected.remove(label)
     return reject(edit state, expected.tube(label), reason_for(mishap))
@@ -263,6 +270,10 @@ spec fn has_arrived(state: State, tube: Tube) -> Bool {
         reason: :too_little,
       }
     }
+}
+
+spec fn is_given_up(state: State, label: Text) -> Bool {
+  state.rejected.row(label) is not none or results.is_rejected_from_a_batch(state, label)
 }
 
 pub spec fn keeps_tubes(state: State, earlier: State) -> Bool {

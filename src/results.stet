@@ -174,6 +174,6 @@ pub proof fn a_result_is_final(
   }
 }
 
-spec fn is_in(batch: Batch, job: Job, label: Text) -> Bool {
+pub spec fn is_in(batch: Batch, job: Job, label: Text) -> Bool {
   any position, tube in batch.tubes { tube.label == label and verdicts.includes(job, position) }
 }
