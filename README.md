@@ -55,7 +55,7 @@ One start can do both, and the only veterinarian is never removed.
 | | `POST /arrivals` | Checks in up to 1,000 `tubes`, each with its `label` and perhaps its `measured_ul` |
 | | `GET /tubes` | The `tubes` that are expected, oldest first, each with its `registered_at` |
 | | `GET /tubes/:label` | Any sample's status and volumes, and the `job` that it's in |
-| | `POST /tubes/:label/reject` | Gives up on a tube that's in no job yet, with a `reason` of `lost` or `damaged` |
+| | `POST /tubes/:label/reject` | Gives up on a tube that's expected, waiting or in an open job, with a `reason` of `lost` or `damaged` |
 | Technician | `POST /jobs/:id/claim` | Takes a job |
 | | `POST /jobs/:id/result` | Reports an `outcome` of `positive`, `negative` or `unclear` |
 | | `POST /jobs/:id/release` | Gives a job back, **only if nothing was drawn**. Otherwise report `unclear` |
@@ -68,7 +68,7 @@ One start can do both, and the only veterinarian is never removed.
 
 An animal is `waiting` for a pool, then `testing`, and then `cleared`, a `carrier`, `flagged` (it was
 in a positive pool that no part explained) or `inconclusive` (its own test stayed unclear). With
-check-in it starts as `expected`, and before it's in a job it can be `rejected`. A flagged,
+check-in it starts as `expected`, and if its tube is given up on, it's `rejected`. A flagged,
 inconclusive or rejected animal needs a new sample.
 
 **The veterinarian can sign in as anyone whom they give a password,** and so can see a rancher's animals
@@ -97,6 +97,20 @@ was flagged or inconclusive. Ranchers see `measured_ul` and `reason` on their sa
 Labels are read in either case, with O as 0, and I or L as 1. Data from before check-in opens as it is,
 but going back to that release may take a backup.
 
+## A tube that breaks after it's pooled
+
+Staff can also reject a tube whose job is open, in any round of testing. That job becomes `withdrawn`,
+so it isn't a test and draws nothing. Its other samples go at once into one or two new jobs, which
+aren't repeats. Jobs that are over still list the tube, and still count as tests.
+
+If its job is claimed, the request gets 409 `already_claimed`, so have the holder release or report it
+first. A pooled tube with no unfinished job gets 409 `too_late`.
+
+**A rejected tube doesn't explain a positive pool.** If no other part tests positive, the pool is
+flagged, and its other animals need new samples.
+
+Data from before this opens as it is, but going back to that release may take a backup.
+
 ## Correcting the dilution limit
 
 `PUT /settings` takes a new limit at any time, if both draws stay the same. A higher one only affects
@@ -115,22 +129,29 @@ parts of their pool.
 
 ## What's proved, checked and tested
 
-**Proved of a batch,** for any results and lowered limits, in any order (src/batch.stet, verdicts.stet and draws.stet):
+**Proved of a batch,** for any results, rejections and lowered limits, in any order (src/batch.stet,
+verdicts.stet and draws.stet):
 
 - A sample is a carrier exactly when it has tested positive alone.
 - If technicians draw what each job shows, from the labels that it shows, pooling leaves enough of
   each sample for one individual test, and no tube runs dry. That goes by the measured volume, if
   there is one.
-- Every sample of a positive pool goes into a smaller job. A sample is only inconclusive after an
-  unclear test of its own, and a write-off counts as one.
-- A positive pool whose parts are all negative or unclear is flagged, and none of its samples is
-  cleared. A sample is cleared exactly when it has had a negative test, and each positive pool that
-  it was in has a positive part.
+- Every sample of a positive pool goes into a smaller job, unless it's rejected. A sample is only
+  inconclusive after an unclear test of its own, and a write-off counts as one.
+- A positive pool whose parts are all negative or unclear is flagged, and so is each of its samples
+  that isn't rejected. A sample is cleared exactly when it has had a negative test, and each positive
+  pool that it was in has a positive part.
 - A sample is only in testing while its batch has a job to do, and a batch has fewer than four jobs
   for each sample. So if the lab does its jobs, every sample in a batch gets a verdict.
 - No open job is larger than its batch's dilution limit, and a negative for a claimed one that's larger
   is recorded as `unclear`. Lowering the limit withdraws just the open jobs that are over it. A
-  withdrawn job doesn't count as a draw, a test or a part, and its samples are all in other jobs.
+  withdrawn job doesn't count as a draw, a test or a part, and its samples are all in other jobs or
+  rejected.
+- A tube can be rejected exactly when its job is open, and a refusal changes nothing. Just that job is
+  withdrawn, and each of its other samples is in a new open job. There are at most two, and neither
+  is a repeat.
+- A sample's verdict is `rejected` exactly when its own tube was, and no open or claimed job lists
+  that tube.
 - A job can be claimed exactly when it's open. Whoever claimed it can report or release it, and
   nobody else can.
 
@@ -152,10 +173,12 @@ places.stet and dilution.stet):
 
 - The tubes that are expected, waiting, rejected or in a batch are just those that were registered,
   with the same labels and registered volumes. Registering saves the tag and the volume that were sent.
-- Each tube is in just one of those four places. So one that's expected or rejected is in no job, and
-  is never shown a verdict.
+- Each tube is in just one of those four places, and one that's rejected from a batch stays in that.
+  So one that's expected, or was rejected before it was pooled, is in no job and is never shown a
+  test's verdict. No sample that's shown as `rejected` is in an unfinished job.
 - A tube only stops being expected by a technician's or a veterinarian's request, or by being
-  cancelled, which only its rancher can do. A rejection is final.
+  cancelled, which only its rancher can do. Only staff reject a pooled tube, and only while its job is
+  open. A rejection is final, and so is its reason.
 - A tube that's waiting or in a batch keeps its measured volume, or its lack of one.
 - The waiting tubes always fit in one pool under the lab's assay. `POST /pools` leaves none waiting.
 - No animal or sample is dropped, and only a flagged, inconclusive or rejected sample is followed by
@@ -166,11 +189,13 @@ places.stet and dilution.stet):
 - No open job is larger than the limit in force, and no negative is recorded for a job that's larger.
 - Only a technician claims a job, and only its holder reports or releases it. The one other way to
   end it is a veterinarian's write-off, as `unclear`. A job is only withdrawn if it's over its batch's
-  limit, and a claimed one only by its holder.
+  limit, or if it's open and one of its tubes is rejected. A claimed one is only withdrawn by its
+  holder.
 
 **Proved of one tube** (src/pooling.stet): with `check_in` on, registering makes it expected. Only an
 expected tube can be checked in. It then enters the lab with the volume that was measured, or is
-rejected as `too_little`, exactly when it hasn't enough for an individual test.
+rejected as `too_little`, exactly when it hasn't enough for an individual test. Giving up on a
+label rejects that tube and no other.
 
 **Where the proofs stop.** They trust the store, sign-in and JSON libraries, that each tube has the
 label that was registered and the volume that the lab goes by, and that nothing was drawn for a job
@@ -181,22 +206,23 @@ but rows that were saved before those rules aren't scanned.
 **Checked on every write,** which is refused otherwise: `State.rules` also tests each change to a
 tube, an animal, a job or the settings as the server runs. These are checked and not proved: that no
 label belongs to two animals or is in two batches; that no route skips check-in while it's on; that
-a tube is only rejected for a reason that fits it and the caller's role; that an animal is kept
-under its own tag; that a new tag has nothing that NOTES.md rules out; and the limit on a herd's
-size.
+a tube that isn't pooled is only rejected for a reason that fits it and the caller's role; that an
+animal is kept under its own tag; that a new tag has nothing that NOTES.md rules out; and the limit
+on a herd's size.
 
 **Checked by the compiler:** no route can use the permissions that reach a veterinarian's account,
 apart from changing one's own password (package.stet).
 
 **Only tested:** that each handler passes on the caller, id, label, volume and outcome that it was
 sent; how a written label is read; the measured volume, reason and job that are shown, and a tube's
-lookup; that pools fill in order of arrival; that another rancher's cancel gets the same 404 as an
-unknown label; that a tag that's accepted can be looked up; the lists' filters and pages; the best
-pool size, where pools are cut, and when tests are repeated; that a new sample is tested alone just
-when an earlier one was flagged or inconclusive; that a new limit is accepted while a job is out,
-and new draws aren't; who may read the jobs and reports; the veterinarian's lists and totals; giving
-a password, and that it's refused for a veterinarian; `REMOVE_VET`, and that it always leaves one;
-and that acknowledged work survives crashes, races and retries. src/season.tests compares whole
-seasons, with check-ins and changes of limit, with a separate lab notebook. src/privacy.tests checks
-that no other reply gives away an animal, its result or whose it is, beyond what NOTES.md allows. It
-doesn't cover the two routes that set a password.
+lookup; which 409 a refused rejection gets; that pools fill in order of arrival; that another
+rancher's cancel gets the same 404 as an unknown label; that a tag that's accepted can be looked up;
+the lists' filters and pages; the best pool size, where pools are cut, and when tests are repeated;
+that a new sample is tested alone just when an earlier one was flagged or inconclusive; that a new
+limit is accepted while a job is out, and new draws aren't; who may read the jobs and reports; the
+veterinarian's lists and totals; giving a password, and that it's refused for a veterinarian;
+`REMOVE_VET`, and that it always leaves one; and that acknowledged work survives crashes, races and
+retries. src/season.tests compares whole seasons, with check-ins, rejections and changes of limit,
+with a separate lab notebook. src/privacy.tests checks that no other reply gives away an animal, its
+result or whose it is, beyond what NOTES.md allows. It doesn't cover the two routes that set a
+password.
