@@ -110,8 +110,8 @@ pub BatchIndexes is store.Indexes<Text, Batch> {
   }
 }
 
-// A sample's tube is expected, waiting, in a batch or rejected, and one that's rejected from a batch
-// stays there. Only `animals` says whose it is.
+// A sample's tube is expected, waiting, in a batch or rejected, and one that's rejected from a
+// batch stays there. Only `animals` says whose it is.
 pub type State {
   pub settings: Settings? = none,
 
