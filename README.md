@@ -129,6 +129,9 @@ parts of their pool.
 
 ## What's proved, checked and tested
 
+A *batch* is a first pool and all the jobs that come from it. A sample's *verdict* is its final status:
+`cleared`, `carrier`, `flagged`, `inconclusive` or `rejected`.
+
 **Proved of a batch,** for any results, rejections and lowered limits, in any order (src/batch.stet,
 verdicts.stet and draws.stet):
 
@@ -144,9 +147,8 @@ verdicts.stet and draws.stet):
 - A sample is only in testing while its batch has a job to do, and a batch has fewer than four jobs
   for each sample. So if the lab does its jobs, every sample in a batch gets a verdict.
 - No open job is larger than its batch's dilution limit, and a negative for a claimed one that's larger
-  is recorded as `unclear`. Lowering the limit withdraws just the open jobs that are over it. A
-  withdrawn job doesn't count as a draw, a test or a part, and its samples are all in other jobs or
-  rejected.
+  is recorded as `unclear`. Lowering the limit withdraws just the open jobs that are over it.
+- A withdrawn job draws nothing and has no result, and its samples are all in other jobs or rejected.
 - A tube can be rejected exactly when its job is open, and a refusal changes nothing. Just that job is
   withdrawn, and each of its other samples is in a new open job. There are at most two, and neither
   is a repeat.
@@ -160,69 +162,82 @@ verdicts.stet and draws.stet):
 - An animal is shown the verdict on the tube that has its label. If no batch has it, it's shown as
   `expected`, `rejected` or `waiting`, by where the tube is. So are its earlier samples. The rules
   above are about each sample, so a flagged animal can be cleared by a new one.
-- Once a lookup reaches its handler, it gives a rancher their own animal, whenever they have one. The
-  answer or refusal is the same whatever other ranchers' animal rows hold. It does depend on the
-  pools that they share, which can give away another sample's result (NOTES.md).
-- An animal's stored row can only be opened for its rancher or a veterinarian. That doesn't hide its
-  tag, label, owner or result from the server's other code, so it's only tested that no route shows
-  them.
+- Once a tag has been read from the path, a lookup gives the rancher their own animal, if they have one
+  with that tag. Other ranchers' animals make no difference to the answer, except through the pools
+  that they share, which can give away another sample's result (NOTES.md).
+- An animal's stored record can only be opened for its rancher or a veterinarian. The server's other
+  code can still find its tag, label, owner and result, so it's only tested that no route leaks them.
 - A job's id leads back to that job.
 
 **Proved of every route,** including any that's added later (src/state.stet, custody.stet,
 places.stet and dilution.stet):
 
 - The tubes that are expected, waiting, rejected or in a batch are just those that were registered,
-  with the same labels and registered volumes. Registering saves the tag and the volume that were sent.
-- Each tube is in just one of those four places, and one that's rejected from a batch stays in that.
-  So one that's expected, or was rejected before it was pooled, is in no job and is never shown a
-  test's verdict. No sample that's shown as `rejected` is in an unfinished job.
+  with the same labels and registered volumes.
+- Each tube is in just one of those four places, where one that's rejected after it was pooled counts
+  as in its batch. So one that's expected, or was rejected before it was pooled, is in no job and is
+  never shown a test's result. No sample that's shown as `rejected` is in an unfinished job.
 - A tube only stops being expected by a technician's or a veterinarian's request, or by being
   cancelled, which only its rancher can do. Only staff reject a pooled tube, and only while its job is
   open. A rejection is final, and so is its reason.
 - A tube that's waiting or in a batch keeps its measured volume, or its lack of one.
-- The waiting tubes always fit in one pool under the lab's assay. `POST /pools` leaves none waiting.
+- The waiting tubes always fit in one pool under the lab's assay.
 - No animal or sample is dropped, and only a flagged, inconclusive or rejected sample is followed by
   another.
 - A sample's verdict never changes, and an animal that's cleared or a carrier stays so.
 - Only a veterinarian changes the settings, and only its rancher saves an animal. A new batch
   follows the lab's assay. It keeps its draws, and its limit can only fall, to the lab's.
 - No open job is larger than the limit in force, and no negative is recorded for a job that's larger.
+  A negative from before the limit was lowered can still clear animals afterwards.
 - Only a technician claims a job, and only its holder reports or releases it. The one other way to
   end it is a veterinarian's write-off, as `unclear`. A job is only withdrawn if it's over its batch's
   limit, or if it's open and one of its tubes is rejected. A claimed one is only withdrawn by its
   holder.
 
-**Proved of one tube** (src/pooling.stet): with `check_in` on, registering makes it expected. Only an
-expected tube can be checked in. It then enters the lab with the volume that was measured, or is
-rejected as `too_little`, exactly when it hasn't enough for an individual test. Giving up on a
-label rejects that tube and no other.
+**Proved of particular requests** (src/herd.stet and pooling.stet):
+
+- Registering saves the tag and the volume that were sent. With `check_in` on, the tube is expected.
+- Only an expected tube can be checked in. It's rejected as `too_little` if it hasn't enough for an
+  individual test, and otherwise enters the lab with the volume that was measured.
+- When staff reject a label, that tube is rejected and no other. For a rancher's cancel, it's only
+  proved that the tube is one of their own.
+- `POST /pools` leaves no tube waiting.
 
 **Where the proofs stop.** They trust the store, sign-in and JSON libraries, that each tube has the
 label that was registered and the volume that the lab goes by, and that nothing was drawn for a job
-that's released. They're about calls that return, so that a valid request is accepted is mostly
-tested. The rules on tubes, samples and the limit hold of a new server and are kept by every change,
-but rows that were saved before those rules aren't scanned.
+that's released. Most say what a request does if it succeeds, so it's mostly only tested that a valid
+one is accepted. The rules on tubes, samples and the limit hold of a new server and are kept by every
+change, but data that was saved before a rule was added isn't checked against it.
 
-**Checked on every write,** which is refused otherwise: `State.rules` also tests each change to a
-tube, an animal, a job or the settings as the server runs. These are checked and not proved: that no
-label belongs to two animals or is in two batches; that no route skips check-in while it's on; that
-a tube that isn't pooled is only rejected for a reason that fits it and the caller's role; that an
-animal is kept under its own tag; that a new tag has nothing that NOTES.md rules out; and the limit
-on a herd's size.
+**Checked on every write, but not proved** (src/state.stet). A write that breaks one of these is refused:
+
+- No label belongs to two animals or is in two batches.
+- No route skips check-in while it's on.
+- A tube that isn't pooled is only rejected for a reason that fits it and the caller's role.
+- An animal is kept under its own tag, and a herd is within its limit.
+- A new tag passes the same test of its characters that registering uses. That test misses a few
+  blank characters (REVIEWS.md).
 
 **Checked by the compiler:** no route can use the permissions that reach a veterinarian's account,
 apart from changing one's own password (package.stet).
 
-**Only tested:** that each handler passes on the caller, id, label, volume and outcome that it was
-sent; how a written label is read; the measured volume, reason and job that are shown, and a tube's
-lookup; which 409 a refused rejection gets; that pools fill in order of arrival; that another
-rancher's cancel gets the same 404 as an unknown label; that a tag that's accepted can be looked up;
-the lists' filters and pages; the best pool size, where pools are cut, and when tests are repeated;
-that a new sample is tested alone just when an earlier one was flagged or inconclusive; that a new
-limit is accepted while a job is out, and new draws aren't; who may read the jobs and reports; the
-veterinarian's lists and totals; giving a password, and that it's refused for a veterinarian;
-`REMOVE_VET`, and that it always leaves one; and that acknowledged work survives crashes, races and
-retries. src/season.tests compares whole seasons, with check-ins, rejections and changes of limit,
-with a separate lab notebook. src/privacy.tests checks that no other reply gives away an animal, its
-result or whose it is, beyond what NOTES.md allows. It doesn't cover the two routes that set a
-password.
+**Only tested:**
+
+- **Requests:** that each route passes on the caller, id, label, volume, reason and outcome that it was
+  sent; how a written label is read; that an accepted tag can be looked up; and which 409 a refused
+  rejection gets.
+- **Pooling:** the best pool size; that pools fill in order of arrival; where they're cut; when tests
+  are repeated; and that a new sample is tested alone just when an earlier one was flagged or
+  inconclusive.
+- **Settings:** that a new limit is accepted while a job is out, and new draws aren't.
+- **What's shown:** a tube's lookup, measured volume, reason and job; the lists' filters and pages; that
+  every open job and every flagged pool is listed; and the rest of the veterinarian's lists and totals,
+  including that a withdrawn job isn't counted as a test.
+- **Access:** who may read the jobs and reports; that another rancher's cancel gets the same 404 as an
+  unknown label; giving a password, and that it's refused for a veterinarian; and `REMOVE_VET`, and
+  that it always leaves one.
+- **Failures:** that acknowledged work survives crashes, races and retries.
+
+src/season.tests compares whole seasons, with check-ins, rejections and changes of limit, with a
+separate lab notebook. src/privacy.tests checks that no other reply gives away an animal, its result or
+whose it is, beyond what NOTES.md allows. It doesn't cover the two routes that set a password.
