@@ -657,3 +657,34 @@ test "whatever fails, a tube and its job change together, and a retry gets the s
     expect reject_tube(keyed, label).status() == 200 and lab.open_jobs() == carrying_on
   })
 }
+
+// ## Animals whose tubes were rejected from a positive pool
+
+// A3 and A4 have tested positive together, and A3 negative alone, so A4 is the likeliest carrier.
+fn lab_with_broken_tube() -> Lab {
+  lab = pool_of_four()
+  run_jobs(lab.tess, "positive negative positive negative")
+  expect lab.reject("A4").status() == 200
+  lab
+}
+
+// An earlier release wrote this, after the same steps.
+const broken_tube: [u8] = embed "fixtures/broken_tube.journal"
+const broken_tube_ann = "m0664818439c628d0010a5e31338b5392"
+
+fn Lab.check_that_a4_is_tested_alone(self) {
+  expect statuses(@ann) == "A1:cleared A2:cleared A3:flagged A4:rejected"
+  expect register(@ann, "A4 B1 B2 B3").status() == 201
+  expect @open_jobs() == [@job_of("A4", 100)]
+  expect statuses(@ann).ends_with("A4:testing B1:waiting B2:waiting B3:waiting")
+}
+
+test "the likeliest carrier's next sample is tested alone" {
+  with_server(() => lab_with_broken_tube().check_that_a4_is_tested_alone())
+}
+
+test "the likeliest carrier's next sample is tested alone, if an earlier release rejected its tube" {
+  with_server(files: [("data/state.1", broken_tube)], () => {
+    saved_lab(broken_tube_ann).check_that_a4_is_tested_alone()
+  })
+}
