@@ -169,6 +169,13 @@ pub spec fn is_in_lab(state: State, tube: Tube) -> Bool {
   }
 }
 
+// The tube has a batch to itself, or is marked to get one when it's checked in.
+pub spec fn is_kept_alone(state: State, label: Text) -> Bool {
+  state.expected.row(label)?.must_be_alone == true or any id: Text {
+    state.batches.row(id) is some(batch) and batch.tubes.size == 1 and batch.tubes[0].label == label
+  }
+}
+
 pub spec fn is_registered(state: State, tube: Tube) -> Bool {
   any key: (Text, Text) {
     animal_at(state, key) is some(animal)

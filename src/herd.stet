@@ -161,6 +161,15 @@ fn add_sample(edit state: State, edit tx: Tx, rancher: Rancher, new: NewSample) 
     is_as_sent(result, new) and custody.animal_at(state, rancher.key(new.tag)) == result
   }
 
+  // No pool gets the chance to clear an animal that's under suspicion.
+  claim if succeeds {
+    every tube in result.earlier_samples {
+      if results.is_suspect(old state, tube.label) {
+        custody.is_kept_alone(state, result.sample.label)
+      }
+    }
+  }
+
   claim if succeeds and has_enough_to_pool(old state) { has_enough_to_pool(state) }
   claim if succeeds { pooling.only_adds_batches(state, old state) }
   claim if succeeds { pooling.keeps_tubes(state, old state) }

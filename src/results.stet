@@ -94,6 +94,19 @@ pub spec fn is_rejected_from_a_batch(state: State, label: Text) -> Bool {
   }
 }
 
+// The sample is flagged or inconclusive, or it was in a positive pool and its tube was rejected.
+pub spec fn is_suspect(state: State, label: Text) -> Bool {
+  any id: Text {
+    state.batches.row(id) is some(batch) and any position, tube in batch.tubes {
+      tube.label == label
+        and (verdicts.verdict(batch, position) is :flagged | :inconclusive
+          or (batch.is_rejected(position) and any job in batch.jobs {
+            verdicts.includes(job, position) and verdicts.is_positive(job)
+          }))
+    }
+  }
+}
+
 spec fn reports(status: Status, verdict: Verdict) -> Bool {
   (status, verdict) is (:testing, :testing)
     | (:cleared, :cleared)

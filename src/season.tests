@@ -227,6 +227,19 @@ test "whatever happens in a season that starts with check-in, the server agrees 
   play(opening + steps, last)
 }
 
+test "whatever follows a tube's rejection from a tested pool, the server agrees with the notebook" (
+  first: Outcome,
+  broken: Small,
+  check_in: Bool,
+  steps: Steps,
+  last: Outcome,
+) {
+  set_time_limit(5m)
+  var opening = List.filled_by<Step>(8, i => :send(Small(i), 7))
+  opening.extend([:run(0, first), :reject(broken), :set_check_in(check_in), :send(broken, 7)])
+  play(opening + steps, last)
+}
+
 fn play(steps: List<Step>, last: Outcome) {
   with_server(() => {
     (vet, tess) = (open_lab(first_limit), admit("tess", "technician"))
@@ -323,15 +336,17 @@ fn send(
   jobs: [ListedJob],
 ) {
   pending = Set.of(jobs.flat_map(job => job.samples))
-  earlier = notebook.samples
-    .filter(sample => sample.animal == animal)
-    .map(sample => notebook.status(sample.label, pending))
+  labels = notebook.samples.filter(sample => sample.animal == animal).map(sample => sample.label)
+  earlier = labels.map(label => notebook.status(label, pending))
   is_needed = earlier.all(status => status is "flagged" | "inconclusive" | "rejected")
   reply = register(rancher, "{animal}", volume_ul)
   expect reply.status() == if is_needed { 201 } else { 409 }
   if not is_needed { return }
 
-  must_be_alone = earlier.any(status => status != "rejected")
+  must_be_alone = earlier.any(status => status != "rejected") or notebook.entries.any(entry => {
+    entry.outcome == :positive and labels.any(label => entry.samples.has(label))
+  })
+
   sample = Sample { label: reply.text_at("animals.0.label"), animal, volume_ul, must_be_alone }
   notebook.samples.push(sample)
   if notebook.check_in { notebook.expected.push(sample.label) } else { notebook.receive(sample) }
