@@ -33,6 +33,8 @@
     Only staff can check it in, and no other rancher can cancel it or learn of it, beyond rule 5.
 14. Once a tube is rejected, no technician is asked to draw from it, and its sample stays `rejected`.
 15. When someone else's tube is rejected, my sample isn't left out, and still gets a result.
+16. Once my animal's tube is rejected after being in a positive pool, no sample that I register for it
+    from then on is pooled.
 
 ## Other rules
 
@@ -42,6 +44,7 @@
   can tell how many samples were waiting, and that their pool was positive or flagged. If all but one
   of a pool's samples are theirs, and they're cleared at different times, they can tell that the
   other is likely a carrier. They aren't told whose it is or its tag, but a neighbor may guess.
+  When a rejected tube's successor is tested alone, they can tell that its pool was positive.
 - The pool size is the one within the dilution limit, which is at most 128, that's expected to take
   the fewest tests per animal if positive pools can be halved. From a rate of about 30%, that's 1.
   The owner has settled that it ignores volumes, though samples with little to spare take more tests.
@@ -64,7 +67,7 @@
   spread to a larger pool that it came from, whose negative parts are cleared.
 - The same goes if some or all of its tubes were rejected, and its kind is then `some_parts_unclear`.
   Those samples stay `rejected`, and the veterinarian sees them among the pool's animals, each with its
-  tube's `reason`. They don't count as flagged, so their animals' next samples can be pooled.
+  tube's `reason`. They don't count as flagged.
 - A reported result is final, even if it was typed wrongly. So is a write-off, and a result that
   comes after it is refused, even a positive one.
 - A claim doesn't expire, even if its technician loses their role. The veterinarian writes it off.
@@ -76,8 +79,8 @@
   that already has such a tag is in `GET /animals`, and can get a new sample under the tag exactly as
   it's listed.
 - An animal gets another sample only if its last was flagged, inconclusive or rejected. It's tested
-  alone if any earlier one was flagged or inconclusive. Its result stands, so it may clear a flagged
-  animal.
+  alone if any earlier one was flagged, inconclusive or rejected after being in a positive pool. That's
+  decided when it's registered. Its result stands, so it may clear a flagged animal.
 - The owner has settled that an animal can have any number of samples, since the veterinarian admits
   each rancher and can make them a visitor again.
 - If one sample in a registration is refused, none is registered. A rancher has at most 100,000

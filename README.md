@@ -92,7 +92,8 @@ in, and the refusal's `field` says which it was.
 
 Staff can reject an expected or waiting tube as `lost` or `damaged`, and its rancher can cancel an
 expected one. That's final. The animal's next sample is pooled like a first one, unless an earlier one
-was flagged or inconclusive. Ranchers see `measured_ul` and `reason` on their samples.
+was flagged, inconclusive or rejected after being in a positive pool. Ranchers see `measured_ul` and
+`reason` on their samples.
 
 Labels are read in either case, with O as 0, and I or L as 1. Data from before check-in opens as it is,
 but going back to that release may take a backup.
@@ -108,6 +109,9 @@ first. A pooled tube with no unfinished job gets 409 `too_late`.
 
 **A rejected tube doesn't explain a positive pool.** If no other part tests positive, the pool is
 flagged, and its other animals need new samples.
+
+If the tube had been in a pool that tested positive, **all of its animal's later samples are tested
+alone,** whatever becomes of that pool. Those that an earlier release registered carry on as they are.
 
 Data from before this opens as it is, but going back to that release may take a backup.
 

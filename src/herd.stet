@@ -191,9 +191,7 @@ fn add_sample(edit state: State, edit tx: Tx, rancher: Rancher, new: NewSample) 
     animal.earlier_samples = known.earlier_samples + [known.sample]
   }
 
-  // A pool may have missed this animal's trait once, so it doesn't go into another.
-  must_be_alone =
-    animal.earlier_samples.any(tube => status_of(state, tube) is :flagged | :inconclusive)
+  must_be_alone = animal.earlier_samples.any(tube => results.rules_out_pooling(state, tube))
   pooling.register(edit state, edit tx, sample, must_be_alone)
   state.animals.put(rancher.key(new.tag), Private(rancher.id(), animal))
 

@@ -55,9 +55,9 @@ test "a positive pool is flagged if only a rejected tube could explain it" {
     expect summary.json_at("samples") == json.encode(Counts { flagged: 1, rejected: 1 })
     expect summary.int_at("flagged_pools") == 1
 
-    // Just the flagged animal's next sample is tested alone.
+    // Each one's next sample is tested alone.
     expect register(ann, "a").text_at("animals.0.status") == "testing"
-    expect register(ann, "b").text_at("animals.0.status") == "waiting"
+    expect register(ann, "b").text_at("animals.0.status") == "testing"
     expect vet.get("/inconsistencies").text_at("inconsistencies.0.animals.1.reason") == "damaged"
   })
 }

@@ -47,6 +47,7 @@ pub fn register(edit state: State, edit tx: Tx, sample: Tube, must_be_alone: Boo
     state.expected.row(sample.label) is not none
   }
 
+  claim if succeeds and must_be_alone { custody.is_kept_alone(state, sample.label) }
   claim if succeeds { keeps_tubes(state, old state) }
   claim if succeeds and has_one_place_each(old state) and is_nowhere(old state, sample.label) {
     has_one_place_each(state)

@@ -63,6 +63,22 @@ pub fn status_of(state: State, sample: Tube) -> Status {
   standing_of_sample(state, sample).status
 }
 
+// A pool may have missed this animal's trait, or found it and never said whose it was. So none of
+// the animal's later samples goes into another.
+pub fn rules_out_pooling(state: State, sample: Tube) -> Bool {
+  claim result == is_suspect(state, sample.label)
+
+  (_, batch) = state.batches.find(it => it.label, sample.label) else return false
+  position = batch.tubes.find_where(tube => tube.label == sample.label)
+    else panic("the index found the batch by this label")
+
+  match verdicts.verdict(batch, position) {
+    :flagged | :inconclusive => true
+    :rejected => batch.jobs.any(job => job.span.has(position) and job.outcome() == :positive)
+    :testing | :cleared | :carrier => false
+  }
+}
+
 // A sample's status is the verdict on the tube that has its label. If no batch has that, it says
 // where the tube is.
 pub spec fn is_status_of(status: Status, state: State, label: Text) -> Bool {

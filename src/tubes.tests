@@ -688,3 +688,46 @@ test "the likeliest carrier's next sample is tested alone, if an earlier release
     saved_lab(broken_tube_ann).check_that_a4_is_tested_alone()
   })
 }
+
+test "all of its later samples are tested alone, whatever becomes of the positive pool" {
+  with_server(() => {
+    lab = pool_of_four()
+    run_jobs(lab.tess, "positive")
+    expect lab.reject("A4").status() == 200 and register(lab.ann, "A4").status() == 201
+    expect lab.open_jobs().last() == lab.job_of("A4", 100) and lab.reject("A4").status() == 200
+    run_jobs(lab.tess, "negative positive")
+    expect statuses(lab.ann) == "A1:cleared A2:cleared A3:carrier A4:rejected"
+
+    expect lab.vet.put("/settings", settings_with().put("check_in", true).finish()).status() == 200
+    expect register(lab.ann, "A4").text_at("animals.0.status") == "expected"
+    kill()
+    start([])
+    expect lab.arrive("A4").status() == 200 and lab.open_jobs() == [lab.job_of("A4", 100)]
+  })
+}
+
+test "a pool that tests positive once a tube has left it says nothing about that animal" {
+  with_server(() => {
+    lab = pool_of_four()
+    run_jobs(lab.tess, "unclear")
+    expect lab.reject("A4").status() == 200
+    run_jobs(lab.tess, "positive")
+    expect register(lab.ann, "A4").text_at("animals.0.status") == "waiting"
+  })
+}
+
+// An earlier release wrote this. A3 and A4 were rejected from a positive pool, and their new
+// samples are waiting and expected.
+const sampled_again: [u8] = embed "fixtures/sampled_again.journal"
+
+test "samples that an earlier release registered are still pooled, but those after them aren't" {
+  with_server(files: [("data/state.1", sampled_again)], () => {
+    lab = saved_lab("m066481843ae6fa3186ea18912ce8ab7d")
+    expect lab.arrive("A4").status() == 200 and lab.tess.post("/pools", "").status() == 200
+    expect lab.open_jobs() == [lab.job_of("A3 A4", 20)]
+
+    expect lab.reject("A4").status() == 200 and register(lab.ann, "A4").status() == 201
+    expect lab.arrive("A4").status() == 200
+    expect lab.open_jobs() == [lab.job_of("A3", 100), lab.job_of("A4", 100)]
+  })
+}
