@@ -188,6 +188,9 @@ places.stet and dilution.stet):
 - The waiting tubes always fit in one pool under the lab's assay.
 - No animal or sample is dropped, and only a flagged, inconclusive or rejected sample is followed by
   another.
+- If one of an animal's samples is flagged or inconclusive, or was rejected after being in a positive
+  pool, each that's registered for it from then on has a batch to itself, unless it's still expected or
+  is rejected first.
 - A sample's verdict never changes, and an animal that's cleared or a carrier stays so.
 - Only a veterinarian changes the settings, and only its rancher saves an animal. A new batch
   follows the lab's assay. It keeps its draws, and its limit can only fall, to the lab's.
@@ -231,8 +234,7 @@ apart from changing one's own password (package.stet).
   sent; how a written label is read; that an accepted tag can be looked up; and which 409 a refused
   rejection gets.
 - **Pooling:** the best pool size; that pools fill in order of arrival; where they're cut; when tests
-  are repeated; and that a new sample is tested alone just when an earlier one was flagged or
-  inconclusive.
+  are repeated; and that a sample is pooled if nothing calls for testing it alone.
 - **Settings:** that a new limit is accepted while a job is out, and new draws aren't.
 - **What's shown:** a tube's lookup, measured volume, reason and job; the lists' filters and pages; that
   every open job and every flagged pool is listed; and the rest of the veterinarian's lists and totals,

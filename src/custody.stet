@@ -176,6 +176,26 @@ pub spec fn is_kept_alone(state: State, label: Text) -> Bool {
   }
 }
 
+// An animal's new sample is kept alone if any earlier one is suspect.
+pub spec fn isolates_suspects(before: State, after: State) -> Bool {
+  every key: (Text, Text) {
+    if animal_at(after, key) is some(now) and animal_at(before, key) != now {
+      every tube in now.earlier_samples {
+        if results.is_suspect(before, tube.label) { is_kept_alone(after, now.sample.label) }
+      }
+    }
+  }
+}
+
+// A tube that's kept alone stays so, unless it's rejected before it reaches a batch.
+pub spec fn keeps_alone(before: State, after: State) -> Bool {
+  every label: Text {
+    if is_kept_alone(before, label) {
+      is_kept_alone(after, label) or after.rejected.row(label) is not none
+    }
+  }
+}
+
 pub spec fn is_registered(state: State, tube: Tube) -> Bool {
   any key: (Text, Text) {
     animal_at(state, key) is some(animal)

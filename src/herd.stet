@@ -118,6 +118,8 @@ fn add_all(edit state: State, edit tx: Tx, samples: [NewSample]) -> List<Animal>
   claim if succeeds and has_enough_to_pool(old state) { has_enough_to_pool(state) }
   claim if succeeds { pooling.only_adds_batches(state, old state) }
   claim if succeeds { pooling.keeps_tubes(state, old state) }
+  claim if succeeds { custody.keeps_alone(old state, state) }
+  claim if succeeds { custody.isolates_suspects(old state, state) }
   claim if succeeds and is_in_order(old state) {
     is_in_order(state) and keeps_animals(old state, state)
   }
@@ -129,6 +131,11 @@ fn add_all(edit state: State, edit tx: Tx, samples: [NewSample]) -> List<Animal>
 
     invariant every label: Text {
       if gave_no_answer(state, label) { gave_no_answer(old state, label) }
+    }
+
+    invariant custody.isolates_suspects(old state, state)
+    invariant every label: Text {
+      if results.is_suspect(old state, label) { results.is_suspect(state, label) }
     }
 
     check_tag(state, rancher, sample.tag) catch e {
@@ -153,6 +160,10 @@ fn check_tag(state: State, rancher: Rancher, tag: Tag) {
 
 fn add_sample(edit state: State, edit tx: Tx, rancher: Rancher, new: NewSample) -> Animal {
   claim if succeeds { only_saves_for(rancher.id(), state, old state) }
+  claim if succeeds {
+    state.animals.differs_only_at((old state).animals, rancher.key(new.tag))
+  }
+
   claim if succeeds and is_in_order(old state) and has_one_place_each(old state) {
     has_one_place_each(state)
   }
@@ -173,6 +184,7 @@ fn add_sample(edit state: State, edit tx: Tx, rancher: Rancher, new: NewSample) 
   claim if succeeds and has_enough_to_pool(old state) { has_enough_to_pool(state) }
   claim if succeeds { pooling.only_adds_batches(state, old state) }
   claim if succeeds { pooling.keeps_tubes(state, old state) }
+  claim if succeeds { custody.keeps_alone(old state, state) }
   claim if succeeds and is_in_order(old state) { is_in_order(state) }
   claim if succeeds and is_in_order(old state) { keeps_animals(old state, state) }
   claim if succeeds {

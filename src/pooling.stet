@@ -48,6 +48,7 @@ pub fn register(edit state: State, edit tx: Tx, sample: Tube, must_be_alone: Boo
   }
 
   claim if succeeds and must_be_alone { custody.is_kept_alone(state, sample.label) }
+  claim if succeeds { custody.keeps_alone(old state, state) }
   claim if succeeds { keeps_tubes(state, old state) }
   claim if succeeds and has_one_place_each(old state) and is_nowhere(old state, sample.label) {
     has_one_place_each(state)
@@ -93,6 +94,7 @@ pub fn check_in(edit state: State, edit tx: Tx, label: Str, measured_ul: Measure
   claim if succeeds and has_one_place_each(old state) { has_one_place_each(state) }
   claim if succeeds and has_enough_to_pool(old state) { has_enough_to_pool(state) }
   claim if succeeds { accounts_for_same(state, old state) }
+  claim if succeeds { custody.keeps_alone(old state, state) }
   claim if succeeds { only_adds_batches(state, old state) }
 
   expected = take_expected(edit state, label)

@@ -315,6 +315,8 @@ pub State is saved_state.Stored {
         places.has_one_place_each(after)
       }
 
+      proved require custody.isolates_suspects(before, after)
+      proved require custody.keeps_alone(before, after)
       proved require custody.keeps_volumes(before, after)
       proved require if custody.can_pool_waiting(before) { custody.can_pool_waiting(after) }
       proved require if dilution.batches_heed_limit(before) { dilution.batches_heed_limit(after) }

@@ -106,6 +106,7 @@ fn check_in_all(edit state: State, edit tx: Tx, arrivals: [Arrival]) {
   claim if succeeds { pooling.accounts_for_same(state, old state) }
   claim if succeeds { pooling.only_adds_batches(state, old state) }
   claim if succeeds { pooling.keeps_tubes(state, old state) }
+  claim if succeeds { custody.keeps_alone(old state, state) }
 
   for index, arrival in arrivals {
     pooling.check_in(edit state, edit tx, arrival.label, arrival.measured_ul) catch e {
