@@ -233,3 +233,28 @@ test "a tag may be in any script, and have spaces at its ends" {
     }
   })
 }
+
+test "a blank character doesn't make a carrier a second animal" {
+  with_server(() => {
+    _ = open_lab(dilution_limit: 1)
+    (ann, tess) = (admit("ann", "rancher"), admit("tess", "technician"))
+    _ = register(ann, "A1")
+    run_jobs(tess, "positive")
+    for tag in [
+      "A1\u{2800}",
+      "A\u{2800}1",
+      "\u{2800}",
+      "A1\u{fff9}",
+      "A1\u{fffa}",
+      "A1\u{fffb}",
+      "A1\u{fffc}",
+      "A1\u{1d159}",
+    ] {
+      refused = register(ann, tag)
+      expect refused.status() == 400 and refused.text_at("field") == "samples[0].tag"
+    }
+
+    expect statuses(ann) == "A1:carrier"
+    expect register_tags(ann, ["A 1", "Mía"]).status() == 201
+  })
+}
