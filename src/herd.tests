@@ -258,3 +258,40 @@ test "a blank character doesn't make a carrier a second animal" {
     expect register_tags(ann, ["A 1", "Mía"]).status() == 201
   })
 }
+
+// No property of Unicode's picks these out, so they were found by their names.
+const named_blanks = [
+  '\u{2800}',   // braille pattern blank
+  '\u{2d7f}',   // Tifinagh consonant joiner
+  '\u{303f}',   // ideographic half fill space
+  '\u{fffc}',   // object replacement character
+  '\u{1107f}',  // Brahmi number joiner
+  '\u{13440}',  // Egyptian hieroglyph mirror horizontally
+  '\u{13441}',  // Egyptian hieroglyph full blank
+  '\u{13442}',  // Egyptian hieroglyph half blank
+  '\u{16fe4}',  // Khitan small script filler
+  '\u{1bc9d}',  // Duployan thick letter selector
+  '\u{1d159}',  // musical symbol null notehead
+]
+
+test "of all Unicode's characters, a tag is refused just for the blank and the garbled" {
+  set_time_limit(120s)
+
+  // These are the only format characters that are drawn.
+  signs = chars_with("Prepended_Concatenation_Mark")
+  var blanks = Set.of(named_blanks)
+  for property in ["Control", "Format", "Default_Ignorable_Code_Point", "White_Space"] {
+    blanks.extend(chars_with(property).filter(c => c != ' ' and not signs.has(c)))
+  }
+
+  for c in blanks {
+    expect not can_look_up("A{c}1")
+    if not c.is_space() { expect not can_look_up("{c}A1") and not can_look_up("A1{c}") }
+  }
+
+  for property in ["Letter", "Mark", "Number", "Punctuation", "Symbol", "Format"] {
+    for c in chars_with(property) {
+      expect can_look_up("A{c}1") == not (blanks.has(c) or c == '\u{fffd}')
+    }
+  }
+}
