@@ -23,6 +23,7 @@
 8. My sample is never left out, whether it's waiting or its pool is split, and the lab goes by the
    volume that I registered, unless it measured another at check-in.
 9. If my tag is accepted, I can look my animal up by it, and it has no character that I can't see.
+   README.md lists those.
 10. There's always a veterinarian, and no request takes over or removes another veterinarian's
     account.
 11. Changing the dilution limit loses no sample, changes no result that was given, and leaves enough
@@ -73,11 +74,6 @@
 - A claim doesn't expire, even if its technician loses their role. The veterinarian writes it off.
 - A tag has 1 to 64 characters, and belongs to its rancher. Tags that differ only in case, or in
   spaces at their ends, name the same animal.
-- A new tag is refused if it has a control character such as a tab, an invisible one such as a byte
-  order mark or a joiner, the mark of garbled text (U+FFFD), or a space inside it that isn't a plain
-  one. So is one with a part that's just `.` or `..`, where `/`, `\` and `;` separate parts. An animal
-  that already has such a tag is in `GET /animals`, and can get a new sample under the tag exactly as
-  it's listed.
 - An animal gets another sample only if its last was flagged, inconclusive or rejected. It's tested
   alone if any earlier one was flagged, inconclusive or rejected after being in a positive pool. That's
   decided when it's registered. Its result stands, so it may clear a flagged animal.

@@ -77,6 +77,25 @@ or report a technician's jobs. Whoever gets one should change it, by `PUT /me/pa
 If a list has a `next`, pass it as `?from=` for the following page. To retry a write safely, send an
 `idempotency-key` header. Errors look like `{"error":"already_claimed","message":"…"}`.
 
+## Tags
+
+A tag has 1 to 64 characters. A new one gets 400 if it has any of these, anywhere in it:
+
+- A control character such as a tab, a line or paragraph separator, or a mark of the text's direction.
+- A character that Unicode calls ignorable (`Default_Ignorable_Code_Point`), such as U+200B, a joiner
+  or a byte order mark.
+- Another blank: U+2800, U+2D7F, U+303F, U+FFF9 to U+FFFC, U+1107F, U+13430 to U+13442, U+16FE4,
+  U+1BC9D or U+1D159.
+- A space that isn't a plain one, such as U+00A0, unless it's at an end of the tag.
+- A mark of garbled text: U+FFFD, or a private-use character that Stet keeps for an invalid byte.
+- A part that's just `.` or `..`, where `/`, `\` and `;` separate parts.
+
+An animal that already has such a tag is in `GET /animals`, and can get a new sample under the tag
+exactly as it's listed.
+
+**Two tags can still look alike.** Fonts differ in what they leave blank, and some characters look the
+same, such as the Latin `A` and the Cyrillic `А`.
+
 ## Checking tubes in
 
 With `"check_in":true` in the settings, a new sample is `expected`, and is in no pool until staff check
@@ -222,8 +241,7 @@ change, but data that was saved before a rule was added isn't checked against it
 - No route skips check-in while it's on.
 - A tube that isn't pooled is only rejected for a reason that fits it and the caller's role.
 - An animal is kept under its own tag, and a herd is within its limit.
-- A new tag passes the same test of its characters that registering uses. That test misses a few
-  blank characters (REVIEWS.md).
+- A new tag passes the same test of its characters that registering uses.
 
 **Checked by the compiler:** no route can use the permissions that reach a veterinarian's account,
 apart from changing one's own password (package.stet).

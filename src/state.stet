@@ -29,7 +29,20 @@ pub fn can_look_up(tag: Str) -> Bool {
 
 // It's invisible, or can't be told from a plain space.
 fn is_hidden(c: Char) -> Bool {
-  unicode.is_default_ignorable(c) or (c.is_space() and c != ' ')
+  unicode.is_default_ignorable(c) or (c.is_space() and c != ' ') or is_other_blank(c)
+}
+
+// Unicode calls these neither spaces nor ignorable, but a font may draw nothing for them.
+table is_other_blank(c: Char) -> Bool {
+  '\u{2800}'                => true  // the empty braille cell
+  '\u{303f}'                => true  // the ideographic half fill space
+  '\u{fff9}'..='\u{fffc}'   => true  // marks for annotations and embedded objects
+  '\u{2d7f}' or '\u{1107f}' => true  // Tifinagh's and Brahmi's joiners
+  '\u{13430}'..='\u{13442}' => true  // hieroglyphs' format controls and blanks
+  '\u{16fe4}'               => true  // Khitan's filler
+  '\u{1bc9d}'               => true  // Duployan's selector for thick letters
+  '\u{1d159}'               => true  // the null note head
+  else                      => false
 }
 
 const path_separators = ascii_set("/\\;")
