@@ -15,7 +15,8 @@ import ./lab { Microliters }
 import ./places { has_one_place_each }
 import ./pooling
 import ./results { Status, status_of }
-import ./state { Animal, Reason, State, Tag, can_look_up, database }
+import ./spelling
+import ./state { Animal, Reason, State, Tag, database }
 
 pub fn add_routes(edit router: http.Router<Text>) {
   router.with(
@@ -152,7 +153,7 @@ fn add_all(edit state: State, edit tx: Tx, samples: [NewSample]) -> List<Animal>
 
 // A tag that's already saved is let through, since its animal may need another sample.
 fn check_tag(state: State, rancher: Rancher, tag: Tag) {
-  if can_look_up(tag) or rancher.animal(state, tag)?.tag == tag { return }
+  if spelling.can_look_up(tag) or rancher.animal(state, tag)?.tag == tag { return }
   fail error.bad_request(
     "can't have an invisible or garbled character, an unusual space, or . or .. as a part"
   )

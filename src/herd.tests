@@ -5,6 +5,7 @@ import ./lab { Settings }
 import ./scenes {
   admit, all_pages, open_lab, register, register_tags, run_jobs, statuses, with_server,
 }
+import ./spelling
 
 with scenarios
 
@@ -285,13 +286,15 @@ test "of all Unicode's characters, a tag is refused just for the blank and the g
   }
 
   for c in blanks {
-    expect not can_look_up("A{c}1")
-    if not c.is_space() { expect not can_look_up("{c}A1") and not can_look_up("A1{c}") }
+    expect not spelling.can_look_up("A{c}1")
+    if not c.is_space() {
+      expect not spelling.can_look_up("{c}A1") and not spelling.can_look_up("A1{c}")
+    }
   }
 
   for property in ["Letter", "Mark", "Number", "Punctuation", "Symbol", "Format"] {
     for c in chars_with(property) {
-      expect can_look_up("A{c}1") == not (blanks.has(c) or c == '\u{fffd}')
+      expect spelling.can_look_up("A{c}1") == not (blanks.has(c) or c == '\u{fffd}')
     }
   }
 }

@@ -11,41 +11,12 @@ import ./dilution
 import ./lab { Assay, Measured, Microliters, Settings }
 import ./places
 import ./results
+import ./spelling
 import ./verdicts
 
 // What a rancher calls an animal, such as the number on its ear tag.
 pub type Tag = Text
   where not unicode.trim(it).is_empty() and it.char_count() <= 64, "must have 1 to 64 characters"
-
-// A rancher looks a tag up by typing what they see into a path, which can't have a control
-// character, or "." or ".." as a part. This isn't in Tag's `where`, because rows that were saved
-// with other tags still have to be read.
-pub fn can_look_up(tag: Str) -> Bool {
-  not tag.char_list().any(c => c.is_unsafe_to_print())
-    and not unicode.trim(tag).char_list().any(c => is_hidden(c))
-    and not tag.contains("\u{fffd}")  // It stands for a character that was decoded wrongly.
-    and not tag.split_in(path_separators).any(part => part is "." | "..")
-}
-
-// It's invisible, or can't be told from a plain space.
-fn is_hidden(c: Char) -> Bool {
-  unicode.is_default_ignorable(c) or (c.is_space() and c != ' ') or is_other_blank(c)
-}
-
-// Unicode calls these neither spaces nor ignorable, but a font may draw nothing for them.
-table is_other_blank(c: Char) -> Bool {
-  '\u{2800}'                => true  // the empty braille cell
-  '\u{303f}'                => true  // the ideographic half fill space
-  '\u{fff9}'..='\u{fffc}'   => true  // marks for annotations and embedded objects
-  '\u{2d7f}' or '\u{1107f}' => true  // Tifinagh's and Brahmi's joiners
-  '\u{13430}'..='\u{13442}' => true  // hieroglyphs' format controls and blanks
-  '\u{16fe4}'               => true  // Khitan's filler
-  '\u{1bc9d}'               => true  // Duployan's selector for thick letters
-  '\u{1d159}'               => true  // the null note head
-  else                      => false
-}
-
-const path_separators = ascii_set("/\\;")
 
 // Its samples are as they were registered, and so have no measured volume.
 pub data Animal { tag: Tag, sample: Tube, earlier_samples: List<Tube> = [] }
@@ -180,7 +151,7 @@ pub State is saved_state.Stored {
 
     tags_usable = animals.all_changes(before.animals, (_, old_row, new_row) => {
       custody.own_animal(tx, new_row) is some(animal)
-        and (custody.own_animal(tx, old_row)?.tag == animal.tag or can_look_up(animal.tag))
+        and (custody.own_animal(tx, old_row)?.tag == animal.tag or spelling.can_look_up(animal.tag))
     })
 
     tx.guard_rule("a new tag can be looked up", tags_usable)

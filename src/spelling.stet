@@ -1,0 +1,32 @@
+// How a tag may be spelled.
+import unicode
+
+// A rancher looks a tag up by typing what they see into a path, which can't have a control
+// character, or "." or ".." as a part. This isn't in Tag's `where`, because rows that were saved
+// with other tags still have to be read.
+pub fn can_look_up(tag: Str) -> Bool {
+  not tag.char_list().any(c => c.is_unsafe_to_print())
+    and not unicode.trim(tag).char_list().any(c => is_hidden(c))
+    and not tag.contains("\u{fffd}")  // It stands for a character that was decoded wrongly.
+    and not tag.split_in(path_separators).any(part => part is "." | "..")
+}
+
+// It's invisible, or can't be told from a plain space.
+fn is_hidden(c: Char) -> Bool {
+  unicode.is_default_ignorable(c) or (c.is_space() and c != ' ') or is_other_blank(c)
+}
+
+// Unicode calls these neither spaces nor ignorable, but a font may draw nothing for them.
+table is_other_blank(c: Char) -> Bool {
+  '\u{2800}'                => true  // the empty braille cell
+  '\u{303f}'                => true  // the ideographic half fill space
+  '\u{fff9}'..='\u{fffc}'   => true  // marks for annotations and embedded objects
+  '\u{2d7f}' or '\u{1107f}' => true  // Tifinagh's and Brahmi's joiners
+  '\u{13430}'..='\u{13442}' => true  // hieroglyphs' format controls and blanks
+  '\u{16fe4}'               => true  // Khitan's filler
+  '\u{1bc9d}'               => true  // Duployan's selector for thick letters
+  '\u{1d159}'               => true  // the null note head
+  else                      => false
+}
+
+const path_separators = ascii_set("/\\;")
