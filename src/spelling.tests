@@ -1,0 +1,61 @@
+import server/scenarios { Reply, TestClient }
+import ./scenes {
+  admit, give_password, log_in, open_lab, register, run_jobs, statuses, with_server,
+}
+
+with scenarios
+
+fn refusal(reply: Reply) -> Text {
+  "{reply.status()} {reply.text_at("error")} {reply.text_at("field")}"
+}
+
+test "a Turkish name in capitals doesn't make a carrier a second animal" {
+  with_server(() => {
+    _ = open_lab(dilution_limit: 1)
+    (ann, tess) = (admit("ann", "rancher"), admit("tess", "technician"))
+    _ = register(ann, "Sarıkız")
+    run_jobs(tess, "positive")
+
+    refused = register(ann, "SARIKIZ")
+    expect statuses(ann) == "Sarıkız:carrier"
+    expect refusal(refused) == "409 similar_tag samples[0]"
+    expect refused.text_at("message").contains("Sarıkız")
+    expect ann.get("/animals/SARIKIZ").status() == 404
+    expect refusal(register(ann, "sarıkız")) == "409 already_sampled samples[0]"
+    expect register(admit("bob", "rancher"), "SARIKIZ").status() == 201
+
+    together = register(ann, "İnci inci")
+    expect refusal(together) == "409 similar_tag samples[1]"
+    expect together.text_at("message").contains("İnci") and statuses(ann) == "Sarıkız:carrier"
+    expect register(ann, "Mía Mia").status() == 201
+  })
+}
+
+// An earlier release wrote this, with tags that would now be refused.
+const similar_tags: [u8] = embed "fixtures/similar_tags.journal"
+
+fn with_saved_herd(scene: fn(TestClient)) {
+  with_server(files: [("data/state.1", similar_tags)], () => {
+    // A scene can't check a password that was hashed outside it.
+    ann_id = "m066481843c256c4323998dd838fd7de7"
+    expect give_password(log_in("vet"), ann_id, "ann password").status() == 200
+    scene(log_in("ann"))
+  })
+}
+
+test "saved animals with similar or blank tags stay separate, and can get new samples" {
+  with_saved_herd(ann => {
+    expect statuses(ann) == "B7\u{2800}:rejected SARIKIZ:rejected Sarıkız:carrier"
+    for tag in ["SARIKIZ", "B7\u{2800}"] {
+      saved = ann.get("/animals/{tag.percent_encode()}")
+      expect saved.text_at("tag") == tag and saved.text_at("reason") == "lost"
+      again = register(ann, tag, volume_ul: 100)
+      expect again.status() == 201
+      expect again.text_at("animals.0.earlier_samples.0.label") == saved.text_at("label")
+    }
+
+    expect register(ann, "Sarikız").text_at("error") == "similar_tag"
+    expect ann.get("/animals/{"Sarıkız".percent_encode()}").text_at("status") == "carrier"
+    expect statuses(ann) == "B7\u{2800}:testing SARIKIZ:testing Sarıkız:carrier"
+  })
+}
