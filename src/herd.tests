@@ -3,7 +3,7 @@ import server/scenarios { TestClient }
 import ./bench
 import ./lab { Settings }
 import ./scenes {
-  admit, all_pages, open_lab, register, register_tags, run_jobs, statuses, with_server,
+  admit, all_pages, chars_with, open_lab, register, register_tags, run_jobs, statuses, with_server,
 }
 import ./spelling
 
@@ -196,18 +196,6 @@ test "a tag that only looks like a carrier's doesn't register it a second time" 
 
     expect statuses(ann) == "840 17:carrier"
   })
-}
-
-fn chars_with(property: Str) -> List<Char> {
-  ranges = unicode.property_ranges(property) else panic("Unicode has this property")
-  var chars = List<Char>()
-  for i in 0..ranges.size by 2 {
-    for code in ranges[i]..=ranges[i + 1] {
-      chars.push(Char.of(u32(code)) else panic("it isn't a surrogate"))
-    }
-  }
-
-  chars
 }
 
 test "no invisible character or kind of space makes one tag into two animals" {

@@ -1,5 +1,6 @@
 // Steps that the scenes share. A scene runs the real server on a simulated network, disk and clock.
 import json
+import unicode
 import server/scenarios { Reply, TestClient, anonymous, as_user }
 import ./main
 
@@ -125,4 +126,16 @@ pub fn run_jobs(technician: TestClient, outcomes: Str) {
     expect take_job(technician, id).status() == 200
     expect send_result(technician, id, outcome).status() == 200
   }
+}
+
+pub fn chars_with(property: Str) -> List<Char> {
+  ranges = unicode.property_ranges(property) else panic("Unicode has this property")
+  var chars = List<Char>()
+  for i in 0..ranges.size by 2 {
+    for code in ranges[i]..=ranges[i + 1] {
+      chars.push(Char.of(u32(code)) else panic("it isn't a surrogate"))
+    }
+  }
+
+  chars
 }

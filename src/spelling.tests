@@ -1,6 +1,7 @@
+import tasks
 import server/scenarios { Reply, TestClient }
 import ./scenes {
-  admit, give_password, log_in, open_lab, register, run_jobs, statuses, with_server,
+  admit, chars_with, give_password, log_in, open_lab, register, run_jobs, statuses, with_server,
 }
 
 with scenarios
@@ -57,5 +58,67 @@ test "saved animals with similar or blank tags stay separate, and can get new sa
     expect register(ann, "Sarikız").text_at("error") == "similar_tag"
     expect ann.get("/animals/{"Sarıkız".percent_encode()}").text_at("status") == "carrier"
     expect statuses(ann) == "B7\u{2800}:testing SARIKIZ:testing Sarıkız:carrier"
+  })
+}
+
+// Each row is one letter, with the ways to write it.
+table Letter  | forms: Str {
+  i           | "i I ı İ i\u{307} I\u{307}"
+  i_acute     | "í Í ı\u{301} İ\u{301}"
+  i_dot_below | "ị Ị ı\u{323} İ\u{323}"
+  z           | "z Z"
+  z_dot       | "ż Ż z\u{307}"
+}
+
+type Word = List<(Letter, u8)> where 1 <= it.size <= 3
+type Words = List<Word> where it.size <= 12
+
+fn spell(word: Word, shift: Size) -> Text {
+  var tag = ""
+  for (letter, choice) in word {
+    forms = letter.forms.words().list()
+    tag.add(forms[(choice + shift) % forms.size])
+  }
+
+  tag
+}
+
+test "a tag is a new animal just when its letters are new, however they're written" (words: Words) {
+  with_server(() => {
+    _ = open_lab(dilution_limit: 8)
+    ann = admit("ann", "rancher")
+    var known = List<List<Letter>>()
+    for word in words {
+      letters = word.map(((letter, _)) => letter)
+      for shift in 0..4 {
+        expect register(ann, spell(word, shift)).status()
+          == if known.has(letters) { 409 } else { 201 }
+        known.push_unique(letters)
+      }
+    }
+  })
+}
+
+test "no letter makes a second animal when its case is changed" {
+  set_time_limit(120s)
+  with_server(() => {
+    _ = open_lab(dilution_limit: 8)
+    ann = admit("ann", "rancher")
+    for c in chars_with("Changes_When_Casemapped") {
+      tag = "{Int(c)}{c}"
+      expect register(ann, tag).status() == 201
+      for other in [unicode.upper(tag), unicode.lower(tag)] {
+        if other != tag { expect register(ann, other).status() == 409 }
+      }
+    }
+  })
+}
+
+test "when similar tags are registered at once, just one is taken" {
+  with_server(() => {
+    _ = open_lab(dilution_limit: 8)
+    (ann, tags) = (admit("ann", "rancher"), ["Kır", "Kir", "KİR"])
+    replies = simulate(only: [], () => tasks.map_index(3, i => register(ann, tags[i]).status()))
+    expect replies.sorted() == [201, 409, 409]
   })
 }
