@@ -36,6 +36,9 @@
 15. When someone else's tube is rejected, my sample isn't left out, and still gets a result.
 16. Once my animal's tube is rejected after being in a positive pool, no sample that I register for it
     from then on is pooled.
+17. I can't add a second animal whose tag differs from one of mine only in case, in the dot on an i, or
+    by a blank character that README.md lists.
+18. Every saved animal keeps its tag, samples and results, and any tag that has found it still does.
 
 ## Other rules
 

@@ -93,6 +93,12 @@ A tag has 1 to 64 characters. A new one gets 400 if it has any of these, anywher
 An animal that already has such a tag is in `GET /animals`, and can get a new sample under the tag
 exactly as it's listed.
 
+Tags that differ only in case, or in spaces at their ends, name the same animal. **But matching case
+pairs `I` only with `i`,** and not with the Turkish `ı`, nor `İ` with `i`. So looking up `SARIKIZ` doesn't
+find `Sarıkız`. A new animal gets 409 `similar_tag` if its tag would match another of its rancher's were
+those four one letter, even one that's earlier in the same registration. The message gives the other
+tag. Saved animals with similar tags stay separate, and can get new samples.
+
 **Two tags can still look alike.** Fonts differ in what they leave blank, and some characters look the
 same, such as the Latin `A` and the Cyrillic `А`.
 

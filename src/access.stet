@@ -5,6 +5,7 @@ import unicode
 import server/http { SignedIn, Staff }
 import server/private_rows { Private, Reader }
 import server/saved_state { Tx }
+import ./spelling
 import ./state { Animal, State }
 
 // A role's rank is the number that the accounts library keeps for it. Here a higher rank doesn't
@@ -66,6 +67,11 @@ pub fn Rancher.read(self, stored: Private<Animal>) -> Animal? {
 
 pub fn Rancher.animal(self, state: State, tag: Str) -> Animal? {
   @read(try state.animals.get(@key(tag)))
+}
+
+pub fn Rancher.similar_animal(self, state: State, tag: Str) -> Animal? {
+  similar = state.animals.all_with_key(it => it.likeness, (@id(), spelling.likeness(tag)))
+  @read(try similar.limit(1).values().first())
 }
 
 // Another rancher's label gets the same refusal as one that was never given out.

@@ -202,6 +202,8 @@ fn add_sample(edit state: State, edit tx: Tx, rancher: Rancher, new: NewSample) 
     }
 
     animal.earlier_samples = known.earlier_samples + [known.sample]
+  } else if rancher.similar_animal(state, new.tag) is some(other) {
+    fail too_similar_to(other.tag)
   }
 
   must_be_alone = animal.earlier_samples.any(tube => results.rules_out_pooling(state, tube))
@@ -219,6 +221,26 @@ fn add_sample(edit state: State, edit tx: Tx, rancher: Rancher, new: NewSample) 
   }
 
   animal
+}
+
+// An error's own message is logged, so the tag is kept out of that, and `errors` puts it in the
+// reply.
+fn too_similar_to(other: Tag) -> error.Error {
+  refusal = error.conflict("the tag is too similar to another", code: "similar_tag")
+  error.with_sentence(refusal, `the tag is too similar to {tag}`, [("tag", other)])
+}
+
+data Refusal is Json { error: Text, message: Text, field: Text }
+
+pub fn errors(request: Request, failure: error.Error) -> Response {
+  code = failure.client_code()
+  if code == "similar_tag" and failure.sentence() is some((sentence, [(_, tag)])) {
+    field = error.field_of(failure)
+    message = "{field}: " + sentence.replace(`{tag}`, tag)
+    return http.json(409, json.encode(Refusal { error: code, message, field }))
+  }
+
+  http.coded_errors(request, failure)
 }
 
 spec fn only_saves_for(owner: Text, state: State, earlier: State) -> Bool {

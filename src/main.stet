@@ -66,7 +66,7 @@ fn main() {
         port,
         http_config,
         sign_in,
-        http.coded_errors,
+        herd.errors,
         add_routes,
         store: database.upkeep(),
       )

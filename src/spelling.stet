@@ -1,4 +1,4 @@
-// How a tag may be spelled.
+// How a tag may be spelled, and which tags are too alike to be two animals.
 import unicode
 
 // A rancher looks a tag up by typing what they see into a path, which can't have a control
@@ -30,3 +30,16 @@ table is_other_blank(c: Char) -> Bool {
 }
 
 const path_separators = ascii_set("/\\;")
+
+// Two tags have the same likeness if they'd match were i, I, ı and İ one letter.
+pub fn likeness(tag: Str) -> Text {
+  var letters = "", is_on_i = false
+  for c in unicode.nfd(unicode.name_key(tag)).chars {
+    // İ is now an i with a combining dot, which may come after its other accents.
+    if unicode.category(c) != :nonspacing_mark { is_on_i = c is 'i' | 'ı' }
+    if is_on_i and c == '\u{307}' { continue }
+    letters.push_char(if c == 'ı' { 'i' } else { c })
+  }
+
+  letters
+}

@@ -32,6 +32,17 @@ test "a Turkish name in capitals doesn't make a carrier a second animal" {
   })
 }
 
+test "a refusal gives the similar tag as it was written, and the log doesn't" {
+  with_server(() => {
+    _ = open_lab(dilution_limit: 8)
+    (ann, tag) = (admit("ann", "rancher"), `"Bess"\{tag}<ı>`)
+    since = scenarios.checkpoint()
+    expect register(ann, "{tag} {unicode.upper(tag)}").text_at("message")
+      == "samples[1]: the tag is too similar to {tag}"
+    expect not since.was_logged("Bess") and not since.was_logged("BESS")
+  })
+}
+
 // An earlier release wrote this, with tags that would now be refused.
 const similar_tags: [u8] = embed "fixtures/similar_tags.journal"
 

@@ -21,7 +21,7 @@ pub type Tag = Text
 // Its samples are as they were registered, and so have no measured volume.
 pub data Animal { tag: Tag, sample: Tube, earlier_samples: List<Tube> = [] }
 
-pub data AnimalIndexes { label: store.Index<Text> }
+pub data AnimalIndexes { label: store.Index<Text>, likeness: store.Index<(Text, Text)> }
 
 pub AnimalIndexes is store.Indexes<(Text, Text), Private<Animal>> {
   fn add_keys(edit self, _key: (Text, Text), stored: Private<Animal>) {
@@ -32,6 +32,9 @@ pub AnimalIndexes is store.Indexes<(Text, Text), Private<Animal>> {
     animal = stored.read_for_index(@label)
     @label.add_unique(animal.sample.label)
     for tube in animal.earlier_samples { @label.add_unique(tube.label) }
+
+    // It isn't unique, since earlier releases saved animals with similar tags.
+    @likeness.add((stored.owner, spelling.likeness(animal.tag)))
   }
 }
 
@@ -155,6 +158,13 @@ pub State is saved_state.Stored {
     })
 
     tx.guard_rule("a new tag can be looked up", tags_usable)
+
+    tags_distinct = animals.all_changes(before.animals, ((rancher, tag_key), old_row, _) => {
+      old_row is not none
+        or animals.count_by(it => it.likeness, (rancher, spelling.likeness(tag_key))) == 1
+    })
+
+    tx.guard_rule("a new animal's tag isn't similar to another in its herd", tags_distinct)
 
     reaches_lab = animals.all_changes(before.animals, (_, _, new_row) => {
       custody.own_animal(tx, new_row) is some(animal)

@@ -103,6 +103,14 @@ test "a new tag can be looked up" {
     == "a new tag can be looked up"
 }
 
+test "a new animal's tag isn't similar to another in its herd" {
+  var before = State { settings }
+  add_animal(edit before, "ann", "ann", "kır")
+  expect broken_by_ann(before, state => add_animal(edit state, "ann", "ann", "kir"))
+    == "a new animal's tag isn't similar to another in its herd"
+  expect is_allowed(before, "bo", :rancher, state => add_animal(edit state, "bo", "bo", "kir"))
+}
+
 const new_sample_rule = "a new sample is expected, or without check-in is waiting or in a batch"
 
 fn expect_tube(edit state: State, label: Str, volume_ul: Microliters = 500) {
