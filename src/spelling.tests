@@ -72,6 +72,15 @@ test "saved animals with similar or blank tags stay separate, and can get new sa
   })
 }
 
+test "an animal that was saved with a blank in its tag can't be added again without it" {
+  with_saved_herd(ann => {
+    refused = register(ann, "B7")
+    expect refusal(refused) == "409 similar_tag samples[0]"
+    expect refused.text_at("message").contains("B7\u{2800}")
+    expect ann.get("/animals/B7").status() == 404
+  })
+}
+
 // Each row is one letter, with the ways to write it.
 table Letter  | forms: Str {
   i           | "i I ı İ i\u{307} I\u{307}"
