@@ -286,3 +286,32 @@ test "of all Unicode's characters, a tag is refused just for the blank and the g
     }
   }
 }
+
+// Ann's one animal was saved with the first tag. Returns the code that refuses the second, if any.
+fn refusal_beside(saved: Tag, tag: Tag) -> Text? {
+  var state = State { settings: Settings { expected_rate: 0.01, assay: bench.assay } }
+  var tx = saved_state.fake_tx("ann", Moment.epoch(), Role.rancher.rank)
+  animal = Animal { tag: saved, sample: Tube { label: "0", volume_ul: 500 } }
+  state.animals.put(("ann", unicode.name_key(saved)), Private("ann", animal))
+  _ = add_all(edit state, edit tx, [NewSample { tag, volume_ul: 500 }]) catch e {
+    return e.client_code()
+  }
+
+  none
+}
+
+test "whichever blank a saved tag has, the tag that its rancher sees isn't a new animal" {
+  unseen = chars_with("Default_Ignorable_Code_Point") + chars_with("Control")
+  spaces = chars_with("White_Space").filter(c => c != ' ') + named_blanks
+  for c in unseen + spaces {
+    for saved in ["{c}Kır 7", "K{c}ır 7", "Kır 7 {c}"] {
+      expect refusal_beside(Tag(saved), "KIR 7") == "similar_tag"
+    }
+  }
+
+  for c in spaces {
+    expect refusal_beside(Tag("K\u{200b}ır{c}7"), "Kır 7") == "similar_tag"
+  }
+
+  expect refusal_beside("Kır 7\u{2800}", "Kır7") is none
+}
