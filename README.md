@@ -91,7 +91,8 @@ A tag has 1 to 64 characters. A new one gets 400 if it has any of these, anywher
 - A part that's just `.` or `..`, where `/`, `\` and `;` separate parts.
 
 An animal that already has such a tag is in `GET /animals`, and can get a new sample under the tag
-exactly as it's listed.
+exactly as it's listed. A new animal gets 409 `similar_tag` if its tag is that one without its blanks,
+or with plain spaces for those that can leave a gap.
 
 Tags that differ only in case, or in spaces at their ends, name the same animal. **But matching case
 pairs `I` only with `i`,** and not with the Turkish `ı`, nor `İ` with `i`. So looking up `SARIKIZ` doesn't

@@ -43,3 +43,19 @@ pub fn likeness(tag: Str) -> Text {
 
   letters
 }
+
+// An earlier release may have saved a tag with blanks in it. Its rancher may take them all for
+// nothing, or those that can leave a gap for spaces.
+pub fn readings(tag: Str) -> List<Text> {
+  var closed_up = "", spaced = ""
+  for c in tag.chars {
+    if not is_hidden(c) and not c.is_unsafe_to_print() {
+      closed_up.push_char(c)
+      spaced.push_char(c)
+    } else if not unicode.is_default_ignorable(c) {
+      spaced.push(' ')
+    }
+  }
+
+  if closed_up == spaced { [closed_up] } else { [closed_up, spaced] }
+}

@@ -34,7 +34,9 @@ pub AnimalIndexes is store.Indexes<(Text, Text), Private<Animal>> {
     for tube in animal.earlier_samples { @label.add_unique(tube.label) }
 
     // It isn't unique, since earlier releases saved animals with similar tags.
-    @likeness.add((stored.owner, spelling.likeness(animal.tag)))
+    for reading in spelling.readings(animal.tag) {
+      @likeness.add((stored.owner, spelling.likeness(reading)))
+    }
   }
 }
 
