@@ -64,7 +64,7 @@ pub fn open_lab(dilution_limit: Int, check_in: Bool? = none) -> TestClient {
   vet
 }
 
-data NewSample is json.Json { tag: Text, volume_ul: Int }
+pub data NewSample is json.Json { tag: Text, volume_ul: Int }
 
 // The tags are separated by spaces.
 pub fn register(rancher: TestClient, tags: Str, volume_ul: Int = 500) -> Reply {
@@ -72,7 +72,10 @@ pub fn register(rancher: TestClient, tags: Str, volume_ul: Int = 500) -> Reply {
 }
 
 pub fn register_tags(rancher: TestClient, tags: [Str], volume_ul: Int = 500) -> Reply {
-  samples = tags.map(tag => NewSample { tag, volume_ul })
+  send_samples(rancher, tags.map(tag => NewSample { tag, volume_ul }))
+}
+
+pub fn send_samples(rancher: TestClient, samples: [NewSample]) -> Reply {
   rancher.post("/samples", json.object().put("samples", samples).finish())
 }
 

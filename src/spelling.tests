@@ -1,7 +1,8 @@
 import tasks
 import server/scenarios { Reply, TestClient }
 import ./scenes {
-  admit, chars_with, give_password, log_in, open_lab, register, run_jobs, statuses, with_server,
+  NewSample, admit, chars_with, give_password, log_in, open_lab, register, run_jobs, send_samples,
+  statuses, with_server,
 }
 
 with scenarios
@@ -140,5 +141,25 @@ test "when similar tags are registered at once, just one is taken" {
     (ann, tags) = (admit("ann", "rancher"), ["Kır", "Kir", "KİR"])
     replies = simulate(only: [], () => tasks.map_index(3, i => register(ann, tags[i]).status()))
     expect replies.sorted() == [201, 409, 409]
+  })
+}
+
+test "a tag that's given twice is refused for that, before anything else" {
+  with_server(() => {
+    _ = open_lab(dilution_limit: 4)
+    ann = admit("ann", "rancher")
+    twice = register(ann, "Z z")
+    expect twice.text_at("message") == "samples[1]: the tag is given twice"
+    expect refusal(twice) == "400 bad_request samples[1]" and statuses(ann) == ""
+
+    expect register(ann, "Y").status() == 201
+    samples = [("Y", 500), ("X", 49), ("W", 500), ("W", 500)].map(((tag, volume_ul)) => NewSample {
+      tag,
+      volume_ul,
+    })
+
+    expect refusal(send_samples(ann, samples)) == "400 bad_request samples[3]"
+    expect refusal(register(ann, "Y")) == "409 already_sampled samples[0]"
+    expect statuses(ann) == "Y:waiting"
   })
 }
