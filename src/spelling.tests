@@ -163,3 +163,41 @@ test "a tag that's given twice is refused for that, before anything else" {
     expect statuses(ann) == "Y:waiting"
   })
 }
+
+table Cow | tags: Str {
+  bess    | "Bess,BESS, bess\u{a0}"
+  zoe     | "Zoë,ZOË,zoe\u{308}"
+  gross   | "Groß,GROSS,gross "
+  seven   | "7, 7,7 "
+}
+
+data Entry { cow: Cow, spelling: u8, is_too_small: Bool }
+type Entries = List<Entry> where 1 <= it.size <= 6
+
+test "a registration gets 400 just when it names an animal twice, whatever else is wrong with it" (
+  entries: Entries,
+  is_set_up: Bool,
+) {
+  with_server(() => {
+    ann = admit("ann", "rancher")
+    if is_set_up {
+      _ = open_lab(dilution_limit: 8)
+      expect register(ann, "Bess").status() == 201
+    }
+
+    before = statuses(ann)
+    reply = send_samples(ann, entries.map(entry => NewSample {
+      tag: entry.cow.tags.split(',').list()[entry.spelling % 3],
+      volume_ul: if entry.is_too_small { 49 } else { 500 },
+    }))
+
+    for index, entry in entries {
+      if entries[..index].any(earlier => earlier.cow == entry.cow) {
+        expect refusal(reply) == "400 bad_request samples[{index}]" and statuses(ann) == before
+        return
+      }
+    }
+
+    expect reply.status() != 400
+  })
+}
