@@ -82,8 +82,8 @@
   decided when it's registered. Its result stands, so it may clear a flagged animal.
 - The owner has settled that an animal can have any number of samples, since the veterinarian admits
   each rancher and can make them a visitor again.
-- If one sample in a registration is refused, none is registered. A rancher has at most 100,000
-  animals.
+- If one sample in a registration is refused, none is registered. It's refused first for a tag that's
+  given twice, and then for its first entry with any other fault. A rancher has at most 100,000 animals.
 - The expected rate can change at any time, and affects the samples that aren't pooled yet. The draws
   can't change while a job is unfinished, or so that a waiting sample would be too small to pool.
 - A job that's over a lowered limit stays too large, even if the limit is raised again before it

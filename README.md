@@ -100,6 +100,9 @@ find `Sarıkız`. A new animal gets 409 `similar_tag` if its tag would match ano
 those four one letter, even one that's earlier in the same registration. The message gives the other
 tag. Saved animals with similar tags stay separate, and can get new samples.
 
+A registration that names one animal twice gets 400, before any 409 or 422. Its `field` is the first
+entry that repeats an earlier one, such as `samples[1]`.
+
 **Two tags can still look alike.** Fonts differ in what they leave blank, and some characters look the
 same, such as the Latin `A` and the Cyrillic `А`.
 

@@ -126,6 +126,7 @@ fn add_all(edit state: State, edit tx: Tx, samples: [NewSample]) -> List<Animal>
   }
 
   rancher = access.rancher_of_change(tx)
+  check_no_repeats(rancher, samples)
   var animals = List<Animal>()
   for index, sample in samples {
     invariant if is_in_order(old state) { is_in_order(state) and keeps_animals(old state, state) }
@@ -149,6 +150,15 @@ fn add_all(edit state: State, edit tx: Tx, samples: [NewSample]) -> List<Animal>
   }
 
   animals
+}
+
+fn check_no_repeats(rancher: Rancher, samples: [NewSample]) {
+  var seen = Set<(Text, Text)>()
+  for index, sample in samples {
+    if not seen.add(rancher.key(sample.tag)) {
+      fail error.with_field(error.bad_request("the tag is given twice"), "samples[{index}]")
+    }
+  }
 }
 
 // A tag that's already saved is let through, since its animal may need another sample.

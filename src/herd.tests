@@ -39,8 +39,9 @@ test "an animal can't be registered twice, however its tag is typed" {
     expect register(ann, "Ñu/7").status() == 201
     expect ann.get("/animals/%C3%B1U%2F7").text_at("tag") == "Ñu/7"
 
-    refused = register(ann, each("new ñU/7", "new NEW"))
-    expect refused.status() == 409 and refused.text_at("field") == "samples[1]"
+    (tags, status) = each(("new ñU/7", 409), ("new NEW", 400))
+    refused = register(ann, tags)
+    expect refused.status() == status and refused.text_at("field") == "samples[1]"
     expect statuses(ann) == "Ñu/7:waiting"
   })
 }
@@ -84,7 +85,7 @@ test "when two new samples of a flagged animal cross, one is taken and the old o
     (ann, tess) = (admit("ann", "rancher"), admit("tess", "technician"))
     first_label = register(ann, "a b").text_at("animals.0.label")
     run_jobs(tess, "positive negative negative")
-    expect register(ann, "a a").text_at("error") == "already_sampled"
+    expect register(ann, "a a").text_at("message") == "samples[1]: the tag is given twice"
 
     replies = simulate(only: [], () => tasks.map_index(2, _ => register(ann, "a").status()))
     expect replies.sorted() == [201, 409]
