@@ -731,3 +731,38 @@ test "samples that an earlier release registered are still pooled, but those aft
     expect lab.open_jobs() == [lab.job_of("A3", 100), lab.job_of("A4", 100)]
   })
 }
+
+fn Lab.kinds_of_flag(self) -> List<Text> {
+  all_pages(@vet, "/inconsistencies", "inconsistencies", "kind")
+}
+
+fn Lab.check_that_a4_is_blamed(self) {
+  expect @kinds_of_flag() == ["some_tubes_rejected"]
+  expect @vet.get("/inconsistencies").json_at("inconsistencies.0.pool.samples")
+    == json.encode([@label("A3"), @label("A4")])
+}
+
+test "a flag blames the rejected tube, if the pool's other samples tested negative" {
+  with_server(() => lab_with_broken_tube().check_that_a4_is_blamed())
+}
+
+test "a flag blames the rejected tube in a pool that an earlier release saved" {
+  with_server(files: [("data/state.1", broken_tube)], () => {
+    saved_lab(broken_tube_ann).check_that_a4_is_blamed()
+  })
+}
+
+test "a flag blames unclear tests only if a sample that isn't rejected stayed unclear" {
+  (rejected, outcomes, kind) = each(
+    ("A4", "negative unclear unclear", "some_parts_unclear"),
+    ("A4", "negative unclear negative", "some_tubes_rejected"),
+    ("A1 A2 A3 A4", "", "some_tubes_rejected"),
+  )
+  with_server(() => {
+    lab = pool_of_four()
+    run_jobs(lab.tess, "positive")
+    for tag in rejected.words() { expect lab.reject(tag).status() == 200 }
+    run_jobs(lab.tess, outcomes)
+    expect lab.kinds_of_flag() == [kind]
+  })
+}
