@@ -4,7 +4,7 @@ import server/http { Request, Staff }
 import server/members { Members }
 import server/verbs { Verbs }
 import ./access
-import ./batch { Batch, Span, Tube }
+import ./batch { Batch, Job, Span, Tube }
 import ./jobs { JobId, JobView }
 import ./results { Status }
 import ./state { Reason, State, database }
@@ -47,7 +47,7 @@ fn list_inconsistencies(vet: Staff<Text>, request: Request, cursor: Cursor) -> I
       for number, job in batch.jobs {
         if not verdicts.is_flagged(batch, job) { continue }
         found.push(Inconsistency {
-          kind: kind_of(batch, job.span),
+          kind: kind_of(batch, job),
           pool: jobs.view(JobId { batch: id, number }, batch),
           parts: parts_of(id, batch, job.span),
           animals: batch.tubes[job.span.from..job.span.to].map(
@@ -63,8 +63,20 @@ fn list_inconsistencies(vet: Staff<Text>, request: Request, cursor: Cursor) -> I
   })
 }
 
-fn kind_of(batch: Batch, pool: Span) -> Kind {
-  for position in pool.from..pool.to {
+fn kind_of(batch: Batch, pool: Job) -> Kind {
+  proved require batch.jobs.has(pool) and verdicts.is_contradicted(batch, pool)
+
+  // The assay is only blamed if a sound tube's own test was unclear.
+  claim if result == :some_parts_unclear {
+    any job in batch.jobs {
+      job.span.size() == 1
+        and verdicts.includes(pool, job.span.from)
+        and job.stage is :reported(:unclear, _)
+        and not batch.is_rejected(job.span.from)
+    }
+  }
+
+  for position in pool.span.from..pool.span.to {
     if not batch.jobs.any(job => job.span.has(position) and job.outcome() == :negative) {
       return :some_parts_unclear
     }
