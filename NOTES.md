@@ -69,9 +69,9 @@
   flagged.
 - A positive pool with no positive part is flagged even if some parts stay unclear. The flag doesn't
   spread to a larger pool that it came from, whose negative parts are cleared.
-- The same goes if some or all of its tubes were rejected, and its kind is then `some_parts_unclear`.
-  Those samples stay `rejected`, and the veterinarian sees them among the pool's animals, each with its
-  tube's `reason`. They don't count as flagged.
+- The same goes if some or all of its tubes were rejected. Those samples stay `rejected`, and the
+  veterinarian sees them among the pool's animals, each with its tube's `reason`. They don't count as
+  flagged.
 - A reported result is final, even if it was typed wrongly. So is a write-off, and a result that
   comes after it is refused, even a positive one.
 - A claim doesn't expire, even if its technician loses their role. The veterinarian writes it off.

@@ -71,6 +71,9 @@ in a positive pool that no part explained) or `inconclusive` (its own test staye
 check-in it starts as `expected`, and if its tube is given up on, it's `rejected`. A flagged,
 inconclusive or rejected animal needs a new sample.
 
+A flagged pool's `kind` is `some_parts_unclear` if any of its samples is neither rejected nor has had a
+negative test. Otherwise it's `some_tubes_rejected` if one is rejected, or else `all_parts_negative`.
+
 **The veterinarian can sign in as anyone whom they give a password,** and so can see a rancher's animals
 or report a technician's jobs. Whoever gets one should change it, by `PUT /me/password`.
 

@@ -15,7 +15,7 @@ pub fn add_routes(edit router: http.Router<Text>) {
   router.read("GET /summary", summarize)
 }
 
-type Kind = all_parts_negative | some_parts_unclear
+type Kind = all_parts_negative | some_parts_unclear | some_tubes_rejected
 
 // `status` is the animal's, so it moves on from "flagged" once a new sample is registered.
 // `reason` is this tube's, if it was rejected.
@@ -76,13 +76,21 @@ fn kind_of(batch: Batch, pool: Job) -> Kind {
     }
   }
 
+  // A rejection is only blamed if there was one, and is never passed off as a negative.
+  claim result == :some_parts_unclear
+    or (result == :some_tubes_rejected)
+      == any position in pool.span.from..pool.span.to { batch.is_rejected(position) }
+
+  var kind = Kind.all_parts_negative
   for position in pool.span.from..pool.span.to {
-    if not batch.jobs.any(job => job.span.has(position) and job.outcome() == :negative) {
+    if batch.mishap_at(position) is not none {
+      kind = :some_tubes_rejected
+    } else if not batch.jobs.any(job => job.span.has(position) and job.outcome() == :negative) {
       return :some_parts_unclear
     }
   }
 
-  :all_parts_negative
+  kind
 }
 
 fn parts_of(id: Str, batch: Batch, pool: Span) -> List<JobView> {

@@ -45,7 +45,7 @@ test "a positive pool is flagged if only a rejected tube could explain it" {
     expect reject_tube(tess, broken, "damaged").text_at("status") == "rejected"
 
     listed = vet.get("/inconsistencies")
-    expect listed.text_at("inconsistencies.0.kind") == "some_parts_unclear"
+    expect listed.text_at("inconsistencies.0.kind") == "some_tubes_rejected"
     expect listed.int_at("inconsistencies.0.parts.size") == 1
     animals = json.decode<List<FlaggedAnimal>>(listed.json_at("inconsistencies.0.animals"))
     expect animals.map(animal => (animal.status, animal.reason))
