@@ -33,15 +33,18 @@ const path_separators = ascii_set("/\\;")
 
 // Two tags have the same likeness if they'd match were i, I, ı and İ one letter.
 pub fn likeness(tag: Str) -> Text {
+  key = unicode.name_key(tag)
+  if not key.contains("ı") and not key.contains("\u{307}") { return key }
+
   var letters = "", is_on_i = false
-  for c in unicode.nfd(unicode.name_key(tag)).chars {
+  for c in unicode.nfd(key).chars {
     // İ is now an i with a combining dot, which may come after its other accents.
     if unicode.category(c) != :nonspacing_mark { is_on_i = c is 'i' | 'ı' }
     if is_on_i and c == '\u{307}' { continue }
     letters.push_char(if c == 'ı' { 'i' } else { c })
   }
 
-  letters
+  unicode.name_key(letters)
 }
 
 // An earlier release may have saved a tag with blanks in it. Its rancher may take them all for
