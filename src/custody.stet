@@ -169,11 +169,16 @@ pub spec fn is_in_lab(state: State, tube: Tube) -> Bool {
   }
 }
 
-// The tube has a batch to itself, or is marked to get one when it's checked in.
+// The tube has a batch to itself, is marked to get one at check-in, or was rejected before it had
+// any.
 pub spec fn is_kept_alone(state: State, label: Text) -> Bool {
-  state.expected.row(label)?.must_be_alone == true or any id: Text {
-    state.batches.row(id) is some(batch) and batch.tubes.size == 1 and batch.tubes[0].label == label
-  }
+  state.expected.row(label)?.must_be_alone == true
+    or state.rejected.row(label) is not none
+    or any id: Text {
+      state.batches.row(id) is some(batch)
+        and batch.tubes.size == 1
+        and batch.tubes[0].label == label
+    }
 }
 
 // An animal's new sample is kept alone if any earlier one is suspect.
@@ -187,12 +192,9 @@ pub spec fn isolates_suspects(before: State, after: State) -> Bool {
   }
 }
 
-// A tube that's kept alone stays so, unless it's rejected before it reaches a batch.
 pub spec fn keeps_alone(before: State, after: State) -> Bool {
   every label: Text {
-    if is_kept_alone(before, label) {
-      is_kept_alone(after, label) or after.rejected.row(label) is not none
-    }
+    if is_kept_alone(before, label) { is_kept_alone(after, label) }
   }
 }
 
