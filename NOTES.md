@@ -2,9 +2,10 @@
 
 ## Open questions
 
-- **Should a positive pool be flagged if a rejected tube could explain it?** It is, when no other part
-  tests positive, since rule 3 outranks the wish that one broken tube holds up nobody. So the tube's
-  neighbors then need new samples, even those that tested negative alone.
+- **Should `B7` be refused if `B7` followed by U+2800 is already saved?** It is, with 409 `similar_tag`,
+  by rule 17. So that animal can only get a new sample under its tag as it's listed, blank and all.
+- **Should a new sample change how an animal's tag is written?** It does, so `Bess` is listed as `BESS`
+  once a sample is registered under that. The same tags find it, so that's taken to keep rule 18.
 
 ## Rules that must always hold
 
@@ -58,7 +59,8 @@
   registered, and otherwise at once. An expected sample never expires.
 - A tube that's checked in with no `measured_ul` goes by its registered volume, so it's rejected as
   `too_little` if the individual draw has since been raised above that.
-- A check-in is final, even if its volume was typed wrongly. The tube can still be rejected.
+- The owner has settled that a check-in is final, even if its volume was typed wrongly. The tube can
+  still be rejected.
 - When a tube in an open job is rejected, the samples before it in that job go into one new job, and
   those after it into another. So a neighbor may be tested alone.
 - Two spellings of one label count as giving it twice. A check-in is refused for that first, and then
@@ -69,14 +71,14 @@
   flagged.
 - A positive pool with no positive part is flagged even if some parts stay unclear. The flag doesn't
   spread to a larger pool that it came from, whose negative parts are cleared.
-- The same goes if some or all of its tubes were rejected. Those samples stay `rejected`, and the
-  veterinarian sees them among the pool's animals, each with its tube's `reason`. They don't count as
-  flagged.
-- A reported result is final, even if it was typed wrongly. So is a write-off, and a result that
-  comes after it is refused, even a positive one.
+- The owner has settled that it's flagged even if a rejected tube could explain it. Such samples stay
+  `rejected`, and the veterinarian sees them among the pool's animals, each with its tube's `reason`.
+  They don't count as flagged.
+- The owner has settled that a reported result is final, even if it was typed wrongly, or is a negative
+  from before the limit was lowered. So is a write-off, and a result that comes after it is refused,
+  even a positive one.
 - A claim doesn't expire, even if its technician loses their role. The veterinarian writes it off.
-- A tag has 1 to 64 characters, and belongs to its rancher. Tags that differ only in case, or in
-  spaces at their ends, name the same animal.
+- A tag belongs to its rancher. Accents count, so `Mía` and `Mia` are two animals.
 - An animal gets another sample only if its last was flagged, inconclusive or rejected. It's tested
   alone if any earlier one was flagged, inconclusive or rejected after being in a positive pool. That's
   decided when it's registered. Its result stands, so it may clear a flagged animal.
@@ -84,8 +86,9 @@
   each rancher and can make them a visitor again.
 - If one sample in a registration is refused, none is registered. It's refused first for a tag that's
   given twice, and then for its first entry with any other fault. A rancher has at most 100,000 animals.
-- The expected rate can change at any time, and affects the samples that aren't pooled yet. The draws
-  can't change while a job is unfinished, or so that a waiting sample would be too small to pool.
+- The expected rate can change at any time, and affects the samples that aren't pooled yet.
+- The owner has settled that the draws can't change while a job is unfinished, and that expected tubes
+  don't hold up a change. Nor can the draws change so that a waiting sample would be too small to pool.
 - A job that's over a lowered limit stays too large, even if the limit is raised again before it
   ends. A withdrawn job shows a `draw_ul` of 0, and reporting, releasing or writing it off gets 409
   `withdrawn`, as claiming it does.

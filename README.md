@@ -193,7 +193,7 @@ verdicts.stet and draws.stet):
 - A job can be claimed exactly when it's open. Whoever claimed it can report or release it, and
   nobody else can.
 
-**Proved of what's shown** (src/results.stet, herd.stet, hiding.stet and jobs.stet):
+**Proved of what's shown** (src/results.stet, herd.stet, hiding.stet, jobs.stet and oversight.stet):
 
 - An animal is shown the verdict on the tube that has its label. If no batch has it, it's shown as
   `expected`, `rejected` or `waiting`, by where the tube is. So are its earlier samples. The rules
@@ -204,6 +204,8 @@ verdicts.stet and draws.stet):
 - An animal's stored record can only be opened for its rancher or a veterinarian. The server's other
   code can still find its tag, label, owner and result, so it's only tested that no route leaks them.
 - A job's id leads back to that job.
+- A flagged pool's kind is only `some_parts_unclear` if one of its samples that isn't rejected has had
+  an unclear test of its own. Any other's is `some_tubes_rejected` exactly when it has a rejected tube.
 
 **Proved of every route,** including any that's added later (src/state.stet, custody.stet,
 places.stet and dilution.stet):
@@ -255,6 +257,7 @@ change, but data that was saved before a rule was added isn't checked against it
 - A tube that isn't pooled is only rejected for a reason that fits it and the caller's role.
 - An animal is kept under its own tag, and a herd is within its limit.
 - A new tag passes the same test of its characters that registering uses.
+- A new animal's tag isn't similar to another in its herd, by the same test that registering uses.
 
 **Checked by the compiler:** no route can use the permissions that reach a veterinarian's account,
 apart from changing one's own password (package.stet).
@@ -262,14 +265,16 @@ apart from changing one's own password (package.stet).
 **Only tested:**
 
 - **Requests:** that each route passes on the caller, id, label, volume, reason and outcome that it was
-  sent; how a written label is read; that an accepted tag can be looked up; and which 409 a refused
-  rejection gets.
+  sent; how a written label is read; and which 409 a refused rejection gets.
+- **Tags:** which characters are refused; which tags are similar; that an accepted tag can be looked up;
+  that one that's given twice gets 400; and that an earlier release's tags still find their animals.
 - **Pooling:** the best pool size; that pools fill in order of arrival; where they're cut; when tests
   are repeated; and that a sample is pooled if nothing calls for testing it alone.
 - **Settings:** that a new limit is accepted while a job is out, and new draws aren't.
 - **What's shown:** a tube's lookup, measured volume, reason and job; the lists' filters and pages; that
   every open job and every flagged pool is listed; and the rest of the veterinarian's lists and totals,
-  including that a withdrawn job isn't counted as a test.
+  including that a withdrawn job isn't counted as a test, and that a flagged pool is always
+  `some_parts_unclear` if a sample stayed unclear.
 - **Access:** who may read the jobs and reports; that another rancher's cancel gets the same 404 as an
   unknown label; giving a password, and that it's refused for a veterinarian; and `REMOVE_VET`, and
   that it always leaves one.
