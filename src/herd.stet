@@ -135,6 +135,7 @@ fn add_all(edit state: State, edit tx: Tx, samples: [NewSample]) -> List<Animal>
       if gave_no_answer(state, label) { gave_no_answer(old state, label) }
     }
 
+    // Each entry goes by the state that the last one left, where every suspect is still one.
     invariant custody.isolates_suspects(old state, state)
     invariant every label: Text {
       if results.is_suspect(old state, label) { results.is_suspect(state, label) }
