@@ -115,6 +115,11 @@ fn register_and_find(rancher: TestClient, tag: Str) -> Bool {
   if registered.status() == 400 { return false }
 
   found = rancher.get("/animals/{tag.percent_encode()}")
+  if registered.status() == 409 and registered.text_at("error") == "similar_tag" {
+    expect found.status() == 404
+    return false
+  }
+
   expect found.status() == 200
   if registered.status() == 201 {
     expect found.text_at("label") == registered.text_at("animals.0.label")
@@ -134,6 +139,14 @@ test "whatever ASCII character an accepted tag has, it leads back to its animal"
       for tag in ["{c}", "7{c}", ".{c}7", "7{c}.."] { _ = register_and_find(ann, tag) }
       if 32 <= code <= 126 { expect register_and_find(ann, "7.{c}.7") }
     }
+  })
+}
+
+test "a tag that's refused as similar leads to no animal" {
+  with_server(() => {
+    _ = open_lab(dilution_limit: 8)
+    ann = admit("ann", "rancher")
+    expect register_and_find(ann, "İ") and not register_and_find(ann, "i")
   })
 }
 
