@@ -161,9 +161,10 @@ pub State is saved_state.Stored {
 
     tx.guard_rule("a new tag can be looked up", tags_usable)
 
-    tags_distinct = animals.all_changes(before.animals, ((rancher, tag_key), old_row, _) => {
-      old_row is not none
-        or animals.count_by(it => it.likeness, (rancher, spelling.likeness(tag_key))) == 1
+    tags_distinct = animals.all_changes(before.animals, ((rancher, _), old_row, new_row) => {
+      if old_row is not none { return true }
+      custody.own_animal(tx, new_row) is some(animal)
+        and animals.count_by(it => it.likeness, (rancher, spelling.likeness(animal.tag))) == 1
     })
 
     tx.guard_rule("a new animal's tag isn't similar to another in its herd", tags_distinct)
