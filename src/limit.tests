@@ -1,33 +1,22 @@
 // Scenes in which the veterinarian corrects the dilution limit while jobs are out.
-import json { Json }
 import tasks
-import server/scenarios { Reply, TestClient }
-import ./scenes { admit, first_job, log_in, register, run_jobs, send_result, take_job, with_server }
+import server/scenarios
+import ./journals { with_saved_lab }
+import ./scenes {
+  Lab, first_job, refusal, register, run_and_saved, run_jobs, send_result, take_job, with_server,
+}
 
 with scenarios
 
-data Lab { vet: TestClient, ann: TestClient, tess: TestClient, pool: Text }
-
-fn set_limit(vet: TestClient, dilution_limit: Int, pooled_draw_ul: Int = 20) -> Reply {
-  assay = json.object()
-    .put("dilution_limit", dilution_limit)
-    .put("pooled_draw_ul", pooled_draw_ul)
-    .put("individual_draw_ul", 100)
-  vet.put("/settings", json.object().put("expected_rate", 0.01).object("assay", assay).finish())
+// The limit is 8, and Ann's eight samples are in one open job, whose id this also returns.
+fn pool_of_eight(volume_ul: Int = 500) -> (Lab, Text) {
+  lab = Lab()
+  expect lab.set_up(limit: 8).status() == 200
+  expect register(lab.ann, "a b c d e f g h", volume_ul).status() == 201
+  (lab, first_job(lab.tess))
 }
 
-// The limit is 8, and Ann's eight samples are in one open job.
-fn pool_of_eight(volume_ul: Int = 500) -> Lab {
-  (vet, ann, tess) = (log_in("vet"), admit("ann", "rancher"), admit("tess", "technician"))
-  expect set_limit(vet, 8).status() == 200
-  expect register(ann, "a b c d e f g h", volume_ul).status() == 201
-  Lab { vet, ann, tess, pool: first_job(tess) }
-}
-
-data ListedJob is Json { samples: List<Text>, draw_ul: Int, is_repeat: Bool }
-data ListedJobs is Json { jobs: List<ListedJob> }
-
-fn Lab.open_jobs(self) -> List<ListedJob> { json.decode<ListedJobs>(@tess.get("/jobs").body).jobs }
+fn Lab.status_of_job(self, id: Str) -> Text { @tess.get("/jobs/{id}").text_at("status") }
 
 // Lists the open jobs, each as its number of samples and its draw.
 fn Lab.on_offer(self) -> Text {
@@ -40,50 +29,43 @@ fn Lab.count(self, status: Str) -> Int {
 
 test "a pool that's known to be too dilute clears nobody" {
   with_server(() => {
-    lab = pool_of_eight()
-    _ = take_job(lab.tess, lab.pool)
-    corrected = set_limit(lab.vet, 3)
-    _ = send_result(lab.tess, lab.pool, "negative")
+    (lab, pool) = pool_of_eight()
+    _ = take_job(lab.tess, pool)
+    corrected = lab.set_up(limit: 3)
+    _ = send_result(lab.tess, pool, "negative")
     expect lab.count("cleared") == 0
     expect corrected.status() == 200 and lab.on_offer() == "2x20 2x20 2x20 2x20"
   })
 }
 
-fn Lab.status_of_pool(self) -> Text { @tess.get("/jobs/{@pool}").text_at("status") }
-
-fn Lab.run_and_saved(self) -> (Int, Int) {
-  summary = @vet.get("/summary")
-  (summary.int_at("tests_run"), summary.int_at("tests_saved"))
-}
-
 test "an open job that's over the new limit is withdrawn, and halved until it fits" {
   with_server(() => {
-    lab = pool_of_eight()
+    (lab, pool) = pool_of_eight()
     labels = lab.open_jobs()[0].samples
-    expect set_limit(lab.vet, 3).int_at("pool_size") == 3
-    expect lab.status_of_pool() == "withdrawn"
-    expect lab.tess.get("/jobs/{lab.pool}").int_at("draw_ul") == 0
-    for refusal in [
-      take_job(lab.tess, lab.pool),
-      send_result(lab.tess, lab.pool, "negative"),
-      lab.tess.post("/jobs/{lab.pool}/release", ""),
-      lab.vet.post("/jobs/{lab.pool}/write-off", ""),
+    expect lab.set_up(limit: 3).int_at("pool_size") == 3
+    expect lab.status_of_job(pool) == "withdrawn"
+    expect lab.tess.get("/jobs/{pool}").int_at("draw_ul") == 0
+    for reply in [
+      take_job(lab.tess, pool),
+      send_result(lab.tess, pool, "negative"),
+      lab.tess.post("/jobs/{pool}/release", ""),
+      lab.vet.post("/jobs/{pool}/write-off", ""),
     ] {
-      expect refusal.status() == 409 and refusal.text_at("error") == "withdrawn"
+      expect refusal(reply) == "409 withdrawn"
     }
 
     expect lab.on_offer() == "2x20 2x20 2x20 2x20"
     expect lab.open_jobs().flat_map(job => job.samples) == labels
     run_jobs(lab.tess, "negative negative negative negative")
-    expect lab.count("cleared") == 8 and lab.run_and_saved() == (4, 4)
-    expect set_limit(lab.vet, 3, pooled_draw_ul: 30).status() == 200
+    expect lab.count("cleared") == 8 and run_and_saved(lab.vet) == (4, 4)
+    expect lab.set_up(limit: 3, pooled_ul: 30).status() == 200
   })
 }
 
 test "a withdrawn job draws nothing" {
   with_server(() => {
-    lab = pool_of_eight(volume_ul: 120)
-    expect set_limit(lab.vet, 4).status() == 200 and lab.on_offer() == "4x20 4x20"
+    (lab, _) = pool_of_eight(volume_ul: 120)
+    expect lab.set_up(limit: 4).status() == 200 and lab.on_offer() == "4x20 4x20"
     run_jobs(lab.tess, "positive")
     expect lab.on_offer() == "4x20 1x100 1x100 1x100 1x100"
   })
@@ -92,13 +74,13 @@ test "a withdrawn job draws nothing" {
 test "a claimed job that's too large and ends as unclear is split, and never repeated" {
   (volume_ul, ending) = (each(500, 120), each("negative", "unclear", "write-off"))
   with_server(() => {
-    lab = pool_of_eight(volume_ul)
-    _ = take_job(lab.tess, lab.pool)
-    expect set_limit(lab.vet, 4).status() == 200
+    (lab, pool) = pool_of_eight(volume_ul)
+    _ = take_job(lab.tess, pool)
+    expect lab.set_up(limit: 4).status() == 200
     ended = if ending == "write-off" {
-      lab.vet.post("/jobs/{lab.pool}/write-off", "")
+      lab.vet.post("/jobs/{pool}/write-off", "")
     } else {
-      send_result(lab.tess, lab.pool, ending)
+      send_result(lab.tess, pool, ending)
     }
 
     expect ended.status() == 200 and ended.text_at("outcome") == "unclear"
@@ -110,18 +92,18 @@ test "a claimed job that's too large and ends as unclear is split, and never rep
 
     expect lab.on_offer() == "4x20 4x20"
     run_jobs(lab.tess, "negative negative")
-    expect lab.count("cleared") == 8 and lab.run_and_saved() == (3, 5)
+    expect lab.count("cleared") == 8 and run_and_saved(lab.vet) == (3, 5)
   })
 }
 
 test "the jobs that replace a positive pool's parts are its parts too" {
   with_server(() => {
-    lab = pool_of_eight()
+    (lab, _) = pool_of_eight()
     run_jobs(lab.tess, "positive")
     expect lab.on_offer() == "4x20 4x20"
-    expect set_limit(lab.vet, 2).status() == 200 and lab.on_offer() == "2x20 2x20 2x20 2x20"
+    expect lab.set_up(limit: 2).status() == 200 and lab.on_offer() == "2x20 2x20 2x20 2x20"
     run_jobs(lab.tess, "negative negative negative negative")
-    expect lab.count("flagged") == 8 and lab.run_and_saved().0 == 5
+    expect lab.count("flagged") == 8 and run_and_saved(lab.vet).0 == 5
 
     listed = lab.vet.get("/inconsistencies")
     expect listed.int_at("inconsistencies.size") == 1
@@ -135,46 +117,45 @@ test "the jobs that replace a positive pool's parts are its parts too" {
 
 test "a claimed job that's too large is withdrawn once it's released" {
   with_server(() => {
-    lab = pool_of_eight()
-    _ = take_job(lab.tess, lab.pool)
-    refusal = set_limit(lab.vet, 3, pooled_draw_ul: 30)
-    expect refusal.status() == 409 and refusal.text_at("error") == "lab_busy"
+    (lab, pool) = pool_of_eight()
+    _ = take_job(lab.tess, pool)
+    expect refusal(lab.set_up(limit: 3, pooled_ul: 30)) == "409 lab_busy"
     expect lab.vet.get("/settings").int_at("assay.dilution_limit") == 8
 
-    expect set_limit(lab.vet, 3).status() == 200
-    expect lab.status_of_pool() == "claimed" and lab.on_offer() == ""
-    expect lab.tess.post("/jobs/{lab.pool}/release", "").text_at("status") == "withdrawn"
+    expect lab.set_up(limit: 3).status() == 200
+    expect lab.status_of_job(pool) == "claimed" and lab.on_offer() == ""
+    expect lab.tess.post("/jobs/{pool}/release", "").text_at("status") == "withdrawn"
     expect lab.on_offer() == "2x20 2x20 2x20 2x20"
-    expect set_limit(lab.vet, 8).status() == 200 and lab.on_offer() == "2x20 2x20 2x20 2x20"
+    expect lab.set_up(limit: 8).status() == 200 and lab.on_offer() == "2x20 2x20 2x20 2x20"
   })
 }
 
 test "a positive counts, though its pool was too large" {
   with_server(() => {
-    lab = pool_of_eight()
-    _ = take_job(lab.tess, lab.pool)
-    expect set_limit(lab.vet, 3).status() == 200
-    expect send_result(lab.tess, lab.pool, "positive").text_at("outcome") == "positive"
+    (lab, pool) = pool_of_eight()
+    _ = take_job(lab.tess, pool)
+    expect lab.set_up(limit: 3).status() == 200
+    expect send_result(lab.tess, pool, "positive").text_at("outcome") == "positive"
     expect lab.on_offer() == "2x20 2x20 2x20 2x20"
   })
 }
 
 test "a pool stays too large, though the limit is raised again before it ends" {
   with_server(() => {
-    lab = pool_of_eight()
-    _ = take_job(lab.tess, lab.pool)
-    for limit in [3, 16, 8] { expect set_limit(lab.vet, limit).status() == 200 }
-    expect send_result(lab.tess, lab.pool, "negative").text_at("outcome") == "unclear"
+    (lab, pool) = pool_of_eight()
+    _ = take_job(lab.tess, pool)
+    for limit in [3, 16, 8] { expect lab.set_up(limit).status() == 200 }
+    expect send_result(lab.tess, pool, "negative").text_at("outcome") == "unclear"
     expect lab.on_offer() == "2x20 2x20 2x20 2x20"
   })
 }
 
 test "a repeat that's withdrawn is replaced by jobs that aren't repeats" {
   with_server(() => {
-    lab = pool_of_eight()
+    (lab, _) = pool_of_eight()
     run_jobs(lab.tess, "unclear")
     expect lab.open_jobs().map(job => job.is_repeat) == [true]
-    expect set_limit(lab.vet, 7).status() == 200
+    expect lab.set_up(limit: 7).status() == 200
     expect lab.open_jobs().map(job => job.is_repeat) == [false, false]
     run_jobs(lab.tess, "unclear")
     expect lab.open_jobs().map(job => job.is_repeat) == [false, true]
@@ -183,41 +164,37 @@ test "a repeat that's withdrawn is replaced by jobs that aren't repeats" {
 
 test "a negative that was reported before the limit fell still stands" {
   with_server(() => {
-    lab = pool_of_eight()
+    (lab, _) = pool_of_eight()
     run_jobs(lab.tess, "positive negative")
-    expect set_limit(lab.vet, 2).status() == 200 and lab.on_offer() == "2x20 2x20"
+    expect lab.set_up(limit: 2).status() == 200 and lab.on_offer() == "2x20 2x20"
     run_jobs(lab.tess, "positive")
     expect lab.count("cleared") == 4
-    expect set_limit(lab.vet, 1).status() == 200 and lab.count("cleared") == 4
+    expect lab.set_up(limit: 1).status() == 200 and lab.count("cleared") == 4
     expect lab.on_offer() == "1x100 1x100 1x100 1x100"
   })
 }
 
-// An earlier release wrote this, with the limit at 8 and eight samples in one open job.
-const earlier_journal: [u8] = embed "fixtures/pool_of_eight.journal"
-
 test "a job that was saved before jobs could be withdrawn is withdrawn too" {
-  with_server(files: [("data/state.1", earlier_journal)], () => {
-    (vet, tess) = (log_in("vet"), admit("tess", "technician"))
-    pool = first_job(tess)
-    expect set_limit(vet, 3).int_at("pool_size") == 3
-    expect take_job(tess, pool).text_at("error") == "withdrawn"
-    run_jobs(tess, "negative negative negative negative")
-    summary = vet.get("/summary")
+  with_saved_lab(journals.pool_of_eight, lab => {
+    pool = first_job(lab.tess)
+    expect lab.set_up(limit: 3).int_at("pool_size") == 3
+    expect take_job(lab.tess, pool).text_at("error") == "withdrawn"
+    run_jobs(lab.tess, "negative negative negative negative")
+    summary = lab.vet.get("/summary")
     expect summary.int_at("samples.cleared") == 8 and summary.int_at("tests_saved") == 4
   })
 }
 
 test "when a claim and a lower limit cross, the job is either held or withdrawn" {
   with_server(() => {
-    lab = pool_of_eight()
+    (lab, pool) = pool_of_eight()
     replies = simulate(only: [], () => {
-      tasks.all(() => take_job(lab.tess, lab.pool).status(), () => set_limit(lab.vet, 4).status())
+      tasks.all(() => take_job(lab.tess, pool).status(), () => lab.set_up(limit: 4).status())
     })
 
     expect replies is (200 | 409, 200)
     if replies.0 == 200 {
-      expect send_result(lab.tess, lab.pool, "negative").text_at("outcome") == "unclear"
+      expect send_result(lab.tess, pool, "negative").text_at("outcome") == "unclear"
     }
 
     expect lab.on_offer() == "4x20 4x20"
@@ -226,12 +203,12 @@ test "when a claim and a lower limit cross, the job is either held or withdrawn"
 
 test "when a negative and a lower limit cross, animals are cleared only if it was taken as negative" {
   with_server(() => {
-    lab = pool_of_eight()
-    _ = take_job(lab.tess, lab.pool)
+    (lab, pool) = pool_of_eight()
+    _ = take_job(lab.tess, pool)
     (outcome, status) = simulate(only: [], () => {
       tasks.all(
-        () => send_result(lab.tess, lab.pool, "negative").text_at("outcome"),
-        () => set_limit(lab.vet, 4).status(),
+        () => send_result(lab.tess, pool, "negative").text_at("outcome"),
+        () => lab.set_up(limit: 4).status(),
       )
     })
 
@@ -244,8 +221,8 @@ test "when a negative and a lower limit cross, animals are cleared only if it wa
 test "whatever fails, the limit and the jobs change together" {
   set_time_limit(5m)
   with_server(() => {
-    lab = pool_of_eight()
-    reply = simulate(() => set_limit(lab.vet, 4))
+    (lab, _) = pool_of_eight()
+    reply = simulate(() => lab.set_up(limit: 4))
     limit = lab.vet.get("/settings").int_at("assay.dilution_limit")
     if reply.end is :status(200) { expect limit == 4 }
     expect lab.on_offer() == if limit == 4 { "4x20 4x20" } else { "8x20" }

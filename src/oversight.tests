@@ -1,5 +1,7 @@
-import server/scenarios { TestClient }
-import ./scenes { admit, all_pages, open_lab, register, reject_tube, run_jobs, with_server }
+import server/scenarios
+import ./scenes {
+  admit, all_pages, open_lab, register, reject_tube, run_and_saved, run_jobs, with_server,
+}
 
 with scenarios
 
@@ -60,11 +62,6 @@ test "a positive pool is flagged if only a rejected tube could explain it" {
     expect register(ann, "b").text_at("animals.0.status") == "testing"
     expect vet.get("/inconsistencies").text_at("inconsistencies.0.animals.1.reason") == "damaged"
   })
-}
-
-fn run_and_saved(vet: TestClient) -> (Int, Int) {
-  summary = vet.get("/summary")
-  (summary.int_at("tests_run"), summary.int_at("tests_saved"))
 }
 
 test "tests saved are the answers of finished batches, less their tests" {

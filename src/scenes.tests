@@ -3,6 +3,7 @@ import json
 import unicode
 import server/scenarios { Reply, TestClient, anonymous, as_user }
 import ./main
+import ./results { Status }
 
 pub fn with_server(files: [(Str, [u8])] = [], scene: fn()) {
   scenarios.run(
@@ -12,6 +13,26 @@ pub fn with_server(files: [(Str, [u8])] = [], scene: fn()) {
     scene,
   )
 }
+
+pub fn has_field(reply: Reply, name: Str) -> Bool { reply.body.contains("\"{name}\"") }
+
+// Returns a refusal's status and code, and then its field if it has one.
+pub fn refusal(reply: Reply) -> Text {
+  reason = "{reply.status()} {reply.text_at("error")}"
+  if has_field(reply, "field") { "{reason} {reply.text_at("field")}" } else { reason }
+}
+
+// Follows a list's cursors to its end, and returns one field of each item.
+pub fn all_pages(reader: TestClient, path: Str, list: Str, field: Str) -> List<Text> {
+  var found = List<Text>(), cursor = ""
+  loop {
+    page = reader.get("{path}?from={cursor.percent_encode()}")
+    for i in 0..page.int_at("{list}.size") { found.push(page.text_at("{list}.{i}.{field}")) }
+    cursor = json.parse(page.body).at("next").opt_text() else return found
+  }
+}
+
+// ## People
 
 // The path is /join or /login.
 pub fn enter(path: Str, name: Str, password: Str) -> Reply {
@@ -43,15 +64,18 @@ pub fn admit(name: Str, role: Str) -> TestClient {
   person
 }
 
+// ## Settings
+
 pub fn settings_body(
   dilution_limit: Int,
   rate: F64 = 0.01,
+  pooled_ul: Int = 10,
   individual_ul: Int = 50,
   check_in: Bool? = none,
 ) -> Text {
   assay = json.object()
     .put("dilution_limit", dilution_limit)
-    .put("pooled_draw_ul", 10)
+    .put("pooled_draw_ul", pooled_ul)
     .put("individual_draw_ul", individual_ul)
   settings = json.object().put("expected_rate", rate).object("assay", assay)
   if check_in is some(is_on) { settings.put("check_in", is_on).finish() } else { settings.finish() }
@@ -63,6 +87,8 @@ pub fn open_lab(dilution_limit: Int, check_in: Bool? = none) -> TestClient {
   expect vet.put("/settings", settings_body(dilution_limit, check_in: check_in)).status() == 200
   vet
 }
+
+// ## Samples and tubes
 
 pub data NewSample is json.Json { tag: Text, volume_ul: Int }
 
@@ -88,15 +114,11 @@ pub fn statuses(rancher: TestClient) -> Text {
     .join(" ")
 }
 
-// Follows a list's cursors to its end, and returns one field of each item.
-pub fn all_pages(reader: TestClient, path: Str, list: Str, field: Str) -> List<Text> {
-  var found = List<Text>(), cursor = ""
-  loop {
-    page = reader.get("{path}?from={cursor.percent_encode()}")
-    for i in 0..page.int_at("{list}.size") { found.push(page.text_at("{list}.{i}.{field}")) }
-    cursor = json.parse(page.body).at("next").opt_text() else return found
-  }
+pub fn label_of(rancher: TestClient, tag: Str) -> Text {
+  rancher.get("/animals/{tag}").text_at("label")
 }
+
+pub fn handwritten(label: Str) -> Text { label.lower_ascii().replace("0", "o").replace("1", "l") }
 
 pub data Arrived is json.Json { label: Text, measured_ul: Int? = none }
 
@@ -111,6 +133,8 @@ pub fn reject_tube(staff: TestClient, label: Str, reason: Str = "lost") -> Reply
 pub fn cancel_tube(rancher: TestClient, label: Str) -> Reply {
   rancher.post("/tubes/{label}/cancel", "")
 }
+
+// ## Jobs
 
 pub fn first_job(technician: TestClient) -> Text { technician.get("/jobs").text_at("jobs.0.id") }
 
@@ -131,6 +155,11 @@ pub fn run_jobs(technician: TestClient, outcomes: Str) {
   }
 }
 
+pub fn run_and_saved(vet: TestClient) -> (Int, Int) {
+  summary = vet.get("/summary")
+  (summary.int_at("tests_run"), summary.int_at("tests_saved"))
+}
+
 pub fn chars_with(property: Str) -> List<Char> {
   ranges = unicode.property_ranges(property) else panic("Unicode has this property")
   var chars = List<Char>()
@@ -141,4 +170,64 @@ pub fn chars_with(property: Str) -> List<Char> {
   }
 
   chars
+}
+
+// ## A lab with one rancher and one technician
+
+pub data Lab { vet: TestClient, ann: TestClient, tess: TestClient }
+
+// It has no settings yet.
+pub fn Lab.new() -> Lab {
+  Lab { vet: log_in("vet"), ann: admit("ann", "rancher"), tess: admit("tess", "technician") }
+}
+
+// Its draws are those of the saved journals, which are twice those of `open_lab`.
+pub fn Lab.set_up(self, limit: Int = 4, pooled_ul: Int = 20, check_in: Bool? = none) -> Reply {
+  body = settings_body(limit, pooled_ul: pooled_ul, individual_ul: 100, check_in: check_in)
+  @vet.put("/settings", body)
+}
+
+// A pool has four samples, and Ann has registered these.
+pub fn lab_with(tags: Str, volume_ul: Int = 500, check_in: Bool = true) -> Lab {
+  lab = Lab()
+  expect lab.set_up(check_in: check_in).int_at("pool_size") == 4
+  expect register(lab.ann, tags, volume_ul).status() == 201
+  lab
+}
+
+pub fn pool_of_four() -> Lab { lab_with("A1 A2 A3 A4", check_in: false) }
+
+pub fn Lab.label(self, tag: Str) -> Text { label_of(@ann, tag) }
+
+pub fn Lab.tube(self, tag: Str) -> Reply { @tess.get("/tubes/{@label(tag)}") }
+
+pub fn Lab.expected_labels(self) -> List<Text> { all_pages(@tess, "/tubes", "tubes", "label") }
+
+// Checks in Ann's samples, whose tags are separated by spaces.
+pub fn Lab.arrive(self, tags: Str, measured_ul: Int? = none) -> Reply {
+  send_arrivals(@tess, tags.words().map(tag => Arrived { label: @label(tag), measured_ul }))
+}
+
+pub fn Lab.reject(self, tag: Str, reason: Str = "damaged") -> Reply {
+  reject_tube(@tess, @label(tag), reason)
+}
+
+pub data ListedJob is json.Json { samples: List<Text>, draw_ul: Int, is_repeat: Bool }
+data ListedJobs is json.Json { jobs: List<ListedJob> }
+
+pub fn Lab.open_jobs(self) -> List<ListedJob> {
+  json.decode<ListedJobs>(@tess.get("/jobs").body).jobs
+}
+
+pub fn Lab.job_of(self, tags: Str, draw_ul: Int) -> ListedJob {
+  ListedJob { samples: tags.words().map(tag => @label(tag)), draw_ul, is_repeat: false }
+}
+
+// Lists the summary's counts that aren't 0, and then the tests that were run and saved.
+pub fn Lab.totals(self) -> Text {
+  summary = @vet.get("/summary")
+  counts = Status.all
+    .map(status => "{summary.int_at("samples.{status.name}")} {status.name}")
+    .filter(count => not count.starts_with("0"))
+  "{counts.join(", ")}; {summary.int_at("tests_run")} run, {summary.int_at("tests_saved")} saved"
 }

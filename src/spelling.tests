@@ -1,15 +1,12 @@
 import tasks
-import server/scenarios { Reply, TestClient }
+import server/scenarios
+import ./journals { with_saved_lab }
 import ./scenes {
-  NewSample, admit, chars_with, give_password, log_in, open_lab, register, run_jobs, send_samples,
-  statuses, with_server,
+  NewSample, admit, chars_with, open_lab, refusal, register, run_jobs, send_samples, statuses,
+  with_server,
 }
 
 with scenarios
-
-fn refusal(reply: Reply) -> Text {
-  "{reply.status()} {reply.text_at("error")} {reply.text_at("field")}"
-}
 
 test "a Turkish name in capitals doesn't make a carrier a second animal" {
   with_server(() => {
@@ -44,20 +41,9 @@ test "a refusal gives the similar tag as it was written, and the log doesn't" {
   })
 }
 
-// An earlier release wrote this, with tags that would now be refused.
-const similar_tags: [u8] = embed "fixtures/similar_tags.journal"
-
-fn with_saved_herd(scene: fn(TestClient)) {
-  with_server(files: [("data/state.1", similar_tags)], () => {
-    // A scene can't check a password that was hashed outside it.
-    ann_id = "m066481843c256c4323998dd838fd7de7"
-    expect give_password(log_in("vet"), ann_id, "ann password").status() == 200
-    scene(log_in("ann"))
-  })
-}
-
 test "saved animals with similar or blank tags stay separate, and can get new samples" {
-  with_saved_herd(ann => {
+  with_saved_lab(journals.similar_tags, lab => {
+    ann = lab.ann
     expect statuses(ann) == "B7\u{2800}:rejected SARIKIZ:rejected Sarıkız:carrier"
     for tag in ["SARIKIZ", "B7\u{2800}"] {
       saved = ann.get("/animals/{tag.percent_encode()}")
@@ -74,7 +60,8 @@ test "saved animals with similar or blank tags stay separate, and can get new sa
 }
 
 test "an animal that was saved with a blank in its tag can't be added again without it" {
-  with_saved_herd(ann => {
+  with_saved_lab(journals.similar_tags, lab => {
+    ann = lab.ann
     refused = register(ann, "B7")
     expect refusal(refused) == "409 similar_tag samples[0]"
     expect refused.text_at("message").contains("B7\u{2800}")

@@ -1,42 +1,13 @@
 import tasks
-import server/scenarios { Reply, TestClient, anonymous, kill, start, wait }
+import server/scenarios { anonymous, kill, start, wait }
+import ./journals { with_saved_lab }
 import ./scenes {
-  Arrived, admit, all_pages, cancel_tube, first_job, give_password, log_in, register, reject_tube,
-  run_jobs, send_arrivals, send_result, settings_body, sign_up, statuses, take_job, with_server,
+  Arrived, Lab, ListedJob, admit, all_pages, cancel_tube, first_job, handwritten, has_field,
+  lab_with, label_of, pool_of_four, refusal, register, reject_tube, run_jobs, send_arrivals,
+  send_result, settings_body, sign_up, statuses, take_job, with_server,
 }
 
 with scenarios
-
-data Lab { vet: TestClient, ann: TestClient, tess: TestClient }
-
-fn settings_with(pooled_draw_ul: Int = 20) -> json.Writer {
-  assay = json.object()
-    .put("dilution_limit", 4)
-    .put("pooled_draw_ul", pooled_draw_ul)
-    .put("individual_draw_ul", 100)
-  json.object().put("expected_rate", 0.01).object("assay", assay)
-}
-
-// A pool has four samples, and Ann has registered these.
-fn lab_with(tags: Str, volume_ul: Int = 500, check_in: Bool = true) -> Lab {
-  (vet, ann, tess) = (log_in("vet"), admit("ann", "rancher"), admit("tess", "technician"))
-  expect vet.put("/settings", settings_with().put("check_in", check_in).finish())
-      .int_at("pool_size")
-    == 4
-  expect register(ann, tags, volume_ul).status() == 201
-  Lab { vet, ann, tess }
-}
-
-fn label_of(rancher: TestClient, tag: Str) -> Text {
-  rancher.get("/animals/{tag}").text_at("label")
-}
-
-fn Lab.label(self, tag: Str) -> Text { label_of(@ann, tag) }
-fn Lab.tube(self, tag: Str) -> Reply { @tess.get("/tubes/{@label(tag)}") }
-
-fn has_field(reply: Reply, name: Str) -> Bool { reply.body.contains("\"{name}\"") }
-
-fn handwritten(label: Str) -> Text { label.lower_ascii().replace("0", "o").replace("1", "l") }
 
 test "staff see a tube's status and its unfinished job, and nothing about whose it is" {
   with_server(() => {
@@ -82,8 +53,6 @@ test "a label is read as it may have been written, and only for staff" {
   })
 }
 
-fn refusal(reply: Reply) -> Text { "{reply.status()} {reply.text_at("error")}" }
-
 test "staff can give up on a waiting tube, and it's then left out of the pool" {
   with_server(() => {
     lab = lab_with("A1 A2 A3", check_in: false)
@@ -127,16 +96,14 @@ test "a rejected sample's successor is pooled like a first sample" {
   })
 }
 
-fn Lab.expected_labels(self) -> List<Text> { all_pages(@tess, "/tubes", "tubes", "label") }
-
 test "with check-in, a new sample is expected, and is refused as it was without" {
   with_server(() => {
     lab = lab_with("A1 A2 A3 A4")
     expect statuses(lab.ann) == "A1:expected A2:expected A3:expected A4:expected"
     expect lab.ann.get("/animals?status=expected").int_at("animals.size") == 4
     expect lab.vet.get("/summary").int_at("samples.expected") == 4
-    expect refusal(register(lab.ann, "A5", volume_ul: 99)) == "422 too_little"
-    expect refusal(register(lab.ann, "A5 A1")) == "409 already_sampled"
+    expect refusal(register(lab.ann, "A5", volume_ul: 99)) == "422 too_little samples[0]"
+    expect refusal(register(lab.ann, "A5 A1")) == "409 already_sampled samples[1]"
 
     expect lab.tess.post("/pools", "").int_at("samples") == 0
     jobs = lab.tess.get("/jobs")
@@ -149,12 +116,11 @@ test "with check-in, a new sample is expected, and is refused as it was without"
 
 test "check-in starts off, and is kept by settings that don't mention it" {
   with_server(() => {
-    (vet, unsaid) = (log_in("vet"), settings_with().finish())
-    expect vet.put("/settings", unsaid).json_at("check_in") == "false"
+    lab = Lab()
+    expect lab.set_up().json_at("check_in") == "false"
     for check_in in [true, false] {
-      expect vet.put("/settings", settings_with().put("check_in", check_in).finish()).status()
-        == 200
-      expect vet.put("/settings", unsaid).json_at("check_in") == "{check_in}"
+      expect lab.set_up(check_in: check_in).status() == 200
+      expect lab.set_up().json_at("check_in") == "{check_in}"
     }
   })
 }
@@ -175,20 +141,6 @@ test "the expected tubes are listed for staff, oldest first, with when they were
   })
 }
 
-// Checks in Ann's samples, whose tags are separated by spaces.
-fn Lab.arrive(self, tags: Str, measured_ul: Int? = none) -> Reply {
-  send_arrivals(@tess, tags.words().map(tag => Arrived { label: @label(tag), measured_ul }))
-}
-
-data ListedJob is Json { samples: List<Text>, draw_ul: Int, is_repeat: Bool = false }
-data ListedJobs is Json { jobs: List<ListedJob> }
-
-fn Lab.open_jobs(self) -> List<ListedJob> { json.decode<ListedJobs>(@tess.get("/jobs").body).jobs }
-
-fn Lab.job_of(self, tags: Str, draw_ul: Int) -> ListedJob {
-  ListedJob { samples: tags.words().map(tag => @label(tag)), draw_ul }
-}
-
 test "pools fill in the order that tubes arrive" {
   with_server(() => {
     (lab, bo) = (lab_with("A1 A2 A3 A4"), admit("bo", "rancher"))
@@ -206,7 +158,7 @@ test "pools fill in the order that tubes arrive" {
 
     second = send_arrivals(lab.tess, tubes[3..])
     expect second.status() == 200 and second.text_at("tubes.0.job") == first_job(lab.tess)
-    expect lab.open_jobs() == [ListedJob { samples: labels[..4], draw_ul: 20 }]
+    expect lab.open_jobs() == [ListedJob { samples: labels[..4], draw_ul: 20, is_repeat: false }]
     run_jobs(lab.tess, "negative")
 
     kill()
@@ -280,8 +232,7 @@ test "if one tube is refused, the refusal says which, and none is checked in" {
     arrived = send_arrivals(lab.tess, [Arrived { label: handwritten(a1.label) }])
     expect arrived.status() == 200 and arrived.text_at("tubes.0.label") == a1.label
 
-    late = lab.arrive("A2 A1")
-    expect refusal(late) == "409 not_expected" and late.text_at("field") == "tubes[1]"
+    expect refusal(lab.arrive("A2 A1")) == "409 not_expected tubes[1]"
     expect statuses(lab.ann) == "A1:waiting A2:expected A3:expected A4:expected"
   })
 }
@@ -297,7 +248,7 @@ test "a tube that's damaged or never comes holds up nobody" {
     expect lab.tess.post("/pools", "").status() == 200
     expect lab.open_jobs() == [lab.job_of("A2 A3 A4", 20)]
     expect refusal(reject_tube(lab.tess, damaged)) == "409 too_late"
-    expect refusal(lab.arrive("A5")) == "409 not_expected"
+    expect refusal(lab.arrive("A5")) == "409 not_expected tubes[0]"
 
     run_jobs(lab.tess, "negative")
     summary = lab.vet.get("/summary")
@@ -314,10 +265,8 @@ test "a tube that's damaged or never comes holds up nobody" {
 test "an expected tube holds up no change of settings, and goes by those in force when it arrives" {
   with_server(() => {
     lab = lab_with("A1", volume_ul: 130)
-    expect lab.vet.put("/settings", settings_with(pooled_draw_ul: 50).finish()).json_at("check_in")
-      == "true"
-    turned_off = settings_with(pooled_draw_ul: 50).put("check_in", false).finish()
-    expect lab.vet.put("/settings", turned_off).json_at("check_in") == "false"
+    expect lab.set_up(pooled_ul: 50).json_at("check_in") == "true"
+    expect lab.set_up(pooled_ul: 50, check_in: false).json_at("check_in") == "false"
     _ = register(lab.ann, "A2")
     expect statuses(lab.ann) == "A1:expected A2:waiting"
     expect lab.arrive("A1").status() == 200 and lab.open_jobs() == [lab.job_of("A1", 100)]
@@ -341,7 +290,7 @@ test "a flagged animal's next sample is tested alone, though one was cancelled i
     run_jobs(lab.tess, "positive negative negative")
     expect statuses(lab.ann) == "A1:flagged A2:flagged A3:flagged A4:flagged"
     expect register(lab.ann, "A1").text_at("animals.0.status") == "expected"
-    expect refusal(register(lab.ann, "A1")) == "409 already_sampled"
+    expect refusal(register(lab.ann, "A1")) == "409 already_sampled samples[0]"
 
     second = lab.label("A1")
     expect cancel_tube(bo, second).status() == 404
@@ -373,7 +322,7 @@ test "only its rancher can cancel a sample, and another can't tell its label fro
 
     expect refusal(cancel_tube(lab.ann, lab.label("A2"))) == "409 not_expected"
     expect cancel_tube(lab.ann, handwritten(lab.label("A1"))).text_at("label") == lab.label("A1")
-    expect refusal(lab.arrive("A1")) == "409 not_expected"
+    expect refusal(lab.arrive("A1")) == "409 not_expected tubes[0]"
     expect statuses(lab.ann) == "A1:rejected A2:waiting A3:testing A4:rejected"
   })
 }
@@ -445,21 +394,9 @@ test "whatever fails, tubes are checked in together, and a retry doesn't do it t
   })
 }
 
-fn saved_lab(ann_id: Str) -> Lab {
-  // A scene can't check a password that was hashed outside it.
-  vet = log_in("vet")
-  expect give_password(vet, ann_id, "ann password").status() == 200
-  Lab { vet, ann: log_in("ann"), tess: admit("tess", "technician") }
-}
-
-// The release before check-in wrote this, with the same settings and Ann's A1 to A5.
-const earlier_journal: [u8] = embed "fixtures/five_samples.journal"
-const earlier_ann = "m06647f771528d582e1af24968121a21a"
-const earlier_pool = "06647f7715e6252d69be3c891cbbdd72-0"
-
 test "samples that were saved before there was a check-in carry on as they are" {
-  with_server(files: [("data/state.1", earlier_journal)], () => {
-    lab = saved_lab(earlier_ann)
+  earlier_pool = "06647f7715e6252d69be3c891cbbdd72-0"
+  with_saved_lab(journals.five_samples, lab => {
     expect lab.vet.get("/settings").json_at("check_in") == "false"
     expect lab.tess.get("/tubes").int_at("tubes.size") == 0
     expect lab.tube("A1").text_at("status") == "testing"
@@ -474,21 +411,6 @@ test "samples that were saved before there was a check-in carry on as they are" 
 }
 
 // ## Tubes that are rejected after they're pooled
-
-fn pool_of_four() -> Lab { lab_with("A1 A2 A3 A4", check_in: false) }
-
-fn Lab.reject(self, tag: Str, reason: Str = "damaged") -> Reply {
-  reject_tube(@tess, @label(tag), reason)
-}
-
-// Lists the summary's counts that aren't 0, and then the tests that were run and saved.
-fn Lab.totals(self) -> Text {
-  summary = @vet.get("/summary")
-  counts = Status.all
-    .map(status => "{summary.int_at("samples.{status.name}")} {status.name}")
-    .filter(count => not count.starts_with("0"))
-  "{counts.join(", ")}; {summary.int_at("tests_run")} run, {summary.int_at("tests_saved")} saved"
-}
 
 fn Lab.check_that_three_carry_on(self) {
   pool = first_job(@tess)
@@ -514,13 +436,8 @@ test "a broken tube's job is withdrawn, and its other samples carry on" {
   with_server(() => pool_of_four().check_that_three_carry_on())
 }
 
-// The release before this could be done wrote this, with Ann's A1 to A4 in one open job.
-const job_of_four: [u8] = embed "fixtures/job_of_four.journal"
-
 test "a tube can be rejected from a job that an earlier release saved" {
-  with_server(files: [("data/state.1", job_of_four)], () => {
-    saved_lab("m0664806f5cecbd84053988f985b0ab33").check_that_three_carry_on()
-  })
+  with_saved_lab(journals.job_of_four, lab => lab.check_that_three_carry_on())
 }
 
 test "a tube can't be rejected while its job is claimed, or by its rancher, or twice" {
@@ -606,7 +523,8 @@ test "tubes that are rejected from a pool keep their measured volumes, and can't
       expect listed.text_at("animals.{i}.reason") == "damaged"
     }
 
-    expect lab.expected_labels().is_empty() and refusal(lab.arrive("A1")) == "409 not_expected"
+    expect lab.expected_labels().is_empty()
+      and refusal(lab.arrive("A1")) == "409 not_expected tubes[0]"
   })
 }
 
@@ -668,10 +586,6 @@ fn lab_with_broken_tube() -> Lab {
   lab
 }
 
-// An earlier release wrote this, after the same steps.
-const broken_tube: [u8] = embed "fixtures/broken_tube.journal"
-const broken_tube_ann = "m0664818439c628d0010a5e31338b5392"
-
 fn Lab.check_that_a4_is_tested_alone(self) {
   expect statuses(@ann) == "A1:cleared A2:cleared A3:flagged A4:rejected"
   expect register(@ann, "A4 B1 B2 B3").status() == 201
@@ -684,9 +598,7 @@ test "the likeliest carrier's next sample is tested alone" {
 }
 
 test "the likeliest carrier's next sample is tested alone, if an earlier release rejected its tube" {
-  with_server(files: [("data/state.1", broken_tube)], () => {
-    saved_lab(broken_tube_ann).check_that_a4_is_tested_alone()
-  })
+  with_saved_lab(journals.broken_tube, lab => lab.check_that_a4_is_tested_alone())
 }
 
 test "all of its later samples are tested alone, whatever becomes of the positive pool" {
@@ -698,7 +610,7 @@ test "all of its later samples are tested alone, whatever becomes of the positiv
     run_jobs(lab.tess, "negative positive")
     expect statuses(lab.ann) == "A1:cleared A2:cleared A3:carrier A4:rejected"
 
-    expect lab.vet.put("/settings", settings_with().put("check_in", true).finish()).status() == 200
+    expect lab.set_up(check_in: true).status() == 200
     expect register(lab.ann, "A4").text_at("animals.0.status") == "expected"
     kill()
     start([])
@@ -716,13 +628,8 @@ test "a pool that tests positive once a tube has left it says nothing about that
   })
 }
 
-// An earlier release wrote this. A3 and A4 were rejected from a positive pool, and their new
-// samples are waiting and expected.
-const sampled_again: [u8] = embed "fixtures/sampled_again.journal"
-
 test "samples that an earlier release registered are still pooled, but those after them aren't" {
-  with_server(files: [("data/state.1", sampled_again)], () => {
-    lab = saved_lab("m066481843ae6fa3186ea18912ce8ab7d")
+  with_saved_lab(journals.sampled_again, lab => {
     expect lab.arrive("A4").status() == 200 and lab.tess.post("/pools", "").status() == 200
     expect lab.open_jobs() == [lab.job_of("A3 A4", 20)]
 
@@ -747,9 +654,7 @@ test "a flag blames the rejected tube, if the pool's other samples tested negati
 }
 
 test "a flag blames the rejected tube in a pool that an earlier release saved" {
-  with_server(files: [("data/state.1", broken_tube)], () => {
-    saved_lab(broken_tube_ann).check_that_a4_is_blamed()
-  })
+  with_saved_lab(journals.broken_tube, lab => lab.check_that_a4_is_blamed())
 }
 
 test "a flag blames unclear tests only if a sample that isn't rejected stayed unclear" {
