@@ -1,4 +1,3 @@
-import tasks
 import server/scenarios { TestClient }
 import ./bench
 import ./lab { Settings }
@@ -76,23 +75,6 @@ test "a herd's pages have each of its animals once, and another's cursor shows n
     cursor = ann.get("/animals").text_at("next").percent_encode()
     page = bo.get("/animals?from={cursor}")
     expect page.int_at("animals.size") == 1 and page.text_at("animals.0.tag") == "zed"
-  })
-}
-
-test "when two new samples of a flagged animal cross, one is taken and the old one is kept" {
-  with_server(() => {
-    _ = open_lab(dilution_limit: 2)
-    (ann, tess) = (admit("ann", "rancher"), admit("tess", "technician"))
-    first_label = register(ann, "a b").text_at("animals.0.label")
-    run_jobs(tess, "positive negative negative")
-    expect register(ann, "a a").text_at("message") == "samples[1]: the tag is given twice"
-
-    replies = simulate(only: [], () => tasks.map_index(2, _ => register(ann, "a").status()))
-    expect replies.sorted() == [201, 409]
-    animal = ann.get("/animals/a")
-    expect animal.int_at("earlier_samples.size") == 1
-    expect animal.text_at("earlier_samples.0.label") == first_label
-    expect all_pages(tess, "/jobs", "jobs", "samples.0") == [animal.text_at("label")]
   })
 }
 

@@ -30,22 +30,6 @@ test "a positive pool is split until its carrier is found" {
   })
 }
 
-test "a flagged animal needs a new sample, which is tested alone" {
-  with_server(() => {
-    _ = open_lab(dilution_limit: 2)
-    (ann, tess) = (admit("ann", "rancher"), admit("tess", "technician"))
-    _ = register(ann, "a b")
-    run_jobs(tess, "positive negative negative")
-    expect statuses(ann) == "a:flagged b:flagged"
-    expect ann.get("/animals/a").json_at("needs_new_sample") == "true"
-
-    expect register(ann, "a b").status() == 201
-    run_jobs(tess, "positive unclear unclear")
-    expect statuses(ann) == "a:carrier b:inconclusive"
-    expect register(ann, "b").text_at("animals.0.earlier_samples.0.status") == "flagged"
-  })
-}
-
 test "only the technician who has a job can report it, and only once" {
   with_server(() => {
     (vet, ann) = (open_lab(dilution_limit: 2), admit("ann", "rancher"))

@@ -1,6 +1,8 @@
 import server/scenarios
+import ./journals { with_saved_lab }
 import ./scenes {
-  admit, all_pages, open_lab, register, reject_tube, run_and_saved, run_jobs, with_server,
+  Lab, admit, all_pages, lab_with_broken_tube, open_lab, pool_of_four, register, reject_tube,
+  run_and_saved, run_jobs, with_server,
 }
 
 with scenarios
@@ -99,5 +101,40 @@ test "every flagged pool is on one page, newest first" {
 
     expect all_pages(vet, "/inconsistencies", "inconsistencies", "animals.0.tag")
       == List.filled_by(22, i => "a{21 - i}")
+  })
+}
+
+// ## A flag's kind
+
+fn Lab.kinds_of_flag(self) -> List<Text> {
+  all_pages(@vet, "/inconsistencies", "inconsistencies", "kind")
+}
+
+fn Lab.check_that_a4_is_blamed(self) {
+  expect @kinds_of_flag() == ["some_tubes_rejected"]
+  expect @vet.get("/inconsistencies").json_at("inconsistencies.0.pool.samples")
+    == json.encode([@label("A3"), @label("A4")])
+}
+
+test "a flag blames the rejected tube, if the pool's other samples tested negative" {
+  with_server(() => lab_with_broken_tube().check_that_a4_is_blamed())
+}
+
+test "a flag blames the rejected tube in a pool that an earlier release saved" {
+  with_saved_lab(journals.broken_tube, lab => lab.check_that_a4_is_blamed())
+}
+
+test "a flag blames unclear tests only if a sample that isn't rejected stayed unclear" {
+  (rejected, outcomes, kind) = each(
+    ("A4", "negative unclear unclear", "some_parts_unclear"),
+    ("A4", "negative unclear negative", "some_tubes_rejected"),
+    ("A1 A2 A3 A4", "", "some_tubes_rejected"),
+  )
+  with_server(() => {
+    lab = pool_of_four()
+    run_jobs(lab.tess, "positive")
+    for tag in rejected.words() { expect lab.reject(tag).status() == 200 }
+    run_jobs(lab.tess, outcomes)
+    expect lab.kinds_of_flag() == [kind]
   })
 }

@@ -197,6 +197,14 @@ pub fn lab_with(tags: Str, volume_ul: Int = 500, check_in: Bool = true) -> Lab {
 
 pub fn pool_of_four() -> Lab { lab_with("A1 A2 A3 A4", check_in: false) }
 
+// A3 and A4 have tested positive together, and A3 negative alone, so A4 is the likeliest carrier.
+pub fn lab_with_broken_tube() -> Lab {
+  lab = pool_of_four()
+  run_jobs(lab.tess, "positive negative positive negative")
+  expect lab.reject("A4").status() == 200
+  lab
+}
+
 pub fn Lab.label(self, tag: Str) -> Text { label_of(@ann, tag) }
 
 pub fn Lab.tube(self, tag: Str) -> Reply { @tess.get("/tubes/{@label(tag)}") }
