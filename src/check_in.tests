@@ -134,6 +134,23 @@ test "if one tube is refused, the refusal says which, and none is checked in" {
   })
 }
 
+test "a check-in is refused for a label that's given twice, and then for its first bad entry" {
+  with_server(() => {
+    lab = lab_with("A1 A2")
+    expect lab.arrive("A1").status() == 200
+    (a1, a2, unknown) = (lab.label("A1"), lab.label("A2"), "ZZZZZZZZZZ")
+    for (labels, expected) in [
+      ([a2, a1, unknown], "409 not_expected tubes[1]"),
+      ([a2, unknown, a1], "404 not_found tubes[1]"),
+      ([unknown, a2, a2], "400 bad_request tubes[2]"),
+    ] {
+      expect refusal(send_arrivals(lab.tess, labels.map(label => Arrived { label }))) == expected
+    }
+
+    expect statuses(lab.ann) == "A1:waiting A2:expected"
+  })
+}
+
 test "an expected tube holds up no change of settings, and goes by those in force when it arrives" {
   with_server(() => {
     lab = lab_with("A1", volume_ul: 130)

@@ -2,7 +2,8 @@ import server/scenarios { TestClient }
 import ./bench
 import ./lab { Settings }
 import ./scenes {
-  admit, all_pages, chars_with, open_lab, register, register_tags, run_jobs, statuses, with_server,
+  admit, all_pages, chars_with, lab_with, open_lab, refusal, register, register_tags, run_jobs,
+  send_samples, statuses, with_server,
 }
 import ./spelling
 
@@ -60,6 +61,18 @@ test "registering takes a rancher, a lab that's set up, and a tag" {
     }
 
     for tag in ["", "\u{a0}", "a".repeat(65)] { expect register(ann, tag).status() == 400 }
+  })
+}
+
+test "the first entry with a fault is refused, and for its tag before its volume" {
+  with_server(() => {
+    ann = lab_with("Kır", check_in: false).ann
+    samples =
+      [("X", 99), ("Kir", 500)].map(((tag, volume_ul)) => scenes.NewSample { tag, volume_ul })
+    expect refusal(send_samples(ann, samples)) == "422 too_little samples[0]"
+    expect refusal(register(ann, "Kir X", volume_ul: 99)) == "409 similar_tag samples[0]"
+    expect refusal(register(ann, "Kır", volume_ul: 99)) == "409 already_sampled samples[0]"
+    expect statuses(ann) == "Kır:waiting"
   })
 }
 

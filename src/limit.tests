@@ -3,7 +3,8 @@ import tasks
 import server/scenarios
 import ./journals { with_saved_lab }
 import ./scenes {
-  Lab, first_job, refusal, register, run_and_saved, run_jobs, send_result, take_job, with_server,
+  Lab, first_job, lab_with, refusal, register, run_and_saved, run_jobs, send_result, statuses,
+  take_job, with_server,
 }
 
 with scenarios
@@ -59,6 +60,21 @@ test "an open job that's over the new limit is withdrawn, and halved until it fi
     run_jobs(lab.tess, "negative negative negative negative")
     expect lab.count("cleared") == 8 and run_and_saved(lab.vet) == (4, 4)
     expect lab.set_up(limit: 3, pooled_ul: 30).status() == 200
+  })
+}
+
+test "a lower limit pools the waiting samples that now fill a pool" {
+  with_server(() => {
+    lab = lab_with("A1 A2 A3", check_in: false)
+    expect statuses(lab.ann) == "A1:waiting A2:waiting A3:waiting"
+    expect lab.set_up(limit: 2).status() == 200 and lab.open_jobs() == [lab.job_of("A1 A2", 20)]
+    expect statuses(lab.ann) == "A1:testing A2:testing A3:waiting"
+
+    expect lab.tess.post("/pools", "").int_at("samples") == 1
+    expect lab.open_jobs() == [lab.job_of("A1 A2", 20), lab.job_of("A3", 100)]
+    run_jobs(lab.tess, "negative positive")
+    expect statuses(lab.ann) == "A1:cleared A2:cleared A3:carrier" and lab.open_jobs().is_empty()
+    expect run_and_saved(lab.vet) == (2, 1)
   })
 }
 

@@ -138,3 +138,19 @@ test "a flag blames unclear tests only if a sample that isn't rejected stayed un
     expect lab.kinds_of_flag() == [kind]
   })
 }
+
+test "two flagged halves of one pool are listed in order, each with its own kind" {
+  with_server(() => {
+    lab = pool_of_four()
+    run_jobs(lab.tess, "positive positive positive")
+    expect lab.reject("A4").status() == 200
+    run_jobs(lab.tess, "negative negative negative")
+
+    listed = json.decode<Inconsistencies>(lab.vet.get("/inconsistencies").body).inconsistencies
+    expect listed.map(found => found.animals.map(animal => animal.tag).join(" "))
+      == ["A1 A2", "A3 A4"]
+    expect lab.kinds_of_flag() == ["all_parts_negative", "some_tubes_rejected"]
+    expect lab.totals() == "3 flagged, 1 rejected; 6 run, -6 saved"
+    expect lab.vet.get("/summary").int_at("flagged_pools") == 2
+  })
+}

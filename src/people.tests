@@ -1,8 +1,8 @@
 import tasks
 import server/scenarios { as_user, start }
 import ./scenes {
-  admit, enter, first_job, give_password, give_role, id_of, log_in, open_lab, register, send_result,
-  sign_up, take_job, with_server,
+  admit, enter, first_job, give_password, give_role, id_of, log_in, open_lab, pool_of_four,
+  register, run_jobs, send_result, sign_up, statuses, take_job, with_server,
 }
 
 with scenarios
@@ -34,6 +34,50 @@ test "a request can't make or demote a veterinarian" {
     expect give_role(vet, sign_up("ann"), "veterinarian").status() == 400
     expect give_role(vet, vet, "rancher").status() == 403
     expect vet.put("/people/nobody/role", `{"role":"rancher"}`).status() == 404
+  })
+}
+
+test "a technician who loses their role keeps their claim, and can report it once they're back" {
+  with_server(() => {
+    lab = pool_of_four()
+    job = first_job(lab.tess)
+    expect take_job(lab.tess, job).status() == 200
+    expect give_role(lab.vet, lab.tess, "visitor").status() == 200
+    expect send_result(lab.tess, job, "negative").status() == 403
+    claimed = lab.vet.get("/jobs?status=claimed")
+    expect claimed.text_at("jobs.0.id") == job and claimed.text_at("jobs.0.by") == id_of(lab.tess)
+
+    expect give_role(lab.vet, lab.tess, "technician").status() == 200
+    expect send_result(lab.tess, job, "negative").status() == 200
+    expect statuses(lab.ann) == "A1:cleared A2:cleared A3:cleared A4:cleared"
+  })
+}
+
+test "a rancher who loses their role is shut out, but their samples are still tested and theirs" {
+  with_server(() => {
+    lab = pool_of_four()
+    expect give_role(lab.vet, lab.ann, "visitor").status() == 200
+    expect lab.ann.get("/animals/A1").status() == 403 and register(lab.ann, "A5").status() == 403
+
+    run_jobs(lab.tess, "positive negative negative")
+    listed = lab.vet.get("/inconsistencies")
+    expect listed.int_at("inconsistencies.size") == 1
+    expect listed.int_at("inconsistencies.0.animals.size") == 4
+    for i, tag in ["A1", "A2", "A3", "A4"] {
+      expect listed.text_at("inconsistencies.0.animals.{i}.tag") == tag
+      expect listed.text_at("inconsistencies.0.animals.{i}.rancher") == "ann"
+    }
+
+    expect give_role(lab.vet, lab.ann, "rancher").status() == 200
+    expect statuses(lab.ann) == "A1:flagged A2:flagged A3:flagged A4:flagged"
+  })
+}
+
+test "logging out ends just that session" {
+  with_server(() => {
+    (first, second) = (admit("tess", "technician"), log_in("tess"))
+    expect first.post("/logout", "").status() == 204
+    expect first.get("/me").status() == 401 and second.get("/me").status() == 200
   })
 }
 

@@ -1,7 +1,25 @@
 import server/scenarios { anonymous }
-import ./scenes { admit, log_in, open_lab, register, settings_body, sign_up, statuses, with_server }
+import ./scenes {
+  Lab, admit, log_in, open_lab, refusal, register, settings_body, sign_up, statuses, with_server,
+}
 
 with scenarios
+
+test "until the lab is set up, it has no settings, and its lists and totals are empty" {
+  with_server(() => {
+    lab = Lab()
+    expect refusal(lab.tess.get("/settings")) == "409 not_set_up"
+    for list in ["jobs", "tubes"] {
+      listed = lab.tess.get("/{list}")
+      expect listed.status() == 200 and listed.int_at("{list}.size") == 0
+    }
+
+    pooled = lab.tess.post("/pools", "")
+    expect pooled.status() == 200 and pooled.int_at("samples") == 0
+    expect lab.totals() == "; 0 run, 0 saved"
+    expect lab.vet.get("/summary").int_at("flagged_pools") == 0
+  })
+}
 
 test "only the veterinarian may set up the lab" {
   with_server(() => {

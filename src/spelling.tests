@@ -2,11 +2,27 @@ import tasks
 import server/scenarios
 import ./journals { with_saved_lab }
 import ./scenes {
-  NewSample, admit, chars_with, open_lab, refusal, register, run_jobs, send_samples, statuses,
-  with_server,
+  NewSample, admit, chars_with, lab_with, open_lab, refusal, register, run_jobs, send_samples,
+  statuses, with_server,
 }
 
 with scenarios
+
+test "a new sample respells its animal's tag, and one that's refused doesn't" {
+  with_server(() => {
+    lab = lab_with("Bess", check_in: false)
+    damaged = lab.reject("Bess", "damaged").text_at("label")
+    expect register(lab.ann, "BESS").status() == 201 and statuses(lab.ann) == "BESS:waiting"
+
+    found = lab.ann.get("/animals/Bess")
+    expect found.text_at("tag") == "BESS" and found.int_at("earlier_samples.size") == 1
+    expect found.text_at("earlier_samples.0.label") == damaged
+    expect found.text_at("earlier_samples.0.reason") == "damaged"
+
+    expect refusal(register(lab.ann, "bess")) == "409 already_sampled samples[0]"
+    expect statuses(lab.ann) == "BESS:waiting"
+  })
+}
 
 test "a Turkish name in capitals doesn't make a carrier a second animal" {
   with_server(() => {
