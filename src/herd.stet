@@ -10,13 +10,16 @@ import server/saved_state { Tx }
 import server/verbs { Verbs }
 import ./access { Rancher, Role }
 import ./batch { Tube }
-import ./custody { gave_no_answer, has_enough_to_pool, is_in_order, keeps_animals }
 import ./lab { Microliters }
-import ./places { has_one_place_each }
 import ./pooling
 import ./results { Status, status_of }
 import ./spelling
 import ./state { Animal, Reason, State, Tag, database }
+import ./terms {
+  animal_at, gave_no_answer, has_enough_to_pool, has_one_place_each, is_kept_alone, is_registered,
+  is_status_of, is_suspect, isolates_suspects, keeps_alone, keeps_animals, keeps_tubes,
+  lab_matches_herds, only_adds_batches, only_saves_for,
+}
 
 pub fn add_routes(edit router: http.Router<Text>) {
   router.with(
@@ -79,12 +82,12 @@ spec fn shows(shown: AnimalView, state: State, animal: Animal) -> Bool {
   shown.tag == animal.tag
     and shown.label == animal.sample.label
     and shown.volume_ul == animal.sample.volume_ul
-    and results.is_status_of(shown.status, state, shown.label)
+    and is_status_of(shown.status, state, shown.label)
     and shown.needs_new_sample == (shown.status is :flagged | :inconclusive | :rejected)
     and shown.earlier_samples.size == animal.earlier_samples.size
     and every i, earlier in shown.earlier_samples {
       earlier.label == animal.earlier_samples[i].label
-        and results.is_status_of(earlier.status, state, earlier.label)
+        and is_status_of(earlier.status, state, earlier.label)
     }
 }
 
@@ -105,10 +108,10 @@ fn add_samples(caller: SignedIn<Text>, request: Request, new: NewSamples) -> Res
 
 fn add_all(edit state: State, edit tx: Tx, samples: [NewSample]) -> List<Animal> {
   claim if succeeds {
-    tx.role == Role.rancher.rank and only_saves_for(tx.user_id, state, old state)
+    tx.role == Role.rancher.rank and only_saves_for(tx.user_id, old state, state)
   }
 
-  claim if succeeds and is_in_order(old state) and has_one_place_each(old state) {
+  claim if succeeds and lab_matches_herds(old state) and has_one_place_each(old state) {
     has_one_place_each(state)
   }
 
@@ -117,28 +120,30 @@ fn add_all(edit state: State, edit tx: Tx, samples: [NewSample]) -> List<Animal>
   }
 
   claim if succeeds and has_enough_to_pool(old state) { has_enough_to_pool(state) }
-  claim if succeeds { pooling.only_adds_batches(state, old state) }
-  claim if succeeds { pooling.keeps_tubes(state, old state) }
-  claim if succeeds { custody.keeps_alone(old state, state) }
-  claim if succeeds { custody.isolates_suspects(old state, state) }
-  claim if succeeds and is_in_order(old state) {
-    is_in_order(state) and keeps_animals(old state, state)
+  claim if succeeds { only_adds_batches(old state, state) }
+  claim if succeeds { keeps_tubes(old state, state) }
+  claim if succeeds { keeps_alone(old state, state) }
+  claim if succeeds { isolates_suspects(old state, state) }
+  claim if succeeds and lab_matches_herds(old state) {
+    lab_matches_herds(state) and keeps_animals(old state, state)
   }
 
   rancher = access.rancher_of_change(tx)
   check_no_repeats(rancher, samples)
   var animals = List<Animal>()
   for index, sample in samples {
-    invariant if is_in_order(old state) { is_in_order(state) and keeps_animals(old state, state) }
+    invariant if lab_matches_herds(old state) {
+      lab_matches_herds(state) and keeps_animals(old state, state)
+    }
 
     invariant every label: Text {
       if gave_no_answer(state, label) { gave_no_answer(old state, label) }
     }
 
     // Each entry goes by the state that the last one left, where every suspect is still one.
-    invariant custody.isolates_suspects(old state, state)
+    invariant isolates_suspects(old state, state)
     invariant every label: Text {
-      if results.is_suspect(old state, label) { results.is_suspect(state, label) }
+      if is_suspect(old state, label) { is_suspect(state, label) }
     }
 
     check_tag(state, rancher, sample.tag) catch e {
@@ -171,34 +176,32 @@ fn check_tag(state: State, rancher: Rancher, tag: Tag) {
 }
 
 fn add_sample(edit state: State, edit tx: Tx, rancher: Rancher, new: NewSample) -> Animal {
-  claim if succeeds { only_saves_for(rancher.id(), state, old state) }
+  claim if succeeds { only_saves_for(rancher.id(), old state, state) }
   claim if succeeds {
     state.animals.differs_only_at((old state).animals, rancher.key(new.tag))
   }
 
-  claim if succeeds and is_in_order(old state) and has_one_place_each(old state) {
+  claim if succeeds and lab_matches_herds(old state) and has_one_place_each(old state) {
     has_one_place_each(state)
   }
 
   claim if succeeds {
-    is_as_sent(result, new) and custody.animal_at(state, rancher.key(new.tag)) == result
+    is_as_sent(result, new) and animal_at(state, rancher.key(new.tag)) == result
   }
 
   // No pool gets the chance to clear an animal that's under suspicion.
   claim if succeeds {
     every tube in result.earlier_samples {
-      if results.is_suspect(old state, tube.label) {
-        custody.is_kept_alone(state, result.sample.label)
-      }
+      if is_suspect(old state, tube.label) { is_kept_alone(state, result.sample.label) }
     }
   }
 
   claim if succeeds and has_enough_to_pool(old state) { has_enough_to_pool(state) }
-  claim if succeeds { pooling.only_adds_batches(state, old state) }
-  claim if succeeds { pooling.keeps_tubes(state, old state) }
-  claim if succeeds { custody.keeps_alone(old state, state) }
-  claim if succeeds and is_in_order(old state) { is_in_order(state) }
-  claim if succeeds and is_in_order(old state) { keeps_animals(old state, state) }
+  claim if succeeds { only_adds_batches(old state, state) }
+  claim if succeeds { keeps_tubes(old state, state) }
+  claim if succeeds { keeps_alone(old state, state) }
+  claim if succeeds and lab_matches_herds(old state) { lab_matches_herds(state) }
+  claim if succeeds and lab_matches_herds(old state) { keeps_animals(old state, state) }
   claim if succeeds {
     every label: Text {
       if gave_no_answer(state, label) { gave_no_answer(old state, label) }
@@ -222,12 +225,11 @@ fn add_sample(edit state: State, edit tx: Tx, rancher: Rancher, new: NewSample) 
   state.animals.put(rancher.key(new.tag), Private(rancher.id(), animal))
 
   // The new sample is the only one that's added, both to the lab and to the herd.
-  prove custody.animal_at(state, rancher.key(new.tag)) == animal
+  prove animal_at(state, rancher.key(new.tag)) == animal
 
-  prove if is_in_order(old state) {
+  prove if lab_matches_herds(old state) {
     every tube: Tube {
-      custody.is_registered(state, tube)
-        == (tube == animal.sample or custody.is_registered(old state, tube))
+      is_registered(state, tube) == (tube == animal.sample or is_registered(old state, tube))
     }
   }
 
@@ -252,13 +254,6 @@ pub fn errors(request: Request, failure: error.Error) -> Response {
   }
 
   http.coded_errors(request, failure)
-}
-
-spec fn only_saves_for(owner: Text, state: State, earlier: State) -> Bool {
-  every key: (Text, Text) {
-    state.animals.row(key) == earlier.animals.row(key)
-      or (key.0 == owner and state.animals.row(key)?.owner == owner)
-  }
 }
 
 spec fn is_as_sent(animal: Animal, sent: NewSample) -> Bool {
@@ -289,7 +284,7 @@ fn look_up(state: State, caller: SignedIn<Text>, tag: Str) -> AnimalView {
   claim succeeds
     == (caller.role == Role.rancher.rank and state.animals.row(key)?.owner == caller.id)
   claim if succeeds {
-    custody.animal_at(state, key) is some(animal) and shows(result, state, animal)
+    animal_at(state, key) is some(animal) and shows(result, state, animal)
   }
 
   view(state, error.found(access.rancher_for(caller).animal(state, tag)))

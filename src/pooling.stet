@@ -2,11 +2,15 @@
 import error
 import server/saved_state { Tx }
 import ./batch { Batch, Mishap, RejectionRefusal, Tube }
-import ./custody { gave_no_answer, has_enough_to_pool, is_accounted_for, is_in_lab }
+import ./guarantees
 import ./lab { Measured, Settings }
-import ./places { has_one_place_each, is_nowhere }
 import ./results
 import ./state { Expected, Reason, Rejected, State, reason_for }
+import ./terms {
+  accounts_for_same, can_pool_waiting, gave_no_answer, has_arrived, has_enough_to_pool,
+  has_one_place_each, has_same_tubes, is_accounted_for, is_given_up, is_in_lab, is_kept_alone,
+  is_nowhere, keeps_alone, keeps_tubes, lab_matches_herds, only_adds_batches,
+}
 
 pub fn settings_of(state: State) -> Settings {
   state.settings
@@ -26,14 +30,14 @@ expect read_label(label_characters) == label_characters
 
 // It's random so that no label is given out again after a restore from a backup.
 pub fn new_label(state: State) -> Text {
-  claim if custody.is_in_order(state) { is_nowhere(state, result) }
+  claim if lab_matches_herds(state) { is_nowhere(state, result) }
 
   loop {
     var label = ""
     for _ in 0..10 { label.push(label_characters[Random.below(32)]) }
     if state.animals.count_by(it => it.label, label) == 0 {
-      prove if custody.is_in_order(state) { is_nowhere(state, label) } by {
-        places.an_unused_label_is_nowhere(state, label)
+      prove if lab_matches_herds(state) { is_nowhere(state, label) } by {
+        guarantees.an_unused_label_is_nowhere(state, label)
       }
 
       return label
@@ -47,14 +51,14 @@ pub fn register(edit state: State, edit tx: Tx, sample: Tube, must_be_alone: Boo
     state.expected.row(sample.label) is not none
   }
 
-  claim if succeeds and must_be_alone { custody.is_kept_alone(state, sample.label) }
-  claim if succeeds { custody.keeps_alone(old state, state) }
-  claim if succeeds { keeps_tubes(state, old state) }
+  claim if succeeds and must_be_alone { is_kept_alone(state, sample.label) }
+  claim if succeeds { keeps_alone(old state, state) }
+  claim if succeeds { keeps_tubes(old state, state) }
   claim if succeeds and has_one_place_each(old state) and is_nowhere(old state, sample.label) {
     has_one_place_each(state)
   }
 
-  claim if succeeds { only_adds_batches(state, old state) }
+  claim if succeeds { only_adds_batches(old state, state) }
   claim if succeeds and has_enough_to_pool(old state) { has_enough_to_pool(state) }
   claim if succeeds {
     every other: Tube {
@@ -90,12 +94,12 @@ pub fn check_in(edit state: State, edit tx: Tx, label: Str, measured_ul: Measure
       and has_arrived(state, Tube { label, volume_ul: was.volume_ul, measured_ul })
   }
 
-  claim if succeeds { keeps_tubes(state, old state) }
+  claim if succeeds { keeps_tubes(old state, state) }
   claim if succeeds and has_one_place_each(old state) { has_one_place_each(state) }
   claim if succeeds and has_enough_to_pool(old state) { has_enough_to_pool(state) }
-  claim if succeeds { accounts_for_same(state, old state) }
-  claim if succeeds { custody.keeps_alone(old state, state) }
-  claim if succeeds { only_adds_batches(state, old state) }
+  claim if succeeds { accounts_for_same(old state, state) }
+  claim if succeeds { keeps_alone(old state, state) }
+  claim if succeeds { only_adds_batches(old state, state) }
 
   expected = take_expected(edit state, label)
   tube = Tube { label, volume_ul: expected.volume_ul, measured_ul }
@@ -195,9 +199,9 @@ fn reject(edit state: State, tube: Tube, reason: Reason) {
 // Makes as many full pools as it can, oldest samples first.
 pub fn fill_pools(edit state: State, edit tx: Tx) {
   claim if succeeds and has_one_place_each(old state) { has_one_place_each(state) }
-  claim if succeeds and has_enough_to_pool(old state) { custody.can_pool_waiting(state) }
-  claim if succeeds { has_same_tubes(state, old state) }
-  claim if succeeds { only_adds_batches(state, old state) }
+  claim if succeeds and has_enough_to_pool(old state) { can_pool_waiting(state) }
+  claim if succeeds { has_same_tubes(old state, state) }
+  claim if succeeds { only_adds_batches(old state, state) }
 
   size = settings_of(state).pool_size()
   while state.waiting.size() >= size { pool_oldest(edit state, edit tx, size) }
@@ -207,7 +211,7 @@ pub fn fill_pools(edit state: State, edit tx: Tx) {
 pub fn pool_the_rest(edit state: State, edit tx: Tx) -> Size {
   claim if succeeds and has_one_place_each(old state) { has_one_place_each(state) }
   claim if succeeds {
-    state.waiting.size() == 0 and has_same_tubes(state, old state)
+    state.waiting.size() == 0 and has_same_tubes(old state, state)
   }
 
   count = state.waiting.size()
@@ -222,8 +226,8 @@ fn pool_oldest(edit state: State, edit tx: Tx, count: Size) {
     state.waiting.size() == max((old state).waiting.size() - count, 0)
   }
 
-  claim if succeeds { has_same_tubes(state, old state) }
-  claim if succeeds { only_adds_batches(state, old state) }
+  claim if succeeds { has_same_tubes(old state, state) }
+  claim if succeeds { only_adds_batches(old state, state) }
 
   oldest = state.waiting.all().limit(count).to_list()
   for done, (id, _) in oldest {
@@ -257,51 +261,5 @@ fn pool_oldest(edit state: State, edit tx: Tx, count: Size) {
 
   prove every tube: Tube {
     if is_in_lab(old state, tube) { is_in_lab(state, tube) }
-  }
-}
-
-// The tube is in the lab, unless it has too little for an individual test.
-spec fn has_arrived(state: State, tube: Tube) -> Bool {
-  state.expected.row(tube.label) is none
-    and state.settings?.assay is some(assay)
-    and if (tube.measured_ul else tube.volume_ul) >= assay.individual_draw_ul {
-      is_in_lab(state, tube)
-    } else {
-      state.rejected.row(tube.label) == Rejected {
-        volume_ul: tube.volume_ul,
-        measured_ul: tube.measured_ul,
-        reason: :too_little,
-      }
-    }
-}
-
-spec fn is_given_up(state: State, label: Text) -> Bool {
-  state.rejected.row(label) is not none or results.is_rejected_from_a_batch(state, label)
-}
-
-pub spec fn keeps_tubes(state: State, earlier: State) -> Bool {
-  every tube: Tube {
-    if is_in_lab(earlier, tube) { is_in_lab(state, tube) }
-  }
-}
-
-spec fn has_same_tubes(state: State, earlier: State) -> Bool {
-  every tube: Tube { is_in_lab(state, tube) == is_in_lab(earlier, tube) }
-}
-
-pub spec fn accounts_for_same(state: State, earlier: State) -> Bool {
-  every sample: Tube {
-    is_accounted_for(state, sample) == is_accounted_for(earlier, sample)
-  }
-}
-
-pub spec fn only_adds_batches(state: State, earlier: State) -> Bool {
-  every id: Text {
-    state.batches.row(id) == earlier.batches.row(id)
-      or (earlier.batches.row(id) is none
-        and state.batches.row(id) is some(added)
-        and state.settings?.assay == added.assay
-        and added.rejections.is_empty()
-        and every job in added.jobs { job.stage is :open })
   }
 }

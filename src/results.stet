@@ -1,7 +1,8 @@
 // What a rancher or the lab is told about a sample, which is found by the label on its tube.
 import json { Json }
-import ./batch { Batch, Job, Tube }
+import ./batch { Tube }
 import ./state { Reason, State, reason_for }
+import ./terms { is_status_of, is_suspect }
 import ./verdicts { Verdict }
 
 pub table Status | needs_new_sample: Bool {
@@ -77,132 +78,4 @@ pub fn rules_out_pooling(state: State, sample: Tube) -> Bool {
     :rejected => batch.jobs.any(job => job.span.has(position) and job.outcome() == :positive)
     :testing | :cleared | :carrier => false
   }
-}
-
-// A sample's status is the verdict on the tube that has its label. If no batch has that, it says
-// where the tube is.
-pub spec fn is_status_of(status: Status, state: State, label: Text) -> Bool {
-  (is_in_a_batch(state, label) or status == status_outside_batches(state, label))
-    and every id: Text {
-      if state.batches.row(id) is some(batch) {
-        every position, tube in batch.tubes {
-          if tube.label == label { reports(status, verdicts.verdict(batch, position)) }
-        }
-      }
-    }
-}
-
-spec fn status_outside_batches(state: State, label: Text) -> Status {
-  if state.expected.row(label) is not none { return :expected }
-  if state.rejected.row(label) is not none { :rejected } else { :waiting }
-}
-
-pub spec fn is_in_a_batch(state: State, label: Text) -> Bool {
-  any id: Text {
-    state.batches.row(id) is some(batch) and any tube in batch.tubes { tube.label == label }
-  }
-}
-
-pub spec fn is_rejected_from_a_batch(state: State, label: Text) -> Bool {
-  any id: Text {
-    state.batches.row(id) is some(batch)
-      and any position, tube in batch.tubes { tube.label == label and batch.is_rejected(position) }
-  }
-}
-
-// The sample is flagged or inconclusive, or it was in a positive pool and its tube was rejected.
-pub spec fn is_suspect(state: State, label: Text) -> Bool {
-  any id: Text {
-    state.batches.row(id) is some(batch) and any position, tube in batch.tubes {
-      tube.label == label
-        and (verdicts.verdict(batch, position) is :flagged | :inconclusive
-          or (batch.is_rejected(position) and any job in batch.jobs {
-            verdicts.includes(job, position) and verdicts.is_positive(job)
-          }))
-    }
-  }
-}
-
-spec fn reports(status: Status, verdict: Verdict) -> Bool {
-  (status, verdict) is (:testing, :testing)
-    | (:cleared, :cleared)
-    | (:carrier, :carrier)
-    | (:flagged, :flagged)
-    | (:inconclusive, :inconclusive)
-    | (:rejected, :rejected)
-}
-
-// ## The spec's rules, for a label
-
-pub proof fn a_carrier_has_tested_positive_alone(status: Status, state: State, label: Text) {
-  require is_status_of(status, state, label)
-  claim (status == :carrier) == any id: Text {
-    state.batches.row(id) is some(batch) and any job in batch.jobs {
-      job.span.size() == 1 and is_in(batch, job, label) and job.stage is :reported(:positive, _)
-    }
-  }
-}
-
-pub proof fn a_flagged_pool_clears_nobody(status: Status, state: State, label: Text) {
-  require is_status_of(status, state, label)
-  claim if is_rejected_from_a_batch(state, label) {
-    status == :rejected
-  } else {
-    (status == :flagged) == any id: Text {
-      state.batches.row(id) is some(batch) and any pool in batch.jobs {
-        is_in(batch, pool, label) and verdicts.is_contradicted(batch, pool)
-      }
-    }
-  }
-}
-
-pub proof fn a_cleared_sample_has_tested_negative(status: Status, state: State, label: Text) {
-  require is_status_of(status, state, label) and status == :cleared
-  claim any id: Text {
-    state.batches.row(id) is some(batch) and any job in batch.jobs {
-      is_in(batch, job, label) and job.stage is :reported(:negative, _)
-    }
-  }
-}
-
-// `State.rules` requires this of every change.
-pub spec fn keeps_results(before: State, after: State) -> Bool {
-  every id: Text {
-    if before.batches.row(id) is some(earlier) {
-      after.batches.row(id) is some(later) and later.continues(earlier)
-    }
-  }
-}
-
-pub proof fn a_result_is_final(
-  given: Status,
-  before: State,
-  now: Status,
-  after: State,
-  label: Text,
-) {
-  require is_status_of(given, before, label) and is_status_of(now, after, label)
-  require keeps_results(before, after) and given is not :expected | :waiting | :testing
-  require given != :rejected or is_in_a_batch(before, label)
-  claim now == given
-
-  prove every id: Text {
-    if before.batches.row(id) is some(earlier) {
-      every tube in earlier.tubes {
-        if tube.label == label { now == given }
-      }
-    }
-  } by {
-    if before.batches.row(id) is some(earlier) and after.batches.row(id) is some(later) {
-      prove every position, tube in earlier.tubes {
-        if tube.label == label { now == given }
-      } by {
-        verdicts.a_verdict_is_final(earlier, later, position)
-      }
-    }
-  }
-}
-
-pub spec fn is_in(batch: Batch, job: Job, label: Text) -> Bool {
-  any position, tube in batch.tubes { tube.label == label and verdicts.includes(job, position) }
 }

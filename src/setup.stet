@@ -8,6 +8,7 @@ import ./batch
 import ./lab { Assay, PoolSize, Rate, Settings }
 import ./pooling
 import ./state { State, database }
+import ./terms { is_lowered }
 
 pub fn add_routes(edit router: http.Router<Text>) {
   router.read("GET /settings", show)
@@ -80,15 +81,5 @@ fn lower_limit(edit state: State, limit: PoolSize) {
     if not batch.jobs.any(job => job.is_unfinished() and job.span.size() > limit) { continue }
     batch.lower_limit(limit)
     state.batches.put(id, batch)
-  }
-}
-
-spec fn is_lowered(before: State, after: State, id: Text, limit: Int) -> Bool {
-  match (before.batches.row(id), after.batches.row(id)) {
-    (some(earlier), some(later)) => later.is_lowered_from(earlier, limit)
-      or (later == earlier
-        and every job in later.jobs { not job.is_unfinished() or job.span.size() <= limit })
-    (none, none) => true
-    else => false
   }
 }

@@ -7,11 +7,14 @@ import server/store
 import ./access { Role }
 import ./batch { Batch, Job, Mishap, Stage, Tube }
 import ./custody
-import ./dilution
 import ./lab { Assay, Measured, Microliters, Settings }
-import ./places
 import ./results
 import ./spelling
+import ./terms {
+  batches_heed_limit, can_pool_waiting, has_label, has_one_place_each, isolates_suspects,
+  keeps_alone, keeps_animals, keeps_results, keeps_volumes, lab_matches_herds,
+  takes_no_dilute_negative,
+}
 import ./verdicts
 
 // What a rancher calls an animal, such as the number on its ear tag.
@@ -26,7 +29,7 @@ pub data AnimalIndexes { label: store.Index<Text>, likeness: store.Index<(Text, 
 pub AnimalIndexes is store.Indexes<(Text, Text), Private<Animal>> {
   fn add_keys(edit self, _key: (Text, Text), stored: Private<Animal>) {
     claim every label: Text {
-      @label.has(label) == ((old self).label.has(label) or custody.has_label(stored, label))
+      @label.has(label) == ((old self).label.has(label) or has_label(stored, label))
     }
 
     animal = stored.read_for_index(@label)
@@ -305,21 +308,19 @@ pub State is saved_state.Stored {
 
     // Tests that break a rule on purpose skip this, and package.stet doesn't let a route.
     if not tx.skips_proof {
-      proved require results.keeps_results(before, after)
-      proved require if custody.is_in_order(before) { custody.is_in_order(after) }
-      proved require if custody.is_in_order(before) { custody.keeps_animals(before, after) }
-      proved require if custody.is_in_order(before) and places.has_one_place_each(before) {
-        places.has_one_place_each(after)
+      proved require keeps_results(before, after)
+      proved require if lab_matches_herds(before) { lab_matches_herds(after) }
+      proved require if lab_matches_herds(before) { keeps_animals(before, after) }
+      proved require if lab_matches_herds(before) and has_one_place_each(before) {
+        has_one_place_each(after)
       }
 
-      proved require custody.isolates_suspects(before, after)
-      proved require custody.keeps_alone(before, after)
-      proved require custody.keeps_volumes(before, after)
-      proved require if custody.can_pool_waiting(before) { custody.can_pool_waiting(after) }
-      proved require if dilution.batches_heed_limit(before) { dilution.batches_heed_limit(after) }
-      proved require if dilution.batches_heed_limit(before) {
-        dilution.takes_no_dilute_negative(before, after)
-      }
+      proved require isolates_suspects(before, after)
+      proved require keeps_alone(before, after)
+      proved require keeps_volumes(before, after)
+      proved require if can_pool_waiting(before) { can_pool_waiting(after) }
+      proved require if batches_heed_limit(before) { batches_heed_limit(after) }
+      proved require if batches_heed_limit(before) { takes_no_dilute_negative(before, after) }
     }
 
     herd_size = animals.count_under(tx.user_id)
