@@ -16,9 +16,8 @@ import ./results { Status, status_of }
 import ./spelling
 import ./state { Animal, Reason, State, Tag, database }
 import ./terms {
-  animal_at, gave_no_answer, has_enough_to_pool, has_one_place_each, is_kept_alone, is_registered,
-  is_status_of, is_suspect, isolates_suspects, keeps_alone, keeps_animals, keeps_tubes,
-  lab_matches_herds, only_adds_batches, only_saves_for,
+  animal_at, is_kept_alone, is_registered, is_status_of, is_suspect, isolates_suspects,
+  keeps_animals, lab_matches_herds, only_registers_for, spoils_no_sample,
 }
 
 pub fn add_routes(edit router: http.Router<Text>) {
@@ -107,25 +106,13 @@ fn add_samples(caller: SignedIn<Text>, request: Request, new: NewSamples) -> Res
 }
 
 fn add_all(edit state: State, edit tx: Tx, samples: [NewSample]) -> List<Animal> {
+  claim if succeeds { only_registers_for(tx.user_id, old state, state) }
   claim if succeeds {
-    tx.role == Role.rancher.rank and only_saves_for(tx.user_id, old state, state)
-  }
-
-  claim if succeeds and lab_matches_herds(old state) and has_one_place_each(old state) {
-    has_one_place_each(state)
+    tx.role == Role.rancher.rank and isolates_suspects(old state, state)
   }
 
   claim if succeeds {
     result.size == samples.size and every i, animal in result { is_as_sent(animal, samples[i]) }
-  }
-
-  claim if succeeds and has_enough_to_pool(old state) { has_enough_to_pool(state) }
-  claim if succeeds { only_adds_batches(old state, state) }
-  claim if succeeds { keeps_tubes(old state, state) }
-  claim if succeeds { keeps_alone(old state, state) }
-  claim if succeeds { isolates_suspects(old state, state) }
-  claim if succeeds and lab_matches_herds(old state) {
-    lab_matches_herds(state) and keeps_animals(old state, state)
   }
 
   rancher = access.rancher_of_change(tx)
@@ -136,9 +123,7 @@ fn add_all(edit state: State, edit tx: Tx, samples: [NewSample]) -> List<Animal>
       lab_matches_herds(state) and keeps_animals(old state, state)
     }
 
-    invariant every label: Text {
-      if gave_no_answer(state, label) { gave_no_answer(old state, label) }
-    }
+    invariant spoils_no_sample(old state, state)
 
     // Each entry goes by the state that the last one left, where every suspect is still one.
     invariant isolates_suspects(old state, state)
@@ -176,13 +161,9 @@ fn check_tag(state: State, rancher: Rancher, tag: Tag) {
 }
 
 fn add_sample(edit state: State, edit tx: Tx, rancher: Rancher, new: NewSample) -> Animal {
-  claim if succeeds { only_saves_for(rancher.id(), old state, state) }
+  claim if succeeds { only_registers_for(rancher.id(), old state, state) }
   claim if succeeds {
     state.animals.differs_only_at((old state).animals, rancher.key(new.tag))
-  }
-
-  claim if succeeds and lab_matches_herds(old state) and has_one_place_each(old state) {
-    has_one_place_each(state)
   }
 
   claim if succeeds {
@@ -193,18 +174,6 @@ fn add_sample(edit state: State, edit tx: Tx, rancher: Rancher, new: NewSample) 
   claim if succeeds {
     every tube in result.earlier_samples {
       if is_suspect(old state, tube.label) { is_kept_alone(state, result.sample.label) }
-    }
-  }
-
-  claim if succeeds and has_enough_to_pool(old state) { has_enough_to_pool(state) }
-  claim if succeeds { only_adds_batches(old state, state) }
-  claim if succeeds { keeps_tubes(old state, state) }
-  claim if succeeds { keeps_alone(old state, state) }
-  claim if succeeds and lab_matches_herds(old state) { lab_matches_herds(state) }
-  claim if succeeds and lab_matches_herds(old state) { keeps_animals(old state, state) }
-  claim if succeeds {
-    every label: Text {
-      if gave_no_answer(state, label) { gave_no_answer(old state, label) }
     }
   }
 

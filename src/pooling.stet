@@ -7,9 +7,9 @@ import ./lab { Measured, Settings }
 import ./results
 import ./state { Expected, Reason, Rejected, State, reason_for }
 import ./terms {
-  accounts_for_same, can_pool_waiting, gave_no_answer, has_arrived, has_enough_to_pool,
-  has_one_place_each, has_same_tubes, is_accounted_for, is_given_up, is_in_lab, is_kept_alone,
-  is_nowhere, keeps_alone, keeps_tubes, lab_matches_herds, only_adds_batches,
+  can_pool_waiting, has_arrived, has_enough_to_pool, has_one_place_each, has_same_tubes,
+  is_accounted_for, is_given_up, is_in_lab, is_kept_alone, is_nowhere, lab_matches_herds,
+  only_adds_batches, only_checks_in, only_takes_in, spoils_no_sample,
 }
 
 pub fn settings_of(state: State) -> Settings {
@@ -47,29 +47,23 @@ pub fn new_label(state: State) -> Text {
 
 // A new sample is expected if the lab checks tubes in, and is otherwise taken to be there already.
 pub fn register(edit state: State, edit tx: Tx, sample: Tube, must_be_alone: Bool) {
+  claim if succeeds {
+    only_takes_in(old state, state) and spoils_no_sample(old state, state)
+  }
+
   claim if succeeds and state.settings?.check_in == true {
     state.expected.row(sample.label) is not none
   }
 
   claim if succeeds and must_be_alone { is_kept_alone(state, sample.label) }
-  claim if succeeds { keeps_alone(old state, state) }
-  claim if succeeds { keeps_tubes(old state, state) }
   claim if succeeds and has_one_place_each(old state) and is_nowhere(old state, sample.label) {
     has_one_place_each(state)
   }
 
-  claim if succeeds { only_adds_batches(old state, state) }
-  claim if succeeds and has_enough_to_pool(old state) { has_enough_to_pool(state) }
   claim if succeeds {
     every other: Tube {
       is_accounted_for(state, other)
         == (other == sample.as_registered() or is_accounted_for(old state, other))
-    }
-  }
-
-  claim if succeeds {
-    every label: Text {
-      if gave_no_answer(state, label) { gave_no_answer(old state, label) }
     }
   }
 
@@ -89,17 +83,11 @@ pub fn register(edit state: State, edit tx: Tx, sample: Tube, must_be_alone: Boo
 }
 
 pub fn check_in(edit state: State, edit tx: Tx, label: Str, measured_ul: Measured?) {
+  claim if succeeds { only_checks_in(old state, state) }
   claim if succeeds {
     (old state).expected.row(label) is some(was)
       and has_arrived(state, Tube { label, volume_ul: was.volume_ul, measured_ul })
   }
-
-  claim if succeeds { keeps_tubes(old state, state) }
-  claim if succeeds and has_one_place_each(old state) { has_one_place_each(state) }
-  claim if succeeds and has_enough_to_pool(old state) { has_enough_to_pool(state) }
-  claim if succeeds { accounts_for_same(old state, state) }
-  claim if succeeds { keeps_alone(old state, state) }
-  claim if succeeds { only_adds_batches(old state, state) }
 
   expected = take_expected(edit state, label)
   tube = Tube { label, volume_ul: expected.volume_ul, measured_ul }
@@ -173,11 +161,7 @@ fn receive(edit state: State, edit tx: Tx, take tube: Tube, must_be_alone: Bool)
     }
   }
 
-  claim if succeeds {
-    every label: Text {
-      if gave_no_answer(state, label) { gave_no_answer(old state, label) }
-    }
-  }
+  claim if succeeds { spoils_no_sample(old state, state) }
 
   assay = settings_of(state).assay
   if must_be_alone or not batch.can_be_pooled(assay, tube.usable_ul()) {

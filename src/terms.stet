@@ -46,7 +46,7 @@ pub spec fn keeps_animals(before: State, after: State) -> Bool {
   }
 }
 
-pub spec fn only_saves_for(owner: Text, before: State, after: State) -> Bool {
+spec fn only_saves_for(owner: Text, before: State, after: State) -> Bool {
   every key: (Text, Text) {
     after.animals.row(key) == before.animals.row(key)
       or (key.0 == owner and after.animals.row(key)?.owner == owner)
@@ -136,7 +136,7 @@ spec fn is_neither_expected_nor_rejected(state: State, label: Text) -> Bool {
   state.expected.row(label) is none and state.rejected.row(label) is none
 }
 
-pub spec fn keeps_tubes(before: State, after: State) -> Bool {
+spec fn keeps_tubes(before: State, after: State) -> Bool {
   every tube: Tube {
     if is_in_lab(before, tube) { is_in_lab(after, tube) }
   }
@@ -146,7 +146,7 @@ pub spec fn has_same_tubes(before: State, after: State) -> Bool {
   every tube: Tube { is_in_lab(after, tube) == is_in_lab(before, tube) }
 }
 
-pub spec fn accounts_for_same(before: State, after: State) -> Bool {
+spec fn accounts_for_same(before: State, after: State) -> Bool {
   every sample: Tube {
     is_accounted_for(after, sample) == is_accounted_for(before, sample)
   }
@@ -259,12 +259,21 @@ spec fn reports(status: Status, verdict: Verdict) -> Bool {
     | (:rejected, :rejected)
 }
 
-pub spec fn gave_no_answer(state: State, label: Text) -> Bool {
+spec fn gave_no_answer(state: State, label: Text) -> Bool {
   (state.rejected.row(label) is not none and not is_in_a_batch(state, label)) or any id: Text {
     state.batches.row(id) is some(batch) and any position, tube in batch.tubes {
       tube.label == label
         and verdicts.verdict(batch, position) is :flagged | :inconclusive | :rejected
     }
+  }
+}
+
+// No sample has come to need replacing. Each entry of a registration goes by the state that the
+// last one left, but `keeps_animals` goes by the state before them all, and this is what links the
+// two.
+pub spec fn spoils_no_sample(before: State, after: State) -> Bool {
+  every label: Text {
+    if gave_no_answer(after, label) { gave_no_answer(before, label) }
   }
 }
 
@@ -319,4 +328,33 @@ pub spec fn is_lowered(before: State, after: State, id: Text, limit: Int) -> Boo
     (none, none) => true
     else => false
   }
+}
+
+// ## What the steps of registering and checking in have in common
+
+// Tubes may have come into the lab, but nothing has happened to those that were there.
+pub spec fn only_takes_in(before: State, after: State) -> Bool {
+  keeps_tubes(before, after)
+    and keeps_alone(before, after)
+    and only_adds_batches(before, after)
+    and if has_enough_to_pool(before) { has_enough_to_pool(after) }
+}
+
+// The lab knows of the same samples as before, each still in one place.
+pub spec fn only_checks_in(before: State, after: State) -> Bool {
+  only_takes_in(before, after)
+    and accounts_for_same(before, after)
+    and if has_one_place_each(before) { has_one_place_each(after) }
+}
+
+// Any new sample is in this rancher's herd, and in one place in the lab.
+pub spec fn only_registers_for(owner: Text, before: State, after: State) -> Bool {
+  only_takes_in(before, after)
+    and only_saves_for(owner, before, after)
+    and spoils_no_sample(before, after)
+    and if lab_matches_herds(before) {
+      lab_matches_herds(after)
+        and keeps_animals(before, after)
+        and if has_one_place_each(before) { has_one_place_each(after) }
+    }
 }

@@ -11,10 +11,7 @@ import ./lab { Measured }
 import ./pooling
 import ./results { Status }
 import ./state { Reason, State, database }
-import ./terms {
-  accounts_for_same, has_enough_to_pool, has_one_place_each, keeps_alone, keeps_tubes,
-  only_adds_batches,
-}
+import ./terms { only_checks_in }
 
 pub fn add_routes(edit router: http.Router<Text>) {
   router.with(http.Options { max_body: 1 << 20 }, group => group.write("POST /arrivals", check_in))
@@ -103,12 +100,7 @@ fn with_true_labels(written: [Arrival]) -> List<Arrival> {
 }
 
 fn check_in_all(edit state: State, edit tx: Tx, arrivals: [Arrival]) {
-  claim if succeeds and has_one_place_each(old state) { has_one_place_each(state) }
-  claim if succeeds and has_enough_to_pool(old state) { has_enough_to_pool(state) }
-  claim if succeeds { accounts_for_same(old state, state) }
-  claim if succeeds { only_adds_batches(old state, state) }
-  claim if succeeds { keeps_tubes(old state, state) }
-  claim if succeeds { keeps_alone(old state, state) }
+  claim if succeeds { only_checks_in(old state, state) }
 
   for index, arrival in arrivals {
     pooling.check_in(edit state, edit tx, arrival.label, arrival.measured_ul) catch e {
