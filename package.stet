@@ -6,7 +6,7 @@ limits src/main.stet
   may read $BACKUP_SENT
   // `including` lets an operator link a subfolder to another disk, which they name in MORE_DATA.
   may edit ($DATA or data) including $MORE_DATA
-  // State.rules is proved for every route.
+  // No route may skip the proofs in State.rules. src/rules.stet says which rules have one.
   nobody may use saved_state.Tx.skip_proof
   // No request can take over or remove a veterinarian's account, since `members.as_staff` covers
   // only lower roles.
