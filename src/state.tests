@@ -21,12 +21,6 @@ fn broken_by_ann(before: State, make_edit: fn(edit State)) -> Text? {
   rule_broken(before, "ann", :rancher, make_edit)
 }
 
-test "only the veterinarian changes the settings" {
-  role = each(Role.all)
-  allowed = is_allowed(State {}, "ann", role, state => state.settings = settings)
-  expect allowed == (role == :veterinarian)
-}
-
 fn tube(label: Str, volume_ul: lab.Microliters = 500) -> Tube { Tube { label, volume_ul } }
 
 fn put_animal(edit state: State, tag: Tag, sample: Tube, earlier_samples: List<Tube> = []) {
@@ -51,6 +45,21 @@ fn pool_both(edit state: State, batch: Batch) {
   state.batches.put("1", batch)
 }
 
+fn send_again(edit state: State, earlier_samples: List<Tube>) {
+  put_animal(edit state, "0", tube("new"), earlier_samples)
+  state.batches.put("2", Batch(assay, [tube("new")]))
+}
+
+test "only the veterinarian changes the settings" {
+  role = each(Role.all)
+  allowed = is_allowed(State {}, "ann", role, state => state.settings = settings)
+  expect allowed == (role == :veterinarian)
+}
+
+// ## Animals
+
+const samples_rule = "an animal keeps its tag and samples, and only gets one that it needs"
+
 test "only its rancher saves an animal, and nobody removes one" {
   (before, rule) = (two_waiting(), "only its rancher saves an animal, and nobody removes one")
   expect is_allowed(before, "ann", :rancher, state => add_animal(edit state, "ann", "ann", "b"))
@@ -63,16 +72,9 @@ test "only its rancher saves an animal, and nobody removes one" {
   expect broken_by_ann(before, state => state.animals.remove(("ann", "0"))) == rule
 }
 
-const samples_rule = "an animal keeps its tag and samples, and only gets one that it needs"
-
-fn send_again(edit state: State, earlier_samples: List<Tube>) {
-  put_animal(edit state, "0", tube("new"), earlier_samples)
-  state.batches.put("2", Batch(assay, [tube("new")]))
-}
-
-test "an animal that was tested only gets another sample if it's flagged or inconclusive" {
+test "an animal only gets another sample if it's flagged, inconclusive or rejected" {
   (outcomes, needs_one) =
-    each(("", false), ("-", false), ("++-", false), ("+--", true), ("+?+?", true))
+    each(("", false), ("-", false), ("++-", false), ("+--", true), ("+?+?", true), ("0", true))
   var before = two_waiting()
   expect broken_by_ann(before, state => send_again(edit state, [tube("0")])) == samples_rule
 
@@ -111,7 +113,23 @@ test "a new animal's tag isn't similar to another in its herd" {
   expect is_allowed(before, "bo", :rancher, state => add_animal(edit state, "bo", "bo", "kir"))
 }
 
+test "a rancher has at most 100,000 animals" {
+  set_time_limit(120s)
+  var before = State { settings }
+  for i in 1..100_000 { put_animal(edit before, "{i}", tube("{i}")) }
+  expect is_allowed(before, "ann", :rancher, state => add_animal(edit state, "ann", "ann", "a"))
+  add_animal(edit before, "ann", "ann", "a")
+  expect not is_allowed(before, "ann", :rancher, state => add_animal(edit state, "ann", "ann", "b"))
+}
+
+// ## Tubes
+
 const new_sample_rule = "a new sample is expected, or without check-in is waiting or in a batch"
+const expected_rule = "a tube stays expected until it's checked in or rejected"
+const one_place_rule = "a tube is in just one place"
+
+const rejecting_rule =
+  "a tube is only put with the rejected ones before it's pooled, by someone who may"
 
 fn expect_tube(edit state: State, label: Str, volume_ul: Microliters = 500) {
   state.expected.put(label, Expected {
@@ -134,6 +152,16 @@ fn one_expected() -> State {
   state
 }
 
+fn check_in(edit state: State, arrived: Tube) {
+  state.expected.remove(arrived.label)
+  state.waiting.put(arrived.label, arrived)
+}
+
+fn reject(edit state: State, label: Str, reason: Reason, volume_ul: Microliters = 500) {
+  state.waiting.remove(label)
+  state.rejected.put(label, Rejected { volume_ul, measured_ul: none, reason })
+}
+
 test "a new sample is expected just when the lab checks tubes in" {
   before = one_expected()
   expect broken_by_ann(before, state => add_expected(edit state, "b")) is none
@@ -142,8 +170,6 @@ test "a new sample is expected just when the lab checks tubes in" {
     == new_sample_rule
   expect broken_by_ann(two_waiting(), state => add_expected(edit state, "b")) == new_sample_rule
 }
-
-const expected_rule = "a tube stays expected until it's checked in or rejected"
 
 test "an expected tube was registered, isn't dropped or edited, and is nowhere else" {
   before = one_expected()
@@ -154,11 +180,6 @@ test "an expected tube was registered, isn't dropped or edited, and is nowhere e
   expect broken_by_ann(before, state => state.waiting.put("0", tube("0"))) == one_place_rule
   expect broken_by_ann(before, state => state.batches.put("1", batch_of([500]))) == one_place_rule
   expect broken_by_ann(two_waiting(), state => expect_tube(edit state, "0")) == one_place_rule
-}
-
-fn check_in(edit state: State, arrived: Tube) {
-  state.expected.remove(arrived.label)
-  state.waiting.put(arrived.label, arrived)
 }
 
 test "only staff check a tube in, and it keeps its registered volume" {
@@ -220,14 +241,6 @@ test "a tube only stops waiting when it's in a batch or rejected" {
   expect broken_by_ann(before, state => reject(edit state, "0", :lost, volume_ul: 900)) == rule
 }
 
-fn reject(edit state: State, label: Str, reason: Reason, volume_ul: Microliters = 500) {
-  state.waiting.remove(label)
-  state.rejected.put(label, Rejected { volume_ul, measured_ul: none, reason })
-}
-
-const rejecting_rule =
-  "a tube is only put with the rejected ones before it's pooled, by someone who may"
-
 test "only staff reject a waiting tube, as lost or damaged, and a pooled one stays in its batch" {
   (role, reason) = (each(Role.all), each(Reason.all))
   var before = two_waiting()
@@ -262,8 +275,6 @@ test "a tube has the label and the volume that were registered" {
   expect broken_by_ann(before, state => pool_both(edit state, batch_of([500, 500, 500]))) == rule
   expect broken_by_ann(before, state => state.batches.put("1", batch_of([900]))) == rule
 }
-
-const one_place_rule = "a tube is in just one place"
 
 test "a tube in a batch isn't waiting too" {
   var before = two_waiting()
@@ -301,6 +312,16 @@ test "no label is given to two animals, waits twice, or is in two batches" {
   expect state.animals.has_conflict(("bo", "b"), Private("bo", twin))
 }
 
+// ## Jobs
+
+fn may_replace(earlier: Batch, later: Batch, user_id: Str, role: Role = :technician) -> Bool {
+  var before = State { settings }
+  before.batches.put("1", earlier)
+  is_allowed(before, user_id, role, state => state.batches.put("1", later))
+}
+
+const limit_of_two = lab.Assay { ..assay, dilution_limit: 2 }
+
 test "a new batch follows the lab's assay" {
   dilution_limit = each(2, 128)
   var before = two_waiting()
@@ -316,12 +337,6 @@ test "a new batch follows the lab's assay" {
 test "a batch keeps the assay that its tubes were drawn by" {
   earlier = Batch(lab.Assay { ..assay, individual_draw_ul: 400 }, batch_of([500]).tubes)
   expect not may_replace(earlier, batch_of([500]), "tess")
-}
-
-fn may_replace(earlier: Batch, later: Batch, user_id: Str, role: Role = :technician) -> Bool {
-  var before = State { settings }
-  before.batches.put("1", earlier)
-  is_allowed(before, user_id, role, state => state.batches.put("1", later))
 }
 
 // The veterinarian sets the lab's limit, and the batch's is lowered to `batch_limit`.
@@ -349,8 +364,6 @@ test "a batch's limit only falls, and only to the lab's" {
     :veterinarian,
   )
 }
-
-const limit_of_two = lab.Assay { ..assay, dilution_limit: 2 }
 
 test "a pool that's too large is withdrawn by its holder, and is never taken as negative" {
   var held = batch_of([500, 500, 500])
@@ -406,13 +419,4 @@ test "only staff reject a pooled tube, while its job is open, and that's final" 
 
   expect rule_broken(two_waiting(), "tess", :technician, state => pool_both(edit state, rejected))
     == pooled_rule
-}
-
-test "a rancher has at most 100,000 animals" {
-  set_time_limit(120s)
-  var before = State { settings }
-  for i in 1..100_000 { put_animal(edit before, "{i}", tube("{i}")) }
-  expect is_allowed(before, "ann", :rancher, state => add_animal(edit state, "ann", "ann", "a"))
-  add_animal(edit before, "ann", "ann", "a")
-  expect not is_allowed(before, "ann", :rancher, state => add_animal(edit state, "ann", "ann", "b"))
 }
