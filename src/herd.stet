@@ -11,6 +11,7 @@ import server/verbs { Verbs }
 import ./access { Rancher, Role }
 import ./batch { Tube }
 import ./lab { Microliters }
+import ./labels
 import ./pooling
 import ./results { Status, status_of }
 import ./spelling
@@ -177,7 +178,7 @@ fn add_sample(edit state: State, edit tx: Tx, rancher: Rancher, new: NewSample) 
     }
   }
 
-  sample = Tube { label: pooling.new_label(state), volume_ul: new.volume_ul }
+  sample = Tube { label: labels.make(state), volume_ul: new.volume_ul }
   var animal = Animal { tag: new.tag, sample }
   if rancher.animal(state, new.tag) is some(known) {
     if not status_of(state, known.sample).needs_new_sample {

@@ -8,6 +8,7 @@ import server/saved_state { Tx }
 import server/verbs { Verbs }
 import ./access
 import ./batch { Batch, Job, Outcome, Refusal, Stamp, individual_count, pool_count }
+import ./labels
 import ./pooling
 import ./state { State, database }
 
@@ -48,9 +49,8 @@ fn find(state: State, id: Str) -> (JobId, Batch)? {
 
 // A tube is in at most one.
 pub fn unfinished_for(state: State, label: Str) -> JobId? {
-  (id, batch) = try state.batches.find(it => it.label, label)
-  position = try batch.tubes.find_where(tube => tube.label == label)
-  JobId { batch: id, number: try batch.unfinished_at(position) }
+  place = try labels.find_in_batch(state, label)
+  JobId { batch: place.batch_id, number: try place.batch.unfinished_at(place.position) }
 }
 
 pub type Progress = open | claimed | reported | withdrawn

@@ -2,47 +2,19 @@
 import error
 import server/saved_state { Tx }
 import ./batch { Batch, Mishap, RejectionRefusal, Tube }
-import ./guarantees
 import ./lab { Measured, Settings }
+import ./labels
 import ./results
 import ./state { Expected, Reason, Rejected, State, reason_for }
 import ./terms {
   can_pool_waiting, has_arrived, has_enough_to_pool, has_one_place_each, has_same_tubes,
-  is_accounted_for, is_given_up, is_in_lab, is_kept_alone, is_nowhere, lab_matches_herds,
-  only_adds_batches, only_checks_in, only_takes_in, spoils_no_sample,
+  is_accounted_for, is_given_up, is_in_lab, is_kept_alone, is_nowhere, only_adds_batches,
+  only_checks_in, only_takes_in, spoils_no_sample,
 }
 
 pub fn settings_of(state: State) -> Settings {
   state.settings
     else fail error.conflict("the veterinarian hasn't set up the lab yet", code: "not_set_up")
-}
-
-// Labels are written by hand, so they have no I, L, O or U.
-const label_characters = "0123456789ABCDEFGHJKMNPQRSTVWXYZ"
-
-// Returns the label that was meant by what someone wrote or read.
-pub fn read_label(written: Str) -> Text {
-  written.upper_ascii().replace("O", "0").replace("I", "1").replace("L", "1")
-}
-
-expect read_label("oO0iIlL1az") == "00011111AZ"
-expect read_label(label_characters) == label_characters
-
-// It's random so that no label is given out again after a restore from a backup.
-pub fn new_label(state: State) -> Text {
-  claim if lab_matches_herds(state) { is_nowhere(state, result) }
-
-  loop {
-    var label = ""
-    for _ in 0..10 { label.push(label_characters[Random.below(32)]) }
-    if state.animals.count_by(it => it.label, label) == 0 {
-      prove if lab_matches_herds(state) { is_nowhere(state, label) } by {
-        guarantees.an_unused_label_is_nowhere(state, label)
-      }
-
-      return label
-    }
-  }
 }
 
 // A new sample is expected if the lab checks tubes in, and is otherwise taken to be there already.
@@ -122,13 +94,9 @@ pub fn give_up(edit state: State, label: Str, mishap: Mishap) {
   }
 
   if state.rejected.has(label) { fail explain(:too_late) }
-  (id, found) = error.found(state.batches.find(it => it.label, label))
-  var batch = found
-  position = batch.tubes.find_where(tube => tube.label == label)
-    else panic("the index found the batch by this label")
-
-  batch.reject(position, mishap) catch refusal { fail explain(refusal) }
-  state.batches.put(id, batch)
+  var place = error.found(labels.find_in_batch(state, label))
+  place.batch.reject(place.position, mishap) catch refusal { fail explain(refusal) }
+  state.batches.put(place.batch_id, place.batch)
 }
 
 fn explain(refusal: RejectionRefusal) -> error.Error {

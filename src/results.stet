@@ -1,6 +1,7 @@
 // What a rancher or the lab is told about a sample, which is found by the label on its tube.
 import json { Json }
 import ./batch { Tube }
+import ./labels { Place }
 import ./state { Reason, State, reason_for }
 import ./terms { is_status_of, is_suspect }
 import ./verdicts { Verdict }
@@ -24,10 +25,7 @@ pub data Standing { tube: Tube, status: Status, reason: Reason? = none }
 pub fn standing_of(state: State, label: Str) -> Standing? {
   claim if result is some(standing) { is_status_of(standing.status, state, label) }
 
-  if state.batches.find(it => it.label, label) is some((_, batch)) {
-    position = batch.tubes.find_where(tube => tube.label == label)
-      else panic("the index found the batch by this label")
-
+  if labels.find_in_batch(state, label) is some(Place { batch, position, .. }) {
     status = status_for(verdicts.verdict(batch, position))
     reason = batch.mishap_at(position).map(mishap => reason_for(mishap))
     return Standing { tube: batch.tubes[position], status, reason }
@@ -69,10 +67,7 @@ pub fn status_of(state: State, sample: Tube) -> Status {
 pub fn rules_out_pooling(state: State, sample: Tube) -> Bool {
   claim result == is_suspect(state, sample.label)
 
-  (_, batch) = state.batches.find(it => it.label, sample.label) else return false
-  position = batch.tubes.find_where(tube => tube.label == sample.label)
-    else panic("the index found the batch by this label")
-
+  Place { batch, position, .. } = labels.find_in_batch(state, sample.label) else return false
   match verdicts.verdict(batch, position) {
     :flagged | :inconclusive => true
     :rejected => batch.jobs.any(job => job.span.has(position) and job.outcome() == :positive)

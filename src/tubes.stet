@@ -8,6 +8,7 @@ import ./access
 import ./batch { Mishap }
 import ./jobs
 import ./lab { Measured }
+import ./labels
 import ./pooling
 import ./results { Status }
 import ./state { Reason, State, database }
@@ -45,7 +46,7 @@ fn view(state: State, label: Str) -> TubeView {
 
 fn show(caller: SignedIn<Text>, label: Str) -> TubeView {
   access.check_lab_staff(caller.role)
-  view(database.state(), pooling.read_label(label))
+  view(database.state(), labels.read(label))
 }
 
 data Cursor is http.Query { from: Text = "" }
@@ -86,7 +87,7 @@ fn check_in(caller: SignedIn<Text>, request: Request, body: http.Later<Arrivals>
 }
 
 fn with_true_labels(written: [Arrival]) -> List<Arrival> {
-  arrivals = written.map(arrival => Arrival { ..arrival, label: pooling.read_label(arrival.label) })
+  arrivals = written.map(arrival => Arrival { ..arrival, label: labels.read(arrival.label) })
   var seen = Set<Text>()
   for index, arrival in arrivals {
     if seen.has(arrival.label) {
@@ -119,7 +120,7 @@ fn reject(
 ) -> Response {
   database.write(request, caller, (state, tx) => {
     access.check_lab_staff(tx.role)
-    true_label = pooling.read_label(label)
+    true_label = labels.read(label)
     pooling.give_up(edit state, true_label, body.read().reason)
     http.json_of(200, view(state, true_label))
   })
@@ -127,7 +128,7 @@ fn reject(
 
 fn cancel(caller: SignedIn<Text>, request: Request, label: Str) -> Response {
   database.write(request, caller, (state, tx) => {
-    true_label = pooling.read_label(label)
+    true_label = labels.read(label)
     access.rancher_of_change(tx).check_has_label(state, true_label)
     pooling.cancel(edit state, true_label)
     http.json_of(200, view(state, true_label))
