@@ -58,7 +58,7 @@ pub fn Job.draw_ul(self, assay: Assay) -> Int {
 pub type Mishap = lost | damaged
 pub Mishap is json.Json
 
-// A tube that was given up on after it was pooled. It keeps its position, for the jobs it was in.
+// A tube that was rejected after it was pooled. It keeps its position, for the jobs it was in.
 pub data Rejection { position: Size, mishap: Mishap }
 
 pub fn can_be_pooled(assay: Assay, left_ul: Int) -> Bool {

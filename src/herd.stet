@@ -10,6 +10,7 @@ import server/saved_state { Tx }
 import server/verbs { Verbs }
 import ./access { Rancher, Role }
 import ./batch { Tube }
+import ./intake
 import ./lab { Microliters }
 import ./labels
 import ./pooling
@@ -191,7 +192,7 @@ fn add_sample(edit state: State, edit tx: Tx, rancher: Rancher, new: NewSample) 
   }
 
   must_be_alone = animal.earlier_samples.any(tube => results.rules_out_pooling(state, tube))
-  pooling.register(edit state, edit tx, sample, must_be_alone)
+  intake.register(edit state, edit tx, sample, must_be_alone)
   state.animals.put(rancher.key(new.tag), Private(rancher.id(), animal))
 
   // The new sample is the only one that's added, both to the lab and to the herd.

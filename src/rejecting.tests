@@ -13,7 +13,7 @@ with scenarios
 
 // ## Before it's pooled
 
-test "staff can give up on a waiting tube, and it's then left out of the pool" {
+test "staff can reject a waiting tube, and it's then left out of the pool" {
   with_server(() => {
     lab = lab_with("A1 A2 A3", check_in: false)
     (label, reason) = (lab.label("A1"), each("lost", "damaged"))

@@ -30,7 +30,7 @@ fn view(settings: Settings) -> SettingsView {
 
 fn show(caller: SignedIn<Text>) -> SettingsView {
   access.check_admitted(caller.role)
-  view(pooling.settings_of(database.state()))
+  view(database.state().require_settings())
 }
 
 data NewSettings is Json { expected_rate: Rate, assay: Assay, check_in: Bool? }

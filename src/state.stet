@@ -1,6 +1,7 @@
 // The stored data. src/rules.stet says how it may change.
 part rules, rules/animals, rules/tubes, rules/jobs
 
+import error
 import json
 import unicode
 import server/private_rows { Private }
@@ -122,5 +123,10 @@ pub type State {
 }
 
 pub State is store.Tables
+
+pub fn State.require_settings(self) -> Settings {
+  @settings
+    else fail error.conflict("the veterinarian hasn't set up the lab yet", code: "not_set_up")
+}
 
 pub const database = saved_state.Database<State>.new()

@@ -68,7 +68,7 @@ pub spec fn is_rejected_from_a_batch(state: State, label: Text) -> Bool {
   }
 }
 
-pub spec fn is_given_up(state: State, label: Text) -> Bool {
+pub spec fn is_rejected_anywhere(state: State, label: Text) -> Bool {
   state.rejected.row(label) is not none or is_rejected_from_a_batch(state, label)
 }
 

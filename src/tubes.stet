@@ -1,4 +1,4 @@
-// The routes by which tubes are checked in, looked up and given up on, each by its written label.
+// The routes by which tubes are checked in, looked up and rejected, each by its written label.
 import error
 import json { Json }
 import server/http { Request, Response, SignedIn }
@@ -6,10 +6,12 @@ import server/saved_state { Tx }
 import server/verbs { Verbs }
 import ./access
 import ./batch { Mishap }
+import ./intake
 import ./jobs
 import ./lab { Measured }
 import ./labels
 import ./pooling
+import ./rejecting
 import ./results { Status }
 import ./state { Reason, State, database }
 import ./terms { only_checks_in }
@@ -104,24 +106,24 @@ fn check_in_all(edit state: State, edit tx: Tx, arrivals: [Arrival]) {
   claim if succeeds { only_checks_in(old state, state) }
 
   for index, arrival in arrivals {
-    pooling.check_in(edit state, edit tx, arrival.label, arrival.measured_ul) catch e {
+    intake.check_in(edit state, edit tx, arrival.label, arrival.measured_ul) catch e {
       fail error.with_field(e, "tubes[{index}]")
     }
   }
 }
 
-data Rejection is Json { reason: Mishap }
+data MishapReport is Json { reason: Mishap }
 
 fn reject(
   caller: SignedIn<Text>,
   request: Request,
   label: Str,
-  body: http.Later<Rejection>,
+  body: http.Later<MishapReport>,
 ) -> Response {
   database.write(request, caller, (state, tx) => {
     access.check_lab_staff(tx.role)
     true_label = labels.read(label)
-    pooling.give_up(edit state, true_label, body.read().reason)
+    rejecting.reject(edit state, true_label, body.read().reason)
     http.json_of(200, view(state, true_label))
   })
 }
@@ -130,7 +132,7 @@ fn cancel(caller: SignedIn<Text>, request: Request, label: Str) -> Response {
   database.write(request, caller, (state, tx) => {
     true_label = labels.read(label)
     access.rancher_of_change(tx).check_has_label(state, true_label)
-    pooling.cancel(edit state, true_label)
+    rejecting.cancel(edit state, true_label)
     http.json_of(200, view(state, true_label))
   })
 }
