@@ -1,11 +1,9 @@
 // Who may do what. The veterinarian's routes take an `http.Staff`, and the others ask here.
 import error
 import json
-import unicode
 import server/http { SignedIn, Staff }
 import server/private_rows { Private, Reader }
 import server/saved_state { Tx }
-import ./spelling
 import ./state { Animal, State }
 
 // A role's rank is the number that the accounts library keeps for it. Here a higher rank doesn't
@@ -56,22 +54,10 @@ pub fn rancher_of_change(tx: Tx) -> Rancher {
 
 pub fn Rancher.id(self) -> Str { @reader.owner }
 
-// Tags that differ only in case, or in spaces at their ends, name the same animal.
-pub fn Rancher.key(self, tag: Str) -> (Text, Text) { (@id(), unicode.name_key(tag)) }
-
 pub fn Rancher.read(self, stored: Private<Animal>) -> Animal? {
   claim if result is not none { stored.owner == @reader.owner }
 
   stored.read(@reader)
-}
-
-pub fn Rancher.animal(self, state: State, tag: Str) -> Animal? {
-  @read(try state.animals.get(@key(tag)))
-}
-
-pub fn Rancher.similar_animal(self, state: State, tag: Str) -> Animal? {
-  similar = state.animals.all_with_key(it => it.likeness, (@id(), spelling.likeness(tag)))
-  @read(try similar.limit(1).values().first())
 }
 
 // Another rancher's label gets the same refusal as one that was never given out.

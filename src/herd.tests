@@ -1,11 +1,13 @@
+import server/saved_state
 import server/scenarios { TestClient }
 import ./bench
 import ./lab { Settings }
+import ./registration
 import ./scenes {
   admit, all_pages, chars_with, lab_with, open_lab, refusal, register, register_tags, run_jobs,
   send_samples, statuses, with_server,
 }
-import ./spelling
+import ./state { Tag }
 
 with scenarios
 
@@ -186,7 +188,9 @@ test "an animal that was saved with a tag that's now refused can still get a new
   }))
 
   var after = copy before, tx = saved_state.fake_tx("ann", Moment.epoch(), Role.rancher.rank)
-  added = add_all(edit after, edit tx, [NewSample { tag: Tag(tag), volume_ul: 500 }])
+  added = registration.add_all(edit after, edit tx, [
+    registration.NewSample { tag: Tag(tag), volume_ul: 500 },
+  ])
   saved_state.run_rules(before, after, edit tx)
   expect tx.broken_rule is none and added[0].earlier_samples == [flagged.tubes[0]]
 }
@@ -302,7 +306,9 @@ fn refusal_beside(saved: Tag, tag: Tag) -> Text? {
   var tx = saved_state.fake_tx("ann", Moment.epoch(), Role.rancher.rank)
   animal = Animal { tag: saved, sample: Tube { label: "0", volume_ul: 500 } }
   state.animals.put(("ann", unicode.name_key(saved)), Private("ann", animal))
-  _ = add_all(edit state, edit tx, [NewSample { tag, volume_ul: 500 }]) catch e {
+  _ = registration.add_all(edit state, edit tx, [
+    registration.NewSample { tag, volume_ul: 500 },
+  ]) catch e {
     return e.client_code()
   }
 

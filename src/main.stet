@@ -16,6 +16,7 @@ import ./herd
 import ./jobs
 import ./oversight
 import ./people
+import ./registration
 import ./setup
 import ./state { database }
 import ./tubes
@@ -34,6 +35,7 @@ fn add_routes(edit router: http.Router<Text>) {
   jobs.add_routes(edit router)
   oversight.add_routes(edit router)
   people.add_routes(edit router)
+  registration.add_routes(edit router)
   setup.add_routes(edit router)
   tubes.add_routes(edit router)
   router.health("/healthz", () => true)
@@ -66,7 +68,7 @@ fn main() {
         port,
         http_config,
         sign_in,
-        herd.errors,
+        http.coded_errors,
         add_routes,
         store: database.upkeep(),
       )
