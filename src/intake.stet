@@ -12,6 +12,7 @@ import ./terms {
 }
 
 // A new sample is expected if the lab checks tubes in, and is otherwise taken to be there already.
+// The caller has checked that it's enough for an individual test.
 pub fn register(edit state: State, edit tx: Tx, sample: Tube, must_be_alone: Bool) {
   claim if succeeds {
     only_takes_in(old state, state) and spoils_no_sample(old state, state)
@@ -33,13 +34,10 @@ pub fn register(edit state: State, edit tx: Tx, sample: Tube, must_be_alone: Boo
     }
   }
 
-  settings = state.require_settings()
-  assay = settings.assay
-  if sample.volume_ul < assay.individual_draw_ul {
-    fail error.new(422, "a sample needs at least {assay.individual_draw_ul} µL", code: "too_little")
+  if not state.require_settings().check_in {
+    return receive(edit state, edit tx, sample, must_be_alone)
   }
 
-  if not settings.check_in { return receive(edit state, edit tx, sample, must_be_alone) }
   state.expected.insert(sample.label, Expected {
     volume_ul: sample.volume_ul,
     must_be_alone,

@@ -65,33 +65,12 @@ pub fn add_all(edit state: State, edit tx: Tx, samples: [NewSample]) -> List<Ani
       if is_suspect(old state, label) { is_suspect(state, label) }
     }
 
-    check_tag(state, rancher, sample.tag) catch e {
-      fail error.with_field(e, "samples[{index}].tag")
-    }
-
     animals.push(add_sample(edit state, edit tx, rancher, sample) catch e {
-      fail error.with_field(e, "samples[{index}]")
+      fail at_entry(e, index)
     })
   }
 
   animals
-}
-
-fn check_no_repeats(rancher: Rancher, samples: [NewSample]) {
-  var seen = Set<(Text, Text)>()
-  for index, sample in samples {
-    if not seen.add(herd.key_for(rancher, sample.tag)) {
-      fail error.with_field(error.bad_request("the tag is given twice"), "samples[{index}]")
-    }
-  }
-}
-
-// A tag that's already saved is let through, since its animal may need another sample.
-fn check_tag(state: State, rancher: Rancher, tag: Tag) {
-  if spelling.can_look_up(tag) or herd.find(state, rancher, tag)?.tag == tag { return }
-  fail error.bad_request(
-    "can't have an invisible or garbled character, an unusual space, or . or .. as a part"
-  )
 }
 
 fn add_sample(edit state: State, edit tx: Tx, rancher: Rancher, new: NewSample) -> Animal {
@@ -111,20 +90,11 @@ fn add_sample(edit state: State, edit tx: Tx, rancher: Rancher, new: NewSample) 
     }
   }
 
-  sample = Tube { label: labels.make(state), volume_ul: new.volume_ul }
-  var animal = Animal { tag: new.tag, sample }
-  if herd.find(state, rancher, new.tag) is some(known) {
-    if not status_of(state, known.sample).needs_new_sample {
-      fail error.conflict("this animal doesn't need another sample", code: "already_sampled")
-    }
+  known = herd.find(state, rancher, new.tag)
+  check_entry(state, rancher, new, known)
 
-    animal.earlier_samples = known.earlier_samples + [known.sample]
-  } else if herd.find_similar(state, rancher, new.tag) is some(other) {
-    fail too_similar_to(other.tag)
-  }
-
-  must_be_alone = animal.earlier_samples.any(tube => results.rules_out_pooling(state, tube))
-  intake.register(edit state, edit tx, sample, must_be_alone)
+  animal = with_sample(known, new, labels.make(state))
+  intake.register(edit state, edit tx, animal.sample, must_be_alone(state, animal))
   state.animals.put(herd.key_for(rancher, new.tag), Private(rancher.id(), animal))
 
   // The new sample is the only one that's added, both to the lab and to the herd.
@@ -139,8 +109,63 @@ fn add_sample(edit state: State, edit tx: Tx, rancher: Rancher, new: NewSample) 
   animal
 }
 
+// The tag is respelled as it was sent.
+fn with_sample(known: Animal?, new: NewSample, take label: Text) -> Animal {
+  Animal {
+    tag: new.tag,
+    sample: Tube { label, volume_ul: new.volume_ul },
+    earlier_samples: if known is some(was) { was.earlier_samples + [was.sample] } else { [] },
+  }
+}
+
+fn must_be_alone(state: State, animal: Animal) -> Bool {
+  animal.earlier_samples.any(tube => results.rules_out_pooling(state, tube))
+}
+
 spec fn is_as_sent(animal: Animal, sent: NewSample) -> Bool {
   animal.tag == sent.tag and animal.sample.volume_ul == sent.volume_ul
+}
+
+// ## A rancher's refusals, in order
+
+fn check_no_repeats(rancher: Rancher, samples: [NewSample]) {
+  var seen = Set<(Text, Text)>()
+  for index, sample in samples {
+    if not seen.add(herd.key_for(rancher, sample.tag)) {
+      fail at_entry(error.bad_request("the tag is given twice"), index)
+    }
+  }
+}
+
+// `state` has the entries before this one. The herd's limit comes after them all, in `State.rules`.
+fn check_entry(state: State, rancher: Rancher, new: NewSample, known: Animal?) {
+  // A tag that's already saved is let through, since its animal may need another sample.
+  if not spelling.can_look_up(new.tag) and known?.tag != new.tag {
+    refusal = error.bad_request(
+      "can't have an invisible or garbled character, an unusual space, or . or .. as a part"
+    )
+    fail error.with_field(refusal, "tag")
+  }
+
+  if known is some(animal) and not status_of(state, animal.sample).needs_new_sample {
+    fail error.conflict("this animal doesn't need another sample", code: "already_sampled")
+  }
+
+  if known is none and herd.find_similar(state, rancher, new.tag) is some(other) {
+    fail too_similar_to(other.tag)
+  }
+
+  needed_ul = state.require_settings().assay.individual_draw_ul
+  if new.volume_ul < needed_ul {
+    fail error.new(422, "a sample needs at least {needed_ul} µL", code: "too_little")
+  }
+}
+
+// Gives a refusal the field of its entry, such as `samples[1]` or `samples[1].tag`.
+fn at_entry(take refusal: error.Error, index: Size) -> error.Error {
+  inner = error.field_of(refusal)
+  field = if inner.is_empty() { "samples[{index}]" } else { "samples[{index}].{inner}" }
+  error.with_field(refusal, field)
 }
 
 // An error's own message is logged, so the tag is kept out of that, and `name_similar_tag` puts it
