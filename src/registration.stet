@@ -16,8 +16,8 @@ import ./results { status_of }
 import ./spelling
 import ./state { Animal, State, Tag, database }
 import ./terms {
-  animal_at, is_kept_alone, is_registered, is_suspect, isolates_suspects, keeps_animals,
-  lab_matches_herds, only_registers_for, spoils_no_sample,
+  animal_at, gave_no_answer, is_kept_alone, is_registered, is_suspect, isolates_suspects,
+  keeps_animals, lab_matches_herds, only_registers_for, spoils_no_sample,
 }
 
 pub fn add_routes(edit router: http.Router<Text>) {
@@ -139,6 +139,8 @@ fn check_no_repeats(rancher: Rancher, samples: [NewSample]) {
 
 // `state` has the entries before this one. The herd's limit comes after them all, in `State.rules`.
 fn check_entry(state: State, rancher: Rancher, new: NewSample, known: Animal?) {
+  claim if succeeds and known is some(was) { gave_no_answer(state, was.sample.label) }
+
   // A tag that's already saved is let through, since its animal may need another sample.
   if not spelling.can_look_up(new.tag) and known?.tag != new.tag {
     refusal = error.bad_request(

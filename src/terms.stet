@@ -136,6 +136,12 @@ spec fn is_neither_expected_nor_rejected(state: State, label: Text) -> Bool {
   state.expected.row(label) is none and state.rejected.row(label) is none
 }
 
+spec fn keeps_expected(before: State, after: State) -> Bool {
+  every label: Text {
+    if before.expected.row(label) is some(was) { after.expected.row(label) == was }
+  }
+}
+
 spec fn keeps_tubes(before: State, after: State) -> Bool {
   every tube: Tube {
     if is_in_lab(before, tube) { is_in_lab(after, tube) }
@@ -259,7 +265,7 @@ spec fn reports(status: Status, verdict: Verdict) -> Bool {
     | (:rejected, :rejected)
 }
 
-spec fn gave_no_answer(state: State, label: Text) -> Bool {
+pub spec fn gave_no_answer(state: State, label: Text) -> Bool {
   (state.rejected.row(label) is not none and not is_in_a_batch(state, label)) or any id: Text {
     state.batches.row(id) is some(batch) and any position, tube in batch.tubes {
       tube.label == label
@@ -351,6 +357,7 @@ pub spec fn only_checks_in(before: State, after: State) -> Bool {
 pub spec fn only_registers_for(owner: Text, before: State, after: State) -> Bool {
   only_takes_in(before, after)
     and only_saves_for(owner, before, after)
+    and keeps_expected(before, after)
     and spoils_no_sample(before, after)
     and if lab_matches_herds(before) {
       lab_matches_herds(after)
