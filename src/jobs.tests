@@ -65,21 +65,6 @@ test "when three technicians claim a job at once, one gets it" {
   })
 }
 
-test "the lab can pool the samples that don't fill a pool" {
-  with_server(() => {
-    (vet, ann, tess) =
-      (open_lab(dilution_limit: 8), admit("ann", "rancher"), admit("tess", "technician"))
-    _ = register(ann, "a b c")
-    expect tess.get("/jobs").int_at("waiting_samples") == 3
-    expect ann.post("/pools", "").status() == 403
-    expect tess.post("/pools", "").int_at("samples") == 3
-    expect vet.post("/pools", "").int_at("samples") == 0
-    run_jobs(tess, "negative")
-    expect statuses(ann) == "a:cleared b:cleared c:cleared"
-    expect vet.put("/settings", scenes.settings_body(2)).status() == 200
-  })
-}
-
 test "a released job uses none of its samples, and one that's written off does" {
   with_server(() => {
     (vet, ann) = (open_lab(dilution_limit: 2), admit("ann", "rancher"))

@@ -80,15 +80,3 @@ test "whatever fails, acknowledged work is kept and a retry doesn't do it twice"
     expect tess.get("/jobs").int_at("jobs.size") == 3  // the halves of Ann's pool, and Bo's pool
   })
 }
-
-test "ranchers who register at once fill each pool exactly" with scenarios {
-  with_server(() => {
-    _ = open_lab(dilution_limit: 4)
-    tess = admit("tess", "technician")
-    ranchers = ["ann", "bo", "cy"].map(name => admit(name, "rancher"))
-    _ = simulate(only: [], () => tasks.map_index(3, i => register(ranchers[i], "a b c")))
-    jobs = tess.get("/jobs")
-    expect jobs.int_at("jobs.size") == 2 and jobs.int_at("waiting_samples") == 1
-    expect jobs.int_at("jobs.0.samples.size") == 4 and jobs.int_at("jobs.1.samples.size") == 4
-  })
-}

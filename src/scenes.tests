@@ -1,6 +1,5 @@
 // Steps that the scenes share. A scene runs the real server on a simulated network, disk and clock.
 import json
-import unicode
 import server/scenarios { Reply, TestClient, anonymous, as_user }
 import ./main
 import ./results { Status }
@@ -90,7 +89,7 @@ pub fn open_lab(dilution_limit: Int, check_in: Bool? = none) -> TestClient {
 
 // ## Samples and tubes
 
-pub data NewSample is json.Json { tag: Text, volume_ul: Int }
+pub data SentSample is json.Json { tag: Text, volume_ul: Int }
 
 // The tags are separated by spaces.
 pub fn register(rancher: TestClient, tags: Str, volume_ul: Int = 500) -> Reply {
@@ -98,10 +97,10 @@ pub fn register(rancher: TestClient, tags: Str, volume_ul: Int = 500) -> Reply {
 }
 
 pub fn register_tags(rancher: TestClient, tags: [Str], volume_ul: Int = 500) -> Reply {
-  send_samples(rancher, tags.map(tag => NewSample { tag, volume_ul }))
+  send_samples(rancher, tags.map(tag => SentSample { tag, volume_ul }))
 }
 
-pub fn send_samples(rancher: TestClient, samples: [NewSample]) -> Reply {
+pub fn send_samples(rancher: TestClient, samples: [SentSample]) -> Reply {
   rancher.post("/samples", json.object().put("samples", samples).finish())
 }
 
@@ -158,18 +157,6 @@ pub fn run_jobs(technician: TestClient, outcomes: Str) {
 pub fn run_and_saved(vet: TestClient) -> (Int, Int) {
   summary = vet.get("/summary")
   (summary.int_at("tests_run"), summary.int_at("tests_saved"))
-}
-
-pub fn chars_with(property: Str) -> List<Char> {
-  ranges = unicode.property_ranges(property) else panic("Unicode has this property")
-  var chars = List<Char>()
-  for i in 0..ranges.size by 2 {
-    for code in ranges[i]..=ranges[i + 1] {
-      chars.push(Char.of(u32(code)) else panic("it isn't a surrogate"))
-    }
-  }
-
-  chars
 }
 
 // ## A lab with one rancher and one technician
