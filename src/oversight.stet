@@ -6,6 +6,7 @@ import server/verbs { Verbs }
 import ./access
 import ./batch { Batch, Job, Span, Tube }
 import ./jobs { JobId, JobView }
+import ./paging { Cursor }
 import ./results { Status }
 import ./state { Reason, State, database }
 import ./verdicts
@@ -34,7 +35,6 @@ data Inconsistency is Json {
   animals: List<FlaggedAnimal>,
 }
 
-data Cursor is http.Query { from: Text = "" }
 data Inconsistencies is Json { inconsistencies: List<Inconsistency>, next: Text? }
 
 // A page has the flagged pools of up to 20 batches, newest batch first.

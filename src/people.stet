@@ -8,6 +8,7 @@ import server/http { Request, Response, SignedIn, Staff }
 import server/members { Member }
 import server/verbs { Verbs }
 import ./access { Role }
+import ./paging { Cursor }
 import ./state { database }
 
 pub fn add_routes(edit router: http.Router<Text>) {
@@ -27,7 +28,6 @@ fn show_caller(caller: SignedIn<Text>) -> Person {
   person(error.found(database.members().get(caller.id)))
 }
 
-data Cursor is http.Query { from: Text = "" }
 data People is Json { people: List<Person>, next: Text? }
 
 fn list(_: Staff<Text>, cursor: Cursor) -> People {

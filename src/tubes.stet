@@ -10,6 +10,7 @@ import ./intake
 import ./jobs
 import ./lab { Measured }
 import ./labels
+import ./paging { Cursor }
 import ./pooling
 import ./rejecting
 import ./results { Status }
@@ -51,7 +52,6 @@ fn show(caller: SignedIn<Text>, label: Str) -> TubeView {
   view(database.state(), labels.read(label))
 }
 
-data Cursor is http.Query { from: Text = "" }
 data ExpectedView is Json { label: Text, status: Status, volume_ul: Int, registered_at: Moment }
 data ExpectedTubes is Json { tubes: List<ExpectedView>, next: Text? }
 

@@ -1,10 +1,8 @@
 // What a batch's results say about each of its samples. Nothing here is stored, so a verdict can't
 // disagree with the results.
-import json
 import ./batch { Batch, Job, Span }
 
 pub type Verdict = testing | cleared | carrier | flagged | inconclusive | rejected
-pub Verdict is json.Json
 
 pub fn is_part(part: Span, whole: Span) -> Bool {
   whole.from <= part.from and part.to <= whole.to and part != whole
