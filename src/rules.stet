@@ -9,8 +9,7 @@ part of state
 pub State is saved_state.Stored {
   keeps_members = true
 
-  // It needs a `proved require` of its own, or those in the lists wouldn't be passed on to the
-  // routes.
+  // Keep a `proved require` in this function, or those in the lists won't be passed on to routes.
   fn rules(before: State, after: State, edit tx: Tx) {
     // A new table won't compile until it's listed here.
     State { settings, animals: _, waiting: _, batches: _, expected: _, rejected: _ } = after
